@@ -1,0 +1,112 @@
+import ./glass { Spot }
+
+fn bare(weight: Weight = 52) -> Climb { Climb(Glass { height: 1000.0 }, [], weight) }
+
+fn step(edit climb: Climb, reach: Reach) {
+  climb.lift()
+  for _ in 0..reach { climb.sweep() }
+  climb.plant()
+}
+
+fn droplet_under(foot: Foot) -> Spot { Spot { center: resting_place(foot), radius: 5.0 } }
+
+fn with_wet_feet(feet: [Foot]) -> Climb {
+  Climb(Glass { height: 1000.0, droplets: feet.map(droplet_under) }, [], 52)
+}
+
+// Where the back left foot lands if its first step is at full reach.
+const first_tip = Point { x: -46.0, y: 8.0 }
+
+test "a held foot sweeps out to full reach, and back" {
+  var climb = bare(), reaches = List<Int>()
+  climb.lift()
+  for notch in 1..=220 {
+    climb.sweep()
+    if notch % 40 == 20 { reaches.push(climb.reach()) }
+  }
+
+  expect reaches == [20, 60, 100, 60, 20, 20]
+}
+
+test "dust weakens a foot, and wears off over its next steps" {
+  var climb = Climb(Glass { height: 1000.0 }, List.filled(10, first_tip), 30), grips = List<Int>()
+  for _ in 0..5 {
+    step(edit climb, 100)
+    grips.push(climb.grip(:back_left))
+    for _ in 0..3 { step(edit climb, 100) }
+  }
+
+  expect grips == [10, 16, 22, 28, 30]
+  expect climb.dust.on_glass.size == 10
+}
+
+test "a droplet grips badly, but rinses the toes" {
+  second_tip = point(-46.0, 125.0)
+  glass = Glass { height: 1000.0, droplets: [Spot { center: second_tip, radius: 12.0 }] }
+  var climb = Climb(glass, List.filled(10, first_tip), 10)
+  for _ in 0..5 { step(edit climb, 100) }
+  expect climb.hold(:back_left).surface == :wet and climb.dust.on_toes(:back_left) == 7
+  for _ in 0..3 { step(edit climb, 100) }
+  climb.lift()
+  expect climb.dust.on_toes(:back_left) == 0
+}
+
+test "with one wet foot, a short step holds and a long one slips" {
+  // The planted feet grip 30 + 30 + 10, and the load is 52 + 18 at 63% and 52 + 19 at 64%.
+  var careful = with_wet_feet([:front_right]), greedy = with_wet_feet([:front_right])
+  step(edit careful, 63)
+  step(edit greedy, 64)
+  expect (careful.slips, greedy.slips) == (0, 1)
+}
+
+test "the lifted foot's own grip makes no difference" {
+  var climb = with_wet_feet([:back_left])
+  step(edit climb, 100)
+  expect climb.slips == 0
+}
+
+test "a slip slides the gecko past bad glass, to where it can lift a foot again" {
+  var climb = bare(weight: 61)
+  for _ in 0..30 { step(edit climb, 90) }
+  top = climb.body()
+  climb.glass.droplets = [Spot { center: top + point(90.0, -110.0), radius: 70.0 }]
+  step(edit climb, 100)
+
+  // Both right feet would be in the water after a slide of 110 or 120, but only one is after 130.
+  expect climb.slips == 1 and climb.body().y.is_near(top.y - 130.0, 0.001)
+  expect Foot.all.map(foot => climb.grip(foot)) == [30, 30, 30, 10]
+  expect climb.turn() == :front_right and climb.skids.size == 4
+}
+
+test "the third slip is a fall, and nothing moves after it" {
+  var climb = bare(weight: 90)
+  for _ in 0..2 { step(edit climb, 100) }
+  expect climb.stage == :standing
+  for _ in 0..3 { step(edit climb, 100) }
+  expect climb.stage == :fallen and climb.slips == 3 and climb.steps() == 2
+}
+
+test "the climb ends on the step that gets the body to the top" {
+  var climb = bare()
+  while climb.body().y < 1000.0 {
+    expect not climb.is_over()
+    step(edit climb, 100)
+  }
+
+  expect climb.stage == :arrived
+}
+
+test "a foot gets the grip that was forecast for it" (reaches: List<Reach>) {
+  specks = List.filled_by(600, i => point(F64(i * 37 % 240 - 120), F64(i)))
+  droplets = List.filled_by(5, i => Spot { center: point(70.0, 200.0 * F64(i + 1)), radius: 9.0 })
+  var climb = Climb(Glass { height: 600.0, droplets }, specks, 40)
+  for reach in reaches {
+    climb.lift()
+    for _ in 0..reach { climb.sweep() }
+    if climb.stage is not :lifted(_) { continue }
+    foot = climb.turn()
+    forecast = climb.grip_at(foot, climb.arc().at(reach))
+    climb.plant()
+    expect climb.grip(foot) == forecast
+  }
+}
