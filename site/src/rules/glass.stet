@@ -3,6 +3,7 @@ import ./grip { Surface }
 import ./point { Point, point }
 
 pub const half_width = 240.0
+pub const units_per_cm = 20.0
 
 // A foot touches whatever is this close to its middle.
 pub const pad_radius = 17.0
