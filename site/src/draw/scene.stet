@@ -3,6 +3,10 @@ import browser
 import ../camera { Camera }
 import ../rules/climb { Climb }
 import ../rules/point { Point }
+import ../pose { Pose }
+import ../rules/feet { Foot }
+import ./gecko
+import ./toes
 import ./marks
 import ./pen { Pen }
 import ./tank
@@ -17,6 +21,12 @@ pub fn paint(pen: Pen, camera: Camera, backdrop: HTMLCanvasElement, climb: Climb
   pen.transform(camera.zoom, 0, 0, -camera.zoom, origin.x, origin.y)
   tank.sheen(pen, climb.glass.height)
   marks.clean_patches(pen, camera, climb.glass.clean_patches)
+  pose = Pose(Foot.all.map(foot => climb.hold(foot).place), 0.0)
+  gecko.body(pen, pose, climb.weight, 0.0)
+  for foot in Foot.all {
+    toes.foot(pen, foot, pose.pads[Int(foot)], 0.0, climb.dust.on_toes(foot))
+  }
+
   marks.droplets(pen, camera, climb.glass.droplets)
   marks.dust(pen, camera, climb.dust.on_glass)
   tank.frame(pen, camera, climb.glass.height)
