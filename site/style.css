@@ -4,4 +4,5 @@
 
 body { margin: 0; overflow: hidden; background: #07110e; }
 
-canvas { position: fixed; inset: 0; width: 100%; height: 100%; }
+canvas { position: fixed; inset: 0; width: 100%; height: 100%; touch-action: none; outline: none; cursor: pointer; }
+#steps { position: fixed; }

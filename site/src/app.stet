@@ -1,27 +1,14 @@
-import browser
-import locale
-import ./camera
-import ./draw/plants
-import ./draw/scene
-import ./rules/panes { Pane }
-import ./rules/point { point }
-
-fn animate(canvas: HTMLCanvasElement) {
-  pen = canvas.get_context("2d", alpha: false) else return
-  day = locale.local_date(Clock.now()) else return
-  climb = Pane.long_way_up.course(day).start
-  backdrop = plants.paint(1, 140.0)
-  loop {
-    _ = await Window.next_frame()
-    (width, height) = Window.size()
-    if canvas.width != width { canvas.width = width }
-    if canvas.height != height { canvas.height = height }
-    scene.paint(pen, camera.following(point(F64(width), F64(height)), 0.0), backdrop, climb)
-  }
-}
+import ./game
+import ./stage { Stage }
 
 view Page() {
-  <main>
-    <canvas role="img" aria-label="The glass" on.mount={await animate(element)}></canvas>
+  <main
+    class="dark"
+    // Space also works when nothing has the focus, but a button that has it keeps the key.
+    on.keydown={if event.target_is_self { stage.key_down(event) }}
+    on.keyup={if event.key == " " { game.let_go(:key) }}
+  >
+    <Stage/>
+    <p id="steps">"{game.play.climb.steps()}"</p>
   </main>
 }

@@ -1,17 +1,18 @@
 // Paints one frame, from the back of the terrarium to the glass.
 import browser
 import ../camera { Camera }
-import ../rules/climb { Climb }
 import ../rules/point { Point }
-import ../pose { Pose }
+import ../play { Play }
 import ../rules/feet { Foot }
 import ./gecko
+import ./guide
 import ./toes
 import ./marks
 import ./pen { Pen }
 import ./tank
 
-pub fn paint(pen: Pen, camera: Camera, backdrop: HTMLCanvasElement, climb: Climb) {
+pub fn paint(pen: Pen, camera: Camera, backdrop: HTMLCanvasElement, play: Play) {
+  climb = play.climb
   pen.save()
   density = F64(pen.canvas.width) / camera.size.x
   pen.scale(density, density)
@@ -21,16 +22,22 @@ pub fn paint(pen: Pen, camera: Camera, backdrop: HTMLCanvasElement, climb: Climb
   pen.transform(camera.zoom, 0, 0, -camera.zoom, origin.x, origin.y)
   tank.sheen(pen, climb.glass.height)
   marks.clean_patches(pen, camera, climb.glass.clean_patches)
-  pose = Pose(Foot.all.map(foot => climb.hold(foot).place), 0.0)
-  gecko.body(pen, pose, climb.weight, 0.0)
-  for foot in Foot.all {
-    toes.foot(pen, foot, pose.pads[Int(foot)], 0.0, climb.dust.on_toes(foot))
-  }
-
+  guide.contact(pen, play)
+  paint_gecko(pen, play)
   marks.droplets(pen, camera, climb.glass.droplets)
   marks.dust(pen, camera, climb.dust.on_glass)
   tank.frame(pen, camera, climb.glass.height)
+  guide.aim(pen, play)
   pen.restore()
+}
+
+fn paint_gecko(pen: Pen, play: Play) {
+  pose = play.pose()
+  gecko.body(pen, pose, play.climb.weight, play.seconds)
+  for index, pad in pose.pads {
+    foot = Foot.all[index]
+    toes.foot(pen, foot, pad, play.peel(foot), play.climb.dust.on_toes(foot))
+  }
 }
 
 // The plants are further away than the glass, so they slide by more slowly.

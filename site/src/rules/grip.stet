@@ -29,6 +29,13 @@ pub fn grip(surface: Surface, specks: Specks) -> Int {
   max(surface.grip - grip_per_speck * specks, 0)
 }
 
+// A grip in a word, for choosing a color.
+pub type Strength = poor | weak | sound | strong
+
+pub fn strength(grip: Int) -> Strength {
+  if grip > 30 { :strong } else if grip > 24 { :sound } else if grip > 14 { :weak } else { :poor }
+}
+
 pub fn load(weight: Weight, reach: Reach) -> Int {
   claim weight <= result <= weight + full_reach_load
   claim if reach == 0 { result == weight }

@@ -1,0 +1,104 @@
+// A climb as it happens in time: how fast a held foot sweeps, and how things move between steps.
+import ./pose { Pose, ease }
+import ./rules/climb { Climb }
+import ./rules/feet { Foot }
+import ./rules/point { Point }
+
+// A foot takes a moment to peel, so a quick tap is always a step on the spot.
+const peel_ms = 150.0
+const notch_ms = 12.0
+const slide_ms = 650.0
+
+// The pads were at `from` when the gecko slipped.
+data Slide { from: List<Point>, age_ms: F64 = 0.0 }
+
+pub type Play {
+  pub readonly climb: Climb,
+  pub readonly seconds: F64 = 0.0,
+  // The height that the camera is following, which trails the body's.
+  pub readonly watched_height: F64 = 0.0,
+  is_held: Bool = false,
+  until_notch_ms: F64 = 0.0,
+  peels: [F64; 4] = [0.0; 4],
+  slide: Slide? = none,
+}
+
+pub fn Play.new(take climb: Climb) -> Play { Play { climb } }
+
+pub fn Play.is_sliding(self) -> Bool { @slide is not none }
+pub fn Play.is_lifted(self) -> Bool { @climb.stage is :lifted(_) }
+pub fn Play.is_paused(self) -> Bool { @is_lifted() and not @is_held }
+
+// Lifts the next foot, or goes on with a sweep that was paused.
+pub fn Play.hold(edit self) {
+  if @is_held or @is_sliding() or @climb.is_over() { return }
+  @is_held = true
+  @until_notch_ms = peel_ms
+  (pads, slips) = (@pads(), @climb.slips)
+  @climb.lift()
+  if @climb.slips > slips { @begin_slide(pads) }
+}
+
+pub fn Play.release(edit self) {
+  if @is_held { @climb.plant() }
+  @is_held = false
+}
+
+// The foot waits in the air, since planting it somewhere that the player didn't choose could cost
+// them the climb.
+pub fn Play.pause(edit self) { @is_held = false }
+
+pub fn Play.advance(edit self, ms: F64) {
+  @seconds += ms / 1000.0
+  if edit @slide is some(slide) {
+    slide.age_ms += ms
+    if slide.age_ms >= slide_ms { @slide = none }
+  }
+
+  @sweep_for(ms)
+  for foot in Foot.all {
+    is_up = @is_lifted() and foot == @climb.turn()
+    change = if is_up { ms / peel_ms } else { -2.0 * ms / peel_ms }
+    @peels[Int(foot)] = (@peels[Int(foot)] + change).clamp(0.0, 1.0)
+  }
+
+  // The camera waits while a foot is in the air, so that the player isn't aiming at moving glass.
+  @watched_height += (@climb.body().y - @watched_height) * (1.0 - (-ms / 260.0).exp())
+}
+
+// The climb hears of every notch, so a slow frame can't carry a foot past a load that it can't
+// bear.
+fn Play.sweep_for(edit self, ms: F64) {
+  @until_notch_ms -= ms
+  while @is_held and @until_notch_ms <= 0.0 {
+    @until_notch_ms += notch_ms
+    (pads, slips) = (@pads(), @climb.slips)
+    @climb.sweep()
+    if @climb.slips > slips { @begin_slide(pads) }
+  }
+}
+
+fn Play.begin_slide(edit self, take from: List<Point>) {
+  @is_held = false
+  @slide = Slide { from }
+}
+
+// Where each foot is now, in the order of `Foot.all`.
+pub fn Play.pads(self) -> List<Point> {
+  var pads = Foot.all.map(foot => @climb.hold(foot).place)
+  if @is_lifted() { pads[Int(@climb.turn())] = @climb.arc().at(@climb.reach()) }
+  if @slide is some(slide) {
+    for index, edit pad in pads {
+      pad = slide.from[index].toward(pad, ease(slide.age_ms / slide_ms))
+    }
+  }
+
+  pads
+}
+
+pub fn Play.peel(self, foot: Foot) -> F64 { @peels[Int(foot)] }
+
+pub fn Play.pose(self) -> Pose {
+  alarm = if @slide is some(slide) { 1.0 - slide.age_ms / slide_ms } else { 0.0 }
+  Pose(@pads(), @seconds, alarm: alarm)
+}

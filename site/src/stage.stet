@@ -1,0 +1,60 @@
+// The canvas, which fills the window and is the game's one control.
+import browser
+import ./camera
+import ./draw/plants
+import ./draw/scene
+import ./game
+import ./rules/point { point }
+
+// After a stall, the foot goes on from about where the player last saw it.
+const longest_frame_ms = 100.0
+
+// More pixels than this cost frames on a phone, and can't be seen.
+const highest_density = 2.0
+
+fn animate(canvas: HTMLCanvasElement) {
+  pen = canvas.get_context("2d", alpha: false) else return
+  backdrop = plants.paint(1, 140.0)
+  var last_frame = await Window.next_frame()
+  loop {
+    size = point(F64(max(canvas.client_width, 1)), F64(max(canvas.client_height, 1)))
+    sharpen(canvas)
+    scene.paint(pen, camera.following(size, game.play.watched_height), backdrop, game.play)
+    now = await Window.next_frame()
+    game.advance(min(now - last_frame, longest_frame_ms))
+    last_frame = now
+  }
+}
+
+// Setting a canvas's size wipes it, so that's only done when the size has changed.
+fn sharpen(canvas: HTMLCanvasElement) {
+  density = min(window.device_pixel_ratio, highest_density)
+  width = (F64(canvas.client_width) * density).round().to_int_clamped(1)
+  height = (F64(canvas.client_height) * density).round().to_int_clamped(1)
+  if canvas.width != width { canvas.width = width }
+  if canvas.height != height { canvas.height = height }
+}
+
+pub fn key_down(event: KeyEvent) {
+  if event.key != " " { return }
+  event.prevent_default()
+  if not event.repeat { game.press(:key) }
+}
+
+pub view Stage() {
+  <canvas
+    id="glass"
+    tabindex="0"
+    autofocus
+    role="application"
+    aria-label="A gecko on the glass. Hold Space to lift a foot, and let go to plant it."
+    on.mount={await animate(element)}
+    on.keydown={key_down(event)}
+    on.pointerdown={if event.button == 0 { game.press(:pointer(event.id)) }}
+    // With this handler, the canvas hears of a release that happens outside it.
+    on.pointermove={}
+    on.pointerup={game.let_go(:pointer(event.id))}
+    on.pointercancel={game.lose(:pointer(event.id))}
+    on.contextmenu.prevent={}
+  ></canvas>
+}

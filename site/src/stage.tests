@@ -1,0 +1,62 @@
+import test_tabs { wait }
+import ./helpers { glass, open_game, step, steps }
+
+with test_tabs
+
+test "Space, the mouse and a finger each take a step when they're let go" {
+  tab = open_game()
+  tab.key_down("space")
+  tab.key_repeat("space")
+  wait(200ms)
+  expect steps(tab) == "0"
+  tab.key_up("space")
+  expect steps(tab) == "1"
+
+  tab.point_at(glass, 640.0, 300.0)
+  tab.pointer_down()
+  expect steps(tab) == "1"
+  tab.pointer_up()
+  tab.finger_down(glass, 640.0, 300.0)
+  expect steps(tab) == "2"
+  tab.finger_up()
+  expect steps(tab) == "3"
+}
+
+test "a second finger or a key can't plant the foot that the first finger holds" {
+  tab = open_game()
+  tab.finger_down(glass, 640.0, 300.0)
+  tab.press("space")
+  tab.finger_down(glass, 600.0, 300.0, finger: 2)
+  tab.finger_up(finger: 2)
+  expect steps(tab) == "0"
+  tab.finger_up()
+  expect steps(tab) == "1"
+}
+
+test "a right click takes no step" {
+  tab = open_game()
+  tab.right_click(glass)
+  expect steps(tab) == "0"
+}
+
+test "an interrupted touch plants nothing, and the next hold finishes the step" {
+  tab = open_game()
+  tab.finger_down(glass, 640.0, 300.0)
+  wait(400ms)
+  tab.cancel_touch()
+  expect steps(tab) == "0"
+  step(tab, 100ms)
+  expect steps(tab) == "1"
+}
+
+test "leaving the tab with Space held doesn't leave the key stuck" {
+  tab = open_game()
+  tab.key_down("space")
+  wait(400ms)
+  tab.hide()
+  tab.show()
+  tab.key_up("space")
+  expect steps(tab) == "0"
+  tab.click(glass)
+  expect steps(tab) == "1"
+}
