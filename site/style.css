@@ -2,7 +2,81 @@
 
 @palette { color: #8fd96c }
 
-body { margin: 0; overflow: hidden; background: #07110e; }
+:root {
+  --font-heading: "Iowan Old Style", "Palatino Linotype", Palatino, Georgia, serif;
+  --ink: #f3f2dc;
+  --dim: #a9bfae;
+  --card-glass: rgb(7 18 15 / 0.84);
+  --card-edge: 0 0 0 1px #ffffff1f;
 
-canvas { position: fixed; inset: 0; width: 100%; height: 100%; touch-action: none; outline: none; cursor: pointer; }
-#steps { position: fixed; }
+  /* In a wide window, camera.stet makes the pane and its frame 79% as wide as the window is high. */
+  --beside-pane: calc(50vw - 39.5dvh);
+}
+
+body { margin: 0; overflow: hidden; background: #07110e; }
+main { color: var(--ink); user-select: none; -webkit-user-select: none; }
+h1, h2 { margin: 0; font-family: var(--font-heading); font-weight: 400; line-height: 1.1; }
+h1 em { color: #a8dd6b; }
+
+h3 {
+  margin: 0 0 0.7rem;
+  font: 600 0.7rem var(--font-sans);
+  letter-spacing: 0.12em;
+  text-transform: uppercase;
+  color: var(--dim);
+}
+
+canvas {
+  position: fixed;
+  inset: 0;
+  width: 100%;
+  height: 100%;
+  outline: none;
+  cursor: pointer;
+  touch-action: none;
+  -webkit-tap-highlight-color: transparent;
+}
+
+/* A press anywhere but on a button goes through to the glass. */
+.panel { position: fixed; pointer-events: none; }
+.panel button { pointer-events: auto; }
+
+/* In a narrow window, the header is a bar along the top, and the aside is left out. */
+header.panel {
+  inset: 0 0 auto;
+  display: grid;
+  grid-template: "title tools" "pane tools" "tally tally" / 1fr auto;
+  padding: 0.6rem max(1rem, 50vw - 17rem) 1.4rem;
+  background: linear-gradient(rgb(5 13 11 / 0.94) 65%, rgb(5 13 11 / 0));
+}
+
+.panel h1 { grid-area: title; font-size: 1.15rem; }
+.panel hgroup { grid-area: pane; margin: 0 0 0.2rem; }
+.panel h2 { font: 0.82rem/1.5 var(--font-sans); color: #ffd58a; }
+.panel hgroup p, aside.panel { display: none; }
+
+@media (min-aspect-ratio: 3 / 2) {
+  header.panel, aside.panel {
+    --width: min(18rem, var(--beside-pane) - 2 * var(--gutter));
+    --gutter: min(2.2rem, 2.4vw);
+    --offset: calc(var(--beside-pane) - var(--width) - var(--gutter));
+    display: flex;
+    flex-direction: column;
+    justify-content: center;
+    gap: min(1.8rem, 3.4vh);
+    width: var(--width);
+    padding: 0;
+    background: none;
+    text-shadow: 0 1px 6px #000a;
+  }
+
+  header.panel { inset: 0 auto 0 var(--offset); }
+  aside.panel { inset: 0 var(--offset) 0 auto; }
+  .panel h1 { max-width: 6em; font-size: clamp(1.3rem, min(6.2vh, 3.6vw), 3rem); }
+  .panel h2 { font: clamp(1rem, 3vh, 1.45rem) var(--font-heading); }
+  .panel hgroup p { display: block; margin: 0.3rem 0 0; font-size: 0.88rem; color: var(--dim); }
+}
+
+@media (min-aspect-ratio: 3 / 2) and (max-height: 559px) {
+  aside.panel { display: none; }
+}

@@ -1,4 +1,6 @@
 import ./game
+import ./hud
+import ./legend { Legend }
 import ./stage { Stage }
 
 view Page() {
@@ -9,6 +11,18 @@ view Page() {
     on.keyup={if event.key == " " { game.let_go(:key) }}
   >
     <Stage/>
-    <p id="steps">"{game.play.climb.steps()}"</p>
+    <header class="panel">
+      <h1>"Three Feet " <em>"on"</em> " Glass"</h1>
+      <hgroup>
+        <h2>{game.course.pane.title}</h2>
+        <p>{game.course.pane.blurb}</p>
+      </hgroup>
+      <hud.Tally/>
+    </header>
+    <aside class="panel">
+      <hud.Feet/>
+      <Legend/>
+    </aside>
+    if not game.play.climb.is_over() { <hud.Gauge/> }
   </main>
 }

@@ -17,4 +17,12 @@ pub fn step(tab: BrowserTab, held_for: Duration) {
   tab.key_up("space")
 }
 
-pub fn steps(tab: BrowserTab) -> Text { tab.texts(css("#steps")).join("") }
+pub fn text_of(tab: BrowserTab, selector: Str) -> Text { tab.texts(css(selector)).join(" | ") }
+pub fn steps(tab: BrowserTab) -> Text { text_of(tab, "#steps") }
+
+// This is long enough for a foot to get to the tip of its arc, and no longer.
+pub const full_stride = 1350ms
+
+pub fn stride(tab: BrowserTab, count: Int) {
+  for _ in 0..count { step(tab, full_stride) }
+}

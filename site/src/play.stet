@@ -17,6 +17,7 @@ pub type Play {
   pub readonly seconds: F64 = 0.0,
   // The height that the camera is following, which trails the body's.
   pub readonly watched_height: F64 = 0.0,
+  pub readonly has_just_slipped: Bool = false,
   is_held: Bool = false,
   until_notch_ms: F64 = 0.0,
   peels: [F64; 4] = [0.0; 4],
@@ -33,6 +34,7 @@ pub fn Play.is_paused(self) -> Bool { @is_lifted() and not @is_held }
 pub fn Play.hold(edit self) {
   if @is_held or @is_sliding() or @climb.is_over() { return }
   @is_held = true
+  @has_just_slipped = false
   @until_notch_ms = peel_ms
   (pads, slips) = (@pads(), @climb.slips)
   @climb.lift()
@@ -80,6 +82,7 @@ fn Play.sweep_for(edit self, ms: F64) {
 
 fn Play.begin_slide(edit self, take from: List<Point>) {
   @is_held = false
+  @has_just_slipped = true
   @slide = Slide { from }
 }
 

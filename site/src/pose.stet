@@ -27,8 +27,11 @@ pub type Pose { pub readonly pads: List<Point>, spine: List<Joint> }
 // `pads` are in the order of `Foot.all`. The tail sways with `seconds`, and more so with `alarm`.
 pub fn Pose.new(take pads: List<Point>, seconds: F64, alarm: F64 = 0.0) -> Pose {
   // A girdle turns to follow whichever of its feet is ahead, which makes a lizard's S-shaped walk.
-  chest_turn = girdle_turn(pads, :front_left, :front_right)
-  hip_turn = girdle_turn(pads, :back_left, :back_right)
+  // Most of any turn that they share is taken out, or the body would swing over its own feet.
+  chest = girdle_turn(pads, :front_left, :front_right)
+  pelvis = girdle_turn(pads, :back_left, :back_right)
+  shared = 0.8 * (chest + pelvis) / 2.0
+  (chest_turn, hip_turn) = (chest - shared, pelvis - shared)
 
   var spine = List<Joint>(), place = Point {}
   for index in 0..=vertebra_at(snout) {

@@ -15,3 +15,9 @@ test "the head leans away from a front foot that reaches past it" {
   pads[Int(Foot.front_left)] += point(12.0, 74.0)
   expect Pose(pads, 0.0).joint(snout).place.x > 15.0
 }
+
+test "the body stays between its feet when both on one side are ahead" {
+  pose =
+    Pose([point(-46.0, -26.0), point(-46.0, 112.0), point(46.0, -106.0), point(46.0, 32.0)], 0.0)
+  expect pose.joint(shoulders).place.x.abs() < 8.0 and pose.joint(hips).place.x.abs() < 8.0
+}

@@ -4,13 +4,13 @@ import ../play { Play }
 import ../rules/climb { Climb }
 import ../rules/feet { Foot }
 import ../rules/glass { half_width, pad_radius }
-import ../rules/grip { Strength, full_reach, safe_reach, strength }
+import ../rules/grip { Strength, full_reach, strength }
 import ../rules/point { Point, point }
 import ./pen { Pen, disc, glow, label, line, ring }
 
 const slip_color = "#ff5a4d"
 
-pub table rgb(level: Strength) -> Str {
+table rgb(level: Strength) -> Str {
   :strong => "110 255 205"
   :sound  => "214 240 170"
   :weak   => "255 190 80"
@@ -47,7 +47,7 @@ pub fn aim(pen: Pen, play: Play) {
 // The arc is a row of white dots for as far as the other feet can carry it, and then a red line.
 fn arc(pen: Pen, climb: Climb) {
   path = climb.arc()
-  limit = safe_reach(climb.weight, climb.support()) else -1
+  limit = climb.safe_reach() else -1
   for reach in 15..=limit by 5 {
     disc(pen, path.at(reach), 2.8, "rgb(0 0 0 / 0.45)")
     disc(pen, path.at(reach), 1.7, "#fff")

@@ -1,7 +1,7 @@
 // The terrarium around the pane: its frame, the soil at the bottom and the lamp on top.
 import browser
 import ../camera { Camera, floor, headroom }
-import ../rules/glass { half_width, units_per_cm }
+import ../rules/glass { half_width, units_per_cm, whole_cm }
 import ../rules/point { Point, point }
 
 import ./pen { Pen, blob, disc, glow, label, line, noise, oval }
@@ -45,7 +45,7 @@ pub fn frame(pen: Pen, camera: Camera, height: F64) {
 }
 
 fn ruler(pen: Pen, camera: Camera, height: F64) {
-  for cm in 0..=(height / units_per_cm).to_int_clamped() {
+  for cm in 0..=whole_cm(height) {
     edge = point(-half_width, F64(cm) * units_per_cm)
     if not camera.shows(edge) { continue }
     length = if cm % 5 == 0 { 12.0 } else { 6.0 }

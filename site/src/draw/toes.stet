@@ -20,8 +20,8 @@ fn toes_of(foot: Foot, spread: F64) -> List<Toe> {
 // A gecko peels a foot by curling its toes back from their tips. `peel` is 0 for a foot that's flat
 // on the glass, and 1 for one that's clear of it.
 pub fn foot(pen: Pen, which: Foot, pad: Point, peel: F64, specks: Specks) {
-  toes = toes_of(which, 1.0 - 0.25 * peel)
-  size = 1.0 - 0.3 * peel
+  toes = toes_of(which, 1.0 - 0.1 * peel)
+  size = 1.0 - 0.24 * peel
   for toe in toes {
     line(pen, [pad, pad + polar(toe.angle, toe.length * size)], 6.4, "#4f9a35")
     oval(pen, pad + polar(toe.angle, toe.length * size), 6.6 * size, 5.3, toe.angle, "#4f9a35")
@@ -52,7 +52,7 @@ fn toe_pad(pen: Pen, center: Point, angle: F64, peel: F64) {
     5.6 - 2.0 * peel,
     4.3,
     angle,
-    "hsl(62 {90.0 - 45.0 * peel}% {94.0 - 24.0 * peel}%)",
+    "hsl(62 {90.0 - 45.0 * peel}% {94.0 - 14.0 * peel}%)",
   )
   across = polar(angle + pi / 2.0, 3.1)
   for ridge in [-2.6, -0.6, 1.4] {

@@ -3,7 +3,7 @@
 import ./dust { Dust }
 import ./feet { Foot, foot_after }
 import ./glass { Glass }
-import ./grip { Reach, Specks, Surface, Weight, full_reach, grip, load, toe_capacity }
+import ./grip { Reach, Specks, Surface, Weight, full_reach, grip, load, safe_reach, toe_capacity }
 import ./point { Point, point }
 import ./stance { Arc, arc_from, body_between, resting_place }
 
@@ -84,6 +84,9 @@ pub fn Climb.grip_at(self, foot: Foot, place: Point) -> Int {
 pub fn Climb.support(self) -> Int {
   @grip(:back_left) + @grip(:front_left) + @grip(:back_right) + @grip(:front_right) - @grip(@turn())
 }
+
+pub fn Climb.load(self) -> Int { load(@weight, @reach()) }
+pub fn Climb.safe_reach(self) -> Reach? { safe_reach(@weight, @support()) }
 
 // Peels the next foot off the glass, which wears some of its dust away.
 pub fn Climb.lift(edit self) {

@@ -8,6 +8,8 @@ pub const units_per_cm = 20.0
 // A foot touches whatever is this close to its middle.
 pub const pad_radius = 17.0
 
+pub fn whole_cm(height: F64) -> Int { (height / units_per_cm).floor().to_int_clamped(0) }
+
 pub data Spot { center: Point, radius: F64 }
 
 // The climb is over when the gecko's body gets to `height`.

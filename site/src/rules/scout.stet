@@ -1,7 +1,7 @@
 // A careful player that looks only one step ahead. Its climb shows that a pane can be done without
 // a slip, and sets the pane's par.
 import ./climb { Climb }
-import ./grip { Reach, safe_reach }
+import ./grip { Reach, full_reach }
 
 const most_steps = 200
 
@@ -11,11 +11,11 @@ const margin = 6
 
 // The reach that best trades height for grip, among those that the other three feet can carry.
 pub fn best_reach(climb: Climb) -> Reach {
-  limit = safe_reach(climb.weight, climb.support()) else return 0
+  limit = climb.safe_reach() else return 0
   arc = climb.arc()
   var best: Reach = 0, best_score = -1
   for reach in 0..=limit by 5 {
-    if limit < 100 and reach > limit - margin { break }
+    if limit < full_reach and reach > limit - margin { break }
     score = reach + 5 * climb.grip_at(climb.turn(), arc.at(reach))
     if score > best_score { (best, best_score) = (reach, score) }
   }

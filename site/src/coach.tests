@@ -1,0 +1,31 @@
+import ./rules/climb { Climb }
+import ./rules/glass { Glass }
+import ./rules/grip { Weight }
+
+fn on_bare_glass(weight: Weight) -> Play { Play(Climb(Glass { height: 500.0 }, [], weight)) }
+
+test "the advice follows a step from start to finish" {
+  var play = on_bare_glass(60)
+  expect advice(play) == :begin
+  play.hold()
+  expect advice(play) == :plant
+  play.pause()
+  expect advice(play) == :paused
+  play.hold()
+  play.release()
+  expect advice(play) == :lift
+}
+
+test "the advice warns of each slip before it comes" {
+  var play = on_bare_glass(61), said = List<Advice>()
+  said.push(advice(play))
+  for _ in 0..2 {
+    play.hold()
+    said.push(advice(play))
+    play.advance(1500.0)
+    play.advance(1000.0)
+    said.push(advice(play))
+  }
+
+  expect said == [:keep_short, :stop_short, :slipped, :stop_short, :last_chance]
+}

@@ -1,0 +1,81 @@
+/* These are the colors of the badges that draw/guide.stet puts beside the feet. */
+.strong { --level: rgb(110 255 205); }
+.sound { --level: rgb(214 240 170); }
+.weak { --level: rgb(255 190 80); }
+.poor { --level: rgb(255 120 100); }
+
+b { font-weight: 600; font-variant-numeric: tabular-nums; color: var(--ink); }
+
+.tally { grid-area: tally; display: flex; justify-content: space-between; gap: 0.2rem 1rem; margin: 0; }
+.tally div { display: flex; align-items: baseline; gap: 0.4rem; }
+.tally dt, .tally dd { margin: 0; font-size: 0.75rem; color: var(--dim); white-space: nowrap; }
+.tally b { font-size: 1.05rem; }
+
+.gauge {
+  position: fixed;
+  inset: auto 0 max(0.75rem, env(safe-area-inset-bottom));
+  width: min(29rem, 100% - 1.5rem);
+  margin: 0 auto;
+  padding: 0.6rem 1rem 0.7rem;
+  border-radius: 1rem;
+  background: var(--card-glass);
+  box-shadow: var(--card-edge);
+  pointer-events: none;
+}
+
+.gauge p { margin: 0 0 0.45rem; font-size: 0.88rem; text-align: center; text-wrap: balance; }
+.gauge .urgent { color: #ffc46b; }
+
+.balance { display: grid; grid-template-columns: 4.2rem 1fr 4.4rem; align-items: center; gap: 0.4rem; }
+.balance span { font-size: 0.8rem; color: var(--dim); white-space: nowrap; }
+.balance span:last-child { text-align: right; }
+.balance b { font-size: 1.05rem; }
+
+.track { position: relative; display: flex; height: 0.9rem; border-radius: 3px; background: #ffffff14; }
+
+.share {
+  border-radius: 3px;
+  background: var(--level);
+  box-shadow: inset -2px 0 #0a1613;
+  transition: width 150ms, background-color 150ms;
+}
+
+.needle {
+  position: absolute;
+  inset: -4px auto -4px 0;
+  border-right: 3px solid #fff;
+  background: linear-gradient(#07110e80 0 0) 0 4px / 100% calc(100% - 8px) no-repeat;
+}
+
+.feet { display: grid; grid-template-columns: 1fr 1fr; gap: 0.5rem; margin: 0; padding: 0; list-style: none; }
+
+.feet li {
+  display: grid;
+  padding: 0.55rem 0.7rem;
+  border-radius: 0.7rem;
+  line-height: 1.3;
+  background: var(--card-glass);
+  box-shadow: var(--card-edge);
+}
+
+.feet li[aria-current] { box-shadow: 0 0 0 1.5px #fff; }
+.feet .front_left { grid-area: 1 / 1; }
+.feet .front_right { grid-area: 1 / 2; }
+.feet span { font-size: 0.8rem; }
+.feet b { font-size: 1.7rem; color: var(--level); }
+.feet .up b { color: var(--dim); }
+.feet small { font-size: 0.75rem; color: var(--dim); }
+
+@media (min-aspect-ratio: 3 / 2) {
+  .tally { flex-direction: column; }
+  .tally div { justify-content: space-between; padding-top: 0.2rem; border-top: 1px solid #ffffff1a; }
+  .tally dt, .tally dd { font-size: 0.85rem; }
+  .tally b { font-size: clamp(1rem, 3vh, 1.5rem); }
+}
+
+/* A phone on its side has no room under the gecko, so the gauge moves beside the pane. */
+@media (min-aspect-ratio: 3 / 2) and (max-height: 559px) {
+  .gauge { inset: auto 0.75rem 0.75rem auto; width: calc(var(--beside-pane) - 1.5rem); padding-inline: 0.6rem; }
+  .balance { grid-template-columns: 1fr 1fr; }
+  .track { grid-area: 2 / span 2; }
+}
