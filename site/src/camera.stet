@@ -19,6 +19,24 @@ pub fn following(size: Point, body_height: F64) -> Camera {
   Camera { size, height: body_height + 20.0, zoom }
 }
 
+// Shows a whole pane in the part of the window that's between these two margins, in pixels.
+pub fn whole_pane(size: Point, pane_height: F64, above: F64, below: F64) -> Camera {
+  (bottom, top) = (floor - 30.0, pane_height + headroom + 20.0)
+  room = max(size.y - above - below, size.y / 3.0)
+  zoom = min(following(size, 0.0).zoom, room / (top - bottom))
+  Camera { size, height: top - (size.y / 2.0 - above) / zoom, zoom }
+}
+
+// Mixing the spans, and not the zooms, keeps whatever both cameras show in view all the way.
+pub fn Camera.toward(self, other: Camera, fraction: F64) -> Camera {
+  span = @span() + (other.span() - @span()) * fraction
+  Camera {
+    size: @size,
+    height: @height + (other.height - @height) * fraction,
+    zoom: @size.y / span,
+  }
+}
+
 pub fn Camera.span(self) -> F64 { @size.y / @zoom }
 pub fn Camera.half_span(self) -> F64 { @size.x / @zoom / 2.0 }
 pub fn Camera.top(self) -> F64 { @height + @span() / 2.0 }
@@ -41,4 +59,10 @@ test "the whole width of the pane is in view, whatever the window's shape" (
   camera = following(size, 300.0)
   expect camera.to_window(point(-half_width, 0.0)).x > 0.0
   expect camera.to_window(point(half_width, 0.0)).x < size.x
+}
+
+test "the whole pane fits between the margins" {
+  camera = whole_pane(point(390.0, 800.0), 1600.0, 100.0, 250.0)
+  expect 100.0 < camera.to_window(point(0.0, 1600.0 + headroom)).y < 110.0
+  expect 540.0 < camera.to_window(point(0.0, floor)).y < 550.0
 }

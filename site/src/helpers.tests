@@ -1,4 +1,8 @@
 import test_tabs { BrowserTab, css, open_blank_tab, wait }
+import time { Date }
+import ./rules/climb { Climb }
+import ./rules/panes { Pane }
+import ./rules/scout
 
 pub const glass = css("#glass")
 
@@ -25,4 +29,22 @@ pub const full_stride = 1350ms
 
 pub fn stride(tab: BrowserTab, count: Int) {
   for _ in 0..count { step(tab, full_stride) }
+}
+
+// Plays as the scout would, in the page and on a copy of its climb, and returns that copy.
+pub fn climb_carefully(tab: BrowserTab, take climb: Climb) -> Climb {
+  while not climb.is_over() {
+    // The first notch comes after 150 ms, and then there's one every 12.
+    held_ms = (138 + 12 * scout.best_reach(climb)) / 50 * 50
+    step(tab, Duration.from_ms(held_ms))
+    climb.lift()
+    for _ in 0..max((held_ms - 138) / 12, 0) { climb.sweep() }
+    climb.plant()
+  }
+
+  climb
+}
+
+pub fn start_of(pane: Pane) -> Climb {
+  pane.course(Date.of(2027, 3, 1) else panic("not a date")).start
 }

@@ -1,13 +1,22 @@
 // A climb as it happens in time: how fast a held foot sweeps, and how things move between steps.
+import ./camera { floor }
 import ./pose { Pose, ease }
 import ./rules/climb { Climb }
 import ./rules/feet { Foot }
 import ./rules/point { Point }
+import ./rules/stance { body_between }
 
 // A foot takes a moment to peel, so a quick tap is always a step on the spot.
 const peel_ms = 150.0
 const notch_ms = 12.0
 const slide_ms = 650.0
+
+// At the end the camera waits for the gecko's moth or its fall, and then pulls back.
+const pull_back_after_ms = 900.0
+const pull_back_ms = 1400.0
+
+// A gecko that has fallen is this deep in the moss, with its eyes showing.
+const sunk_height = floor - 82.0
 
 // The pads were at `from` when the gecko slipped.
 data Slide { from: List<Point>, age_ms: F64 = 0.0 }
@@ -18,6 +27,7 @@ pub type Play {
   // The height that the camera is following, which trails the body's.
   pub readonly watched_height: F64 = 0.0,
   pub readonly has_just_slipped: Bool = false,
+  pub readonly since_end_ms: F64 = 0.0,
   is_held: Bool = false,
   until_notch_ms: F64 = 0.0,
   peels: [F64; 4] = [0.0; 4],
@@ -52,6 +62,7 @@ pub fn Play.pause(edit self) { @is_held = false }
 
 pub fn Play.advance(edit self, ms: F64) {
   @seconds += ms / 1000.0
+  if @climb.is_over() { @since_end_ms += ms }
   if edit @slide is some(slide) {
     slide.age_ms += ms
     if slide.age_ms >= slide_ms { @slide = none }
@@ -59,12 +70,12 @@ pub fn Play.advance(edit self, ms: F64) {
 
   @sweep_for(ms)
   for foot in Foot.all {
-    is_up = @is_lifted() and foot == @climb.turn()
+    is_up = (@is_lifted() and foot == @climb.turn()) or @climb.stage == :fallen
     change = if is_up { ms / peel_ms } else { -2.0 * ms / peel_ms }
     @peels[Int(foot)] = (@peels[Int(foot)] + change).clamp(0.0, 1.0)
   }
 
-  // The camera waits while a foot is in the air, so that the player isn't aiming at moving glass.
+  // The camera follows only planted feet, so it settles while the player is aiming.
   @watched_height += (@climb.body().y - @watched_height) * (1.0 - (-ms / 260.0).exp())
 }
 
@@ -96,8 +107,16 @@ pub fn Play.pads(self) -> List<Point> {
     }
   }
 
+  if @climb.stage == :fallen {
+    drop = min(0.0016 * @since_end_ms * @since_end_ms, body_between(pads).y - sunk_height)
+    for edit pad in pads { pad.y -= drop }
+  }
+
   pads
 }
+
+// How far the camera has pulled back to show the whole trail, from 0 to 1.
+pub fn Play.overview(self) -> F64 { ease((@since_end_ms - pull_back_after_ms) / pull_back_ms) }
 
 pub fn Play.peel(self, foot: Foot) -> F64 { @peels[Int(foot)] }
 

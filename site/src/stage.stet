@@ -1,10 +1,10 @@
 // The canvas, which fills the window and is the game's one control.
 import browser
-import ./camera
+import ./camera { Camera }
 import ./draw/plants
 import ./draw/scene
 import ./game
-import ./rules/point { point }
+import ./rules/point { Point, point }
 
 // After a stall, the foot goes on from about where the player last saw it.
 const longest_frame_ms = 100.0
@@ -19,11 +19,23 @@ fn animate(canvas: HTMLCanvasElement) {
   loop {
     size = point(F64(max(canvas.client_width, 1)), F64(max(canvas.client_height, 1)))
     sharpen(canvas)
-    scene.paint(pen, camera.following(size, game.play.watched_height), backdrop, game.play)
+    scene.paint(pen, camera_for(size), backdrop, game.play)
     now = await Window.next_frame()
     game.advance(min(now - last_frame, longest_frame_ms))
     last_frame = now
   }
+}
+
+fn camera_for(size: Point) -> Camera {
+  // style.css has the same test. In a narrow window, the header and the result cover the glass.
+  is_wide = size.x / size.y >= 1.5
+  (above, below) = if is_wide { (0.0, 0.0) } else { (92.0, 215.0) }
+  whole = camera.whole_pane(size, game.play.climb.glass.height, above, below)
+
+  overview = game.play.overview()
+  is_calm = Window.matches_media("(prefers-reduced-motion: reduce)")
+  near = camera.following(size, game.play.watched_height)
+  near.toward(whole, if is_calm { overview.ceil() } else { overview })
 }
 
 // Setting a canvas's size wipes it, so that's only done when the size has changed.

@@ -10,7 +10,7 @@ import ./pen { Pen, disc, glow, label, line, ring }
 
 const slip_color = "#ff5a4d"
 
-table rgb(level: Strength) -> Str {
+pub table rgb(level: Strength) -> Str {
   :strong => "110 255 205"
   :sound  => "214 240 170"
   :weak   => "255 190 80"

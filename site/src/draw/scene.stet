@@ -7,6 +7,8 @@ import ../rules/feet { Foot }
 import ./gecko
 import ./guide
 import ./toes
+import ./trail
+import ./moth
 import ./marks
 import ./pen { Pen }
 import ./tank
@@ -22,7 +24,9 @@ pub fn paint(pen: Pen, camera: Camera, backdrop: HTMLCanvasElement, play: Play) 
   pen.transform(camera.zoom, 0, 0, -camera.zoom, origin.x, origin.y)
   tank.sheen(pen, climb.glass.height)
   marks.clean_patches(pen, camera, climb.glass.clean_patches)
+  trail.paint(pen, camera, climb, play.overview())
   guide.contact(pen, play)
+  moth.paint(pen, play)
   paint_gecko(pen, play)
   marks.droplets(pen, camera, climb.glass.droplets)
   marks.dust(pen, camera, climb.dust.on_glass)

@@ -4,7 +4,7 @@ import math { pi }
 import ../rules/feet { Foot }
 import ../rules/grip { Specks }
 import ../rules/point { Point, polar }
-import ./pen { Pen, disc, line, oval }
+import ./pen { Pen, add_circle, disc, line, oval, stroke }
 
 data Toe { angle: F64, length: F64 }
 
@@ -59,4 +59,22 @@ fn toe_pad(pen: Pen, center: Point, angle: F64, peel: F64) {
     middle = center + polar(angle, ridge * (1.0 - 0.4 * peel))
     line(pen, [middle - across, middle + polar(angle, 1.0), middle + across], 0.6, "#b9b47c")
   }
+}
+
+pub fn print(pen: Pen, which: Foot, pad: Point, color: Str) {
+  toes = toes_of(which, 1.0)
+  pen.begin_path()
+  add_circle(pen, pad, 4.6)
+  for toe in toes { add_circle(pen, pad + polar(toe.angle, toe.length), 4.5) }
+  pen.fill_style = color
+  pen.fill()
+
+  pen.begin_path()
+  for toe in toes {
+    (from, to) = (pad + polar(toe.angle, 7.0), pad + polar(toe.angle, toe.length - 6.5))
+    pen.move_to(from.x, from.y)
+    pen.line_to(to.x, to.y)
+  }
+
+  stroke(pen, 2.4, color)
 }
