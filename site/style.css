@@ -6,6 +6,7 @@
   --font-heading: "Iowan Old Style", "Palatino Linotype", Palatino, Georgia, serif;
   --ink: #f3f2dc;
   --dim: #a9bfae;
+  --star: #ffd166;
   --card-glass: rgb(7 18 15 / 0.84);
   --card-edge: 0 0 0 1px #ffffff1f;
 

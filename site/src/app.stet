@@ -1,6 +1,7 @@
 import ./game
 import ./hud
 import ./legend { Legend }
+import ./outcome { Outcome }
 import ./stage { Stage }
 
 view Page() {
@@ -19,10 +20,15 @@ view Page() {
       </hgroup>
       <hud.Tally/>
     </header>
-    <aside class="panel">
-      <hud.Feet/>
-      <Legend/>
-    </aside>
-    if not game.play.climb.is_over() { <hud.Gauge/> }
+    if not game.play.climb.is_over() {
+      <aside class="panel">
+        <hud.Feet/>
+        <Legend/>
+      </aside>
+      <hud.Gauge/>
+    } else if game.play.overview() > 0.5 {
+      // The wait keeps a player who's still in the rhythm of Space from pressing its button.
+      <Outcome/>
+    }
   </main>
 }

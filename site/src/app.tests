@@ -1,6 +1,6 @@
-import test_tabs { BrowserTab, TestColor, wait }
+import test_tabs { BrowserTab, TestColor, css, wait }
 import ./camera
-import ./helpers { climb_carefully, glass, open_game, start_of, step, stride, text_of }
+import ./helpers { climb_carefully, glass, open_game, start_of, step, steps, stride, text_of }
 import ./rules/point { Point, point }
 
 with test_tabs
@@ -27,4 +27,38 @@ test "a careful climb ends with a lit print wherever a foot was planted" {
   }
 
   expect color_on_glass(tab, shown, point(200.0, -100.0)).g < 80
+
+  expect text_of(tab, ".outcome p") == "You left {climb.steps()} prints on the glass."
+  expect text_of(tab, ".outcome li")
+    == "Reach the top (earned) | Never slip (earned) | 30 steps or fewer (earned)"
+  expect tab.stored(:local, "records") == `{"bests":{"first_light":{"stars":3,"steps":29}}}`
+
+  tab.press("space")
+  expect text_of(tab, ".panel h2") == "Just Misted" and steps(tab) == "0"
+  tab.press("space")
+  expect steps(tab) == "1"
+  tab.reload()
+  expect text_of(tab, ".panel h2") == "Just Misted"
+}
+
+test "careless strides end in a fall, which earns nothing and can be tried again" {
+  set_time_limit(180s)
+  tab = open_game()
+  var advice = List<Text>()
+  while tab.count(css(".gauge")) == 1 {
+    advice.push(text_of(tab, ".gauge p"))
+    stride(tab, 1)
+  }
+
+  expect advice.has("Slipped again! One more is a fall.")
+  expect text_of(tab, ".tally div:last-child dd") == "3 of 3"
+
+  // A press just after the fall doesn't whisk the trail away.
+  step(tab, 100ms)
+  wait(3s)
+  expect text_of(tab, ".outcome h2") == "Down in the moss"
+  expect tab.count(css(".outcome .met")) == 0 and tab.stored(:local, "records") is none
+  expect tab.texts(css(".outcome button")) == ["Climb again"]
+  tab.click("Climb again")
+  expect text_of(tab, ".tally dd") == "0 of 35 cm | 0 par 30 | 0 of 3"
 }

@@ -56,8 +56,8 @@ pub view Feet() {
 }
 
 view FootTile(foot: Foot) {
-  live is_turn = foot == game.play.climb.turn() and not game.play.climb.is_over()
-  live is_up = @is_turn and game.play.is_lifted() or game.play.climb.stage == :fallen
+  live is_turn = foot == game.play.climb.turn()
+  live is_up = @is_turn and game.play.is_lifted()
   live grip = game.play.climb.grip(foot)
   live specks = game.play.climb.dust.on_toes(foot)
 

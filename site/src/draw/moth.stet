@@ -31,8 +31,22 @@ fn moth(pen: Pen, center: Point, size: F64, seconds: F64) {
   glow(pen, center, 44.0 * size, "255 240 200", 0.3)
   open = size * (0.7 + 0.3 * (seconds * 21.0).sin())
   for side in [-1.0, 1.0] {
-    oval(pen, center + point(side * 7.0 * open, -6.0 * size), 8.0 * open, 5.5 * size, -side * 0.6, "#d9c39a")
-    oval(pen, center + point(side * 10.0 * open, 3.0 * size), 12.0 * open, 6.5 * size, side * 0.4, "#fbf0d4")
+    oval(
+      pen,
+      center + point(side * 7.0 * open, -6.0 * size),
+      8.0 * open,
+      5.5 * size,
+      -side * 0.6,
+      "#d9c39a",
+    )
+    oval(
+      pen,
+      center + point(side * 10.0 * open, 3.0 * size),
+      12.0 * open,
+      6.5 * size,
+      side * 0.4,
+      "#fbf0d4",
+    )
     line(pen, [center, center + polar(pi / 2.0 + side * 0.35, 15.0 * size)], 0.9, "#fbf0d4")
   }
 

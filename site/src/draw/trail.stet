@@ -14,7 +14,12 @@ pub fn paint(pen: Pen, camera: Camera, climb: Climb, overview: F64) {
   for skid in climb.skids {
     for toe in [-12.0, -4.0, 4.0, 12.0] {
       shift = point(toe, 0.0)
-      line(pen, [skid.from + shift, skid.to + shift], 2.2, "rgb(255 130 110 / {0.14 + 0.26 * overview})")
+      line(
+        pen,
+        [skid.from + shift, skid.to + shift],
+        2.2,
+        "rgb(255 130 110 / {0.14 + 0.26 * overview})",
+      )
     }
   }
 

@@ -1,0 +1,42 @@
+.outcome {
+  position: fixed;
+  inset: auto 0 max(0.75rem, env(safe-area-inset-bottom));
+  display: grid;
+  gap: 0.6rem;
+  width: min(29rem, 100% - 1.5rem);
+  margin: 0 auto;
+  padding: 1rem;
+  border-radius: 1rem;
+  text-align: center;
+  background: var(--card-glass);
+  box-shadow: var(--card-edge);
+  animation: appear 500ms;
+}
+
+@keyframes appear { from { opacity: 0; } }
+
+h2 { font-size: 1.5rem; }
+p { margin: 0; font-size: 0.88rem; color: var(--dim); }
+ul { display: flex; justify-content: space-evenly; gap: 0.5rem; margin: 0; padding: 0; list-style: none; }
+li { display: flex; flex-direction: column; align-items: center; font-size: 0.8rem; color: var(--dim); }
+li :global(svg) { flex: none; width: 1.5rem; height: 1.5rem; stroke-width: 1.4; }
+.met { color: var(--ink); }
+.met :global(svg) { color: var(--star); fill: var(--star); }
+
+footer { display: flex; flex-wrap: wrap; gap: 0.5rem; }
+footer button { flex: 1 1 auto; }
+
+@media (min-aspect-ratio: 3 / 2) {
+  .outcome {
+    inset: 50% auto auto calc(50% + 30dvh);
+    translate: 0 -50%;
+    gap: min(1.1rem, 2.2vh);
+    width: min(20rem, 50vw - 30dvh - 1rem);
+    padding: min(1.6rem, 3.5vh);
+    text-align: left;
+  }
+
+  h2 { font-size: clamp(1.2rem, 4vh, 1.9rem); }
+  ul { flex-direction: column; }
+  li { flex-direction: row; gap: 0.6rem; font-size: 0.95rem; }
+}

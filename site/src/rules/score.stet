@@ -1,0 +1,60 @@
+// Stars for a climb, and the best that the player has done on each pane.
+import json { Json }
+import time { Date }
+import ./climb { Climb }
+import ./panes { Pane }
+
+pub type Stars = Int where 0 <= it <= 3
+
+pub type Goal = top | no_slips | par
+
+// No goal counts unless the gecko got to the top.
+pub fn Goal.is_met(self, climb: Climb, par: Size) -> Bool {
+  climb.stage == :arrived and match self {
+    :top => true
+    :no_slips => climb.slips == 0
+    :par => climb.steps() <= par
+  }
+}
+
+pub fn stars(climb: Climb, par: Size) -> Stars {
+  claim (result == 0) == (climb.stage != :arrived)
+  claim (result == 3) == (climb.stage == :arrived and climb.slips == 0 and climb.steps() <= par)
+
+  Goal.all.count(goal => goal.is_met(climb, par))
+}
+
+// The stars and the steps may come from different climbs.
+pub data Best { stars: Stars, steps: Size }
+Best is Json
+
+pub data Records { bests: Map<Text, Best> = Map() }
+pub Records is Json
+
+// Each day's pane has a record of its own.
+pub fn record_key(pane: Pane, day: Date) -> Text {
+  if pane == :daily { "daily {day}" } else { pane.name }
+}
+
+pub fn Records.add(edit self, key: Str, climbed: Best) {
+  claim @bests.get(key) is some(best)
+    and best.stars >= climbed.stars
+    and best.steps <= climbed.steps
+
+  // No climb, however poor, costs the player anything that they had earned.
+  claim every name, before in old @bests {
+    @bests.get(name) is some(after) and after.stars >= before.stars and after.steps <= before.steps
+  }
+
+  best = @bests.get(key) else climbed
+  @bests[key] = Best {
+    stars: max(best.stars, climbed.stars),
+    steps: min(best.steps, climbed.steps),
+  }
+}
+
+pub fn Records.best(self, pane: Pane, day: Date) -> Best? { @bests.get(record_key(pane, day)) }
+
+pub fn Records.first_unclimbed(self, day: Date) -> Pane {
+  Pane.all.first_where(pane => @best(pane, day) is none) else :daily
+}

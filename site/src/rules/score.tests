@@ -1,0 +1,40 @@
+import ./glass { Glass }
+
+const monday = Date.of(2027, 3, 1) else panic("not a date")
+const tuesday = Date.of(2027, 3, 2) else panic("not a date")
+
+// Three feet can carry a weight of 61 to any reach but a full one.
+fn climb_after(slips: Int) -> Climb {
+  var climb = Climb(Glass { height: 100.0 }, [], 61)
+  while not climb.is_over() {
+    climb.lift()
+    for _ in 0..(if climb.slips < slips { 100 } else { 99 }) { climb.sweep() }
+    climb.plant()
+  }
+
+  climb
+}
+
+test "there's a star each for the top, for no slips, and for par" {
+  (clean, shaky, fallen) = (climb_after(0), climb_after(1), climb_after(3))
+  expect [stars(clean, clean.steps()), stars(clean, clean.steps() - 1)] == [3, 2]
+  expect [stars(shaky, shaky.steps()), stars(shaky, shaky.steps() - 1)] == [2, 1]
+  expect stars(fallen, 100) == 0
+}
+
+test "a record keeps the most stars and the fewest steps" {
+  var records = Records {}
+  records.add("misted", Best { stars: 2, steps: 50 })
+  records.add("misted", Best { stars: 1, steps: 45 })
+  expect records.best(:misted, monday) == Best { stars: 2, steps: 45 }
+}
+
+test "only the daily pane's record is left behind with its day" {
+  var records = Records {}
+  for pane in Pane.all {
+    records.add(record_key(pane, monday), Best { stars: 1, steps: 60 })
+  }
+
+  expect Pane.all.filter(pane => records.best(pane, tuesday) is none) == [:daily]
+  expect records.first_unclimbed(monday) == :daily
+}
