@@ -1,6 +1,7 @@
 import ./game
 import ./hud
 import ./legend { Legend }
+import ./menus
 import ./outcome { Outcome }
 import ./stage { Stage }
 
@@ -19,6 +20,7 @@ view Page() {
         <p>{game.course.pane.blurb}</p>
       </hgroup>
       <hud.Tally/>
+      <menus.Tools/>
     </header>
     if not game.play.climb.is_over() {
       <aside class="panel">
@@ -30,5 +32,6 @@ view Page() {
       // The wait keeps a player who's still in the rhythm of Space from pressing its button.
       <Outcome/>
     }
+    <menus.Dialogs/>
   </main>
 }

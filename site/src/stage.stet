@@ -14,9 +14,14 @@ const highest_density = 2.0
 
 fn animate(canvas: HTMLCanvasElement) {
   pen = canvas.get_context("2d", alpha: false) else return
-  backdrop = plants.paint(1, 140.0)
+  var painted = game.course.pane, backdrop = plants.paint(game.course.pane)
   var last_frame = await Window.next_frame()
   loop {
+    if painted != game.course.pane {
+      painted = game.course.pane
+      backdrop = plants.paint(painted)
+    }
+
     size = point(F64(max(canvas.client_width, 1)), F64(max(canvas.client_height, 1)))
     sharpen(canvas)
     scene.paint(pen, camera_for(size), backdrop, game.play)

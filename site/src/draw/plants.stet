@@ -3,6 +3,7 @@
 import browser
 import math { pi }
 import random { Rng }
+import ../rules/panes { Pane }
 import ../rules/point { Point, point, polar }
 import ./pen { Pen, blank_sheet, blob, disc, glow, line }
 
@@ -15,8 +16,19 @@ table Layer | blur: Int | lightness: F64 | hue_shift: F64 | plants: Int {
   near      | 2         | 21.0           | -14.0          | 12
 }
 
-pub fn paint(seed: Int, hue: F64) -> HTMLCanvasElement {
-  var rng = random.new(seed)
+table foliage_hue(pane: Pane) -> F64 {
+  :first_light => 140.0
+  :misted => 168.0
+  :sandbars => 96.0
+  :downpour => 192.0
+  :after_dinner => 118.0
+  :long_way_up => 226.0
+  :daily => 152.0
+}
+
+pub fn paint(pane: Pane) -> HTMLCanvasElement {
+  var rng = random.new(Int(pane) + 1)
+  hue = foliage_hue(pane)
   sheet = new_sheet()
   paint_air(sheet, hue)
   for layer in Layer.all {

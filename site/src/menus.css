@@ -1,0 +1,39 @@
+nav { grid-area: tools; display: flex; flex-wrap: wrap; align-items: start; gap: 0.35rem; }
+nav button { border-color: #ffffff26; color: var(--ink); background: var(--card-glass); }
+nav button:hover { background: #1c332b; }
+
+.menu { width: min(30rem, 100% - 1.5rem); color: var(--ink); background: #0c1a16; }
+.menu header { display: flex; align-items: center; justify-content: space-between; margin-bottom: 0.8rem; }
+.menu h2 { font-size: 1.6rem; }
+
+.panes { display: grid; gap: 0.3rem; margin: 0; padding: 0; list-style: none; }
+
+.panes button {
+  display: grid;
+  grid-template: "title stars" "blurb best" / 1fr auto;
+  gap: 0 0.8rem;
+  width: 100%;
+  padding: 0.5rem 0.75rem;
+  border-radius: 0.6rem;
+  text-align: left;
+  white-space: normal;
+  background: #ffffff08;
+}
+
+.panes button:hover { background: #ffffff16; }
+.panes button[aria-current] { box-shadow: inset 3px 0 #a8dd6b; }
+.panes b { grid-area: title; font-weight: 600; }
+.panes small { grid-area: blurb; color: var(--dim); }
+.panes .best { grid-area: best; text-align: right; }
+
+.stars { grid-area: stars; display: flex; gap: 2px; color: #ffffff40; }
+.earned :global(svg) { color: var(--star); fill: var(--star); }
+
+.help { display: grid; gap: 0.6rem; margin: 0 0 1.4rem; padding-left: 1.2rem; color: var(--dim); }
+.help b { font-weight: 600; color: var(--ink); }
+
+/* On a phone, the Panes button is just its icon, and its word is left for screen readers. */
+@media (max-width: 30rem) {
+  nav button { gap: 0; width: 2.5rem; padding: 0; }
+  nav span { font-size: 0; }
+}

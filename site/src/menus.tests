@@ -1,0 +1,73 @@
+import test_tabs { BrowserTab, css, open_blank_tab, role, wait }
+import ./helpers { glass, open_game, step, steps, stride, text_of }
+
+with test_tabs
+
+fn open_with(saved: Str) -> BrowserTab {
+  tab = open_blank_tab()
+  tab.set_frame_rate(4)
+  tab.store(:local, "records", saved)
+  tab.visit("/")
+  tab
+}
+
+test "the list shows each pane's record, and the page opens at the first that has none" {
+  tab = open_with(
+    `{"bests":{"first_light":{"stars":3,"steps":28},"sandbars":{"stars":1,"steps":61},"daily 2027-02-28":{"stars":2,"steps":55}}}`
+  )
+  expect text_of(tab, ".panel h2") == "Just Misted"
+  tab.click("Panes")
+  earned = List.filled_by(7, row => tab.count(css(".panes li:nth-child({row + 1}) .earned")))
+  expect earned == [3, 0, 1, 0, 0, 0, 0]
+  expect tab.texts(css(".best")).filter(text => text != "") == ["28 steps", "61 steps"]
+  expect text_of(tab, ".panes [aria-current] b") == "Just Misted"
+}
+
+test "records that can't be read are like none at all" {
+  tab = open_with(`{"bests":{"first_light":{"stars":9,"steps":-1}}}`)
+  expect text_of(tab, ".panel h2") == "First Light"
+}
+
+test "choosing a pane starts it afresh, and Space goes straight to the gecko" {
+  tab = open_game()
+  stride(tab, 1)
+  tab.click("Panes")
+  tab.click(css(".panes button", showing: "After Dinner"))
+  expect text_of(tab, ".tally dd") == "0 of 60 cm | 0 par 57 | 0 of 3"
+  expect text_of(tab, ".balance span") == "Load 64 | Grip 90"
+  tab.press("space")
+  expect steps(tab) == "1" and tab.count(role(:dialog)) == 0
+}
+
+test "opening the help in mid-step pauses the foot, and Space goes on with it afterward" {
+  tab = open_game()
+  tab.key_down("space")
+  wait(750ms)
+  tab.click("How to play")
+  tab.key_up("space")
+  wait(1s)
+  expect tab.count(role(:dialog)) == 1
+  tab.press("escape")
+  expect text_of(tab, ".gauge p") == "Paused in mid-step. Hold again to go on."
+  expect text_of(tab, ".balance span") == "Load 63 | Grip 90"
+  tab.press("space")
+  expect steps(tab) == "1" and tab.count(role(:dialog)) == 0
+}
+
+test "starting over in mid-step drops the step, and the release plants nothing" {
+  tab = open_game()
+  step(tab, 500ms)
+  tab.key_down("space")
+  wait(500ms)
+  tab.click("Start over")
+  tab.key_up("space")
+  expect steps(tab) == "0" and tab.count(css(".feet .up")) == 0
+  tab.press("space")
+  expect steps(tab) == "1"
+}
+
+test "Space on a button presses the button, and lifts nothing" {
+  tab = open_game()
+  tab.press_in("Panes", "space")
+  expect tab.count(role(:dialog)) == 1 and steps(tab) == "0"
+}
