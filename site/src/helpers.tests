@@ -1,10 +1,13 @@
-import test_tabs { BrowserTab, css, open_blank_tab, wait }
+import test_tabs { BrowserTab, TestColor, css, open_blank_tab, wait }
 import time { Date }
+import ./camera { Camera }
 import ./rules/climb { Climb }
 import ./rules/panes { Pane }
+import ./rules/point { Point }
 import ./rules/scout
 
 pub const glass = css("#glass")
+pub const window_size = Point { x: 1280.0, y: 800.0 }
 
 // At 20 frames a second, a hold that's a multiple of 50 ms is a whole number of frames.
 pub fn open_game() -> BrowserTab {
@@ -47,4 +50,14 @@ pub fn climb_carefully(tab: BrowserTab, take climb: Climb) -> Climb {
 
 pub fn start_of(pane: Pane) -> Climb {
   pane.course(Date.of(2027, 3, 1) else panic("not a date")).start
+}
+
+pub fn choose(tab: BrowserTab, pane: Pane) {
+  tab.click("Panes")
+  tab.click(css(".panes button", showing: pane.title))
+}
+
+pub fn color_on_glass(tab: BrowserTab, shown: Camera, place: Point) -> TestColor {
+  pixel = shown.to_window(place)
+  tab.color_at(glass, pixel.x, pixel.y)
 }

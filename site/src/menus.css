@@ -1,5 +1,5 @@
 nav { grid-area: tools; display: flex; flex-wrap: wrap; align-items: start; gap: 0.35rem; }
-nav button { border-color: #ffffff26; color: var(--ink); background: var(--card-glass); }
+nav button { color: var(--ink); background: var(--card-glass); box-shadow: var(--card-edge); }
 nav button:hover { background: #1c332b; }
 
 .menu { width: min(30rem, 100% - 1.5rem); color: var(--ink); background: #0c1a16; }

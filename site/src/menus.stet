@@ -95,7 +95,8 @@ view Help() {
       " Space, or press the glass, to peel the next foot. It sweeps out along its arc and back."
     </li>
     <li>
-      <b>"Let go"</b> " to plant it. The number beside the foot is the grip that it will get."
+      <b>"Let go"</b>
+      " to plant it. Its number is the grip that it will get, and a red cross means that the next lift would slip."
     </li>
     <li>
       <b>"The other three carry the load,"</b>

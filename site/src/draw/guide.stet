@@ -36,6 +36,7 @@ pub fn aim(pen: Pen, play: Play) {
       forecast = play.climb.grip_at(foot, pad)
       ring(pen, pad, pad_radius, 2.2, "rgb({rgb(strength(forecast))})")
       badge(pen, foot, pad, forecast)
+      if play.climb.next_support(pad) < play.climb.weight { cross(pen, pad) }
     } else {
       pulse = (play.seconds * 0.9).floor_mod(1.0)
       ring(pen, pad, 25.0 + 10.0 * pulse, 2.0, "rgb(255 255 255 / {0.85 * (1.0 - pulse)})")
@@ -58,6 +59,15 @@ fn arc(pen: Pen, climb: Climb) {
   line(pen, beyond, 6.5, "rgb(0 0 0 / 0.45)")
   line(pen, beyond, 3.6, slip_color)
   disc(pen, beyond[0], 4.4, slip_color)
+}
+
+// This marks a place where planting would leave the next lift sure to slip.
+fn cross(pen: Pen, center: Point) {
+  for (width, color) in [(6.5, "rgb(0 0 0 / 0.6)"), (3.6, slip_color)] {
+    for arm in [point(11.0, 11.0), point(11.0, -11.0)] {
+      line(pen, [center - arm, center + arm], width, color)
+    }
+  }
 }
 
 // The badge sits outside the foot and below it, clear of the glass that the foot is heading for.

@@ -17,13 +17,13 @@ table Layer | blur: Int | lightness: F64 | hue_shift: F64 | plants: Int {
 }
 
 table foliage_hue(pane: Pane) -> F64 {
-  :first_light => 140.0
-  :misted => 168.0
-  :sandbars => 96.0
-  :downpour => 192.0
+  :first_light  => 140.0
+  :misted       => 168.0
+  :sandbars     => 96.0
+  :downpour     => 192.0
   :after_dinner => 118.0
-  :long_way_up => 226.0
-  :daily => 152.0
+  :long_way_up  => 226.0
+  :daily        => 152.0
 }
 
 pub fn paint(pane: Pane) -> HTMLCanvasElement {

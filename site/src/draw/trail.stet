@@ -12,6 +12,8 @@ import ./toes
 // color of the grip that it found.
 pub fn paint(pen: Pen, camera: Camera, climb: Climb, overview: F64) {
   for skid in climb.skids {
+    // At the bottom of the pane, a foot may have had nowhere to slide.
+    if skid.from.y - skid.to.y < 10.0 { continue }
     for toe in [-12.0, -4.0, 4.0, 12.0] {
       shift = point(toe, 0.0)
       line(

@@ -82,7 +82,14 @@ pub fn Climb.grip_at(self, foot: Foot, place: Point) -> Int {
 
 // The grip of the three feet that stay down while the fourth takes its turn.
 pub fn Climb.support(self) -> Int {
+  claim result == Foot.all.sum(foot => if foot == @turn() { 0 } else { @grip(foot) })
+
   @grip(:back_left) + @grip(:front_left) + @grip(:back_right) + @grip(:front_right) - @grip(@turn())
+}
+
+// What would be left to carry the next lift, if the lifted foot were planted here.
+pub fn Climb.next_support(self, place: Point) -> Int {
+  @support() + @grip_at(@turn(), place) - @grip(foot_after(@steps() + 1))
 }
 
 pub fn Climb.load(self) -> Int { load(@weight, @reach()) }
@@ -135,6 +142,13 @@ pub fn Climb.plant(edit self) {
   claim if before.stage is not :lifted(_) { identical(self, before) }
   claim if before.stage is :lifted(_) {
     @stage is :standing | :arrived and @steps() == before.steps() + 1 and held_on(before, self)
+  }
+
+  // What the player was shown while aiming is what they get.
+  spec aim = before.arc().at(before.reach())
+  claim if before.stage is :lifted(_) {
+    @grip(before.turn()) == before.grip_at(before.turn(), aim)
+      and @support() == before.next_support(aim)
   }
 
   if @stage is not :lifted(_) { return }
