@@ -3,8 +3,10 @@ import locale
 import storage
 import time { Date }
 import ./play { Play }
+import ./rules/grip { strength }
 import ./rules/panes { Pane }
 import ./rules/score { Best, Records }
+import ./sound
 
 // Only the finger or the key that lifted a foot can plant it.
 pub type Holder = key | pointer(Int)
@@ -32,15 +34,23 @@ pub fn restart() {
 pub fn press(by: Holder) {
   if @holder is not none { return }
   @holder = by
+  slips = @play.climb.slips
   @play.hold()
+  if @play.climb.slips > slips { sound.slip() } else if @play.is_lifted() { sound.peel() }
 }
 
 pub fn let_go(by: Holder) {
   if @holder != by { return }
   @holder = none
-  was_over = @play.climb.is_over()
+  (foot, steps) = (@play.climb.turn(), @play.climb.steps())
   @play.release()
-  if @play.climb.stage == :arrived and not was_over { save_record() }
+  if @play.climb.steps() == steps { return }
+
+  sound.plant(foot, @play.climb.hold(foot).surface, strength(@play.climb.grip(foot)))
+  if @play.climb.stage == :arrived {
+    sound.arrive()
+    save_record()
+  }
 }
 
 fn save_record() {
@@ -58,7 +68,11 @@ pub fn lose(by: Holder) {
   if @holder == by { interrupt() }
 }
 
-pub fn advance(ms: F64) { @play.advance(ms) }
+pub fn advance(ms: F64) {
+  slips = @play.climb.slips
+  @play.advance(ms)
+  if @play.climb.slips > slips { sound.slip() }
+}
 
 // A key that's let go in another window is never reported.
 task pause_when_away {

@@ -6,6 +6,7 @@ import ./legend { Legend }
 import ./rules/climb { slips_to_fall }
 import ./rules/panes { Pane }
 import ./rules/score { Best }
+import ./sound
 
 type Menu = panes | help
 
@@ -27,6 +28,18 @@ pub view Tools() {
     <button on.click={show(:panes)}><Icon name={icons.layout_grid}/><span>"Panes"</span></button>
     <button class="icon" aria-label="Start over" title="Start over" on.click={game.restart()}>
       <Icon name={icons.rotate_ccw}/>
+    </button>
+    <button
+      class="icon"
+      aria-label="Sound"
+      title="Sound"
+      aria-pressed={not sound.is_muted}
+      on.click={
+        sound.toggle()
+        Window.focus("glass")
+      }
+    >
+      <Icon name={if sound.is_muted { icons.volume_x } else { icons.volume_2 }}/>
     </button>
     <button class="icon" aria-label="How to play" title="How to play" on.click={show(:help)}>
       <Icon name={icons.circle_question_mark}/>

@@ -71,3 +71,13 @@ test "Space on a button presses the button, and lifts nothing" {
   tab.press_in("Panes", "space")
   expect tab.count(role(:dialog)) == 1 and steps(tab) == "0"
 }
+
+test "the sound stays off after a reload, and turning it off leaves Space to the gecko" {
+  tab = open_game()
+  expect tab.attribute("Sound", "aria-pressed") == "true"
+  tab.click("Sound")
+  tab.press("space")
+  expect steps(tab) == "1"
+  tab.reload()
+  expect tab.attribute("Sound", "aria-pressed") == "false"
+}
