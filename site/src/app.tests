@@ -1,4 +1,4 @@
-import test_tabs { css, wait }
+import test_tabs { becomes_true, css, wait }
 import ./camera
 import ./helpers {
   climb_carefully, color_on_glass, window_size, open_game, start_of, step, steps, stride, text_of,
@@ -52,7 +52,34 @@ test "careless strides end in a fall, which earns nothing and can be tried again
   wait(3s)
   expect text_of(tab, ".outcome h2") == "Down in the moss"
   expect tab.count(css(".outcome .met")) == 0 and tab.stored(:local, "records") is none
-  expect tab.texts(css(".outcome button")) == ["Climb again"]
+  expect tab.texts(css(".outcome button")) == ["Climb again", "Save picture"]
+  tab.click("Save picture")
+  expect becomes_true(5s, () => tab.downloads().size == 1)
+  png = tab.downloads()[0].body
+  expect png[1..4] == "PNG".bytes and (png.be32(16), png.be32(20)) == (900, 1600)
+
   tab.click("Climb again")
   expect text_of(tab, ".tally dd") == "0 of 35 cm | 0 par 30 | 0 of 3"
+}
+
+test "the page fits a phone, upright or on its side, with its controls clear of each other" {
+  tab = open_game()
+  (width, height) = each((320, 568), (390, 800), (844, 390), (1024, 680))
+  tab.resize(width, height)
+  boxes = tab.bounding_boxes(css("h1, .tally, nav, .gauge"))
+  for index, box in boxes {
+    expect box.x >= 0.0 and box.x + box.width <= F64(width)
+    expect box.y >= 0.0 and box.y + box.height <= F64(height)
+    expect not boxes[..index].any(other => other.overlaps(box))
+  }
+
+  expect not tab.overflows_horizontally(css(".tally"))
+}
+
+test "random presses never break the page" {
+  set_time_limit(180s)
+  tab = open_game()
+  tab.set_frame_rate(4)
+  tab.run_random_steps(40)
+  expect tab.count(css("canvas")) == 1
 }

@@ -1,6 +1,7 @@
 // The card that's shown beside the finished trail.
 import icons { Icon }
 import ./game
+import ./postcard
 import ./rules/score { Goal }
 
 fn wording(goal: Goal, par: Size) -> Text {
@@ -45,6 +46,7 @@ pub view Outcome() {
       <button class.primary={@next is none} autofocus={@next is none} on.click={game.restart()}>
         "Climb again"
       </button>
+      <button on.click={await postcard.download(game.course, game.play)}>"Save picture"</button>
     </footer>
   </section>
 }

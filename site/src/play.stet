@@ -118,6 +118,11 @@ pub fn Play.pads(self) -> List<Point> {
 // How far the camera has pulled back to show the whole trail, from 0 to 1.
 pub fn Play.overview(self) -> F64 { ease((@since_end_ms - pull_back_after_ms) / pull_back_ms) }
 
+// How a climb that's over will look once everything has stopped moving.
+pub fn Play.settled(self) -> Play {
+  Play { ..self, slide: none, since_end_ms: pull_back_after_ms + pull_back_ms }
+}
+
 pub fn Play.peel(self, foot: Foot) -> F64 { @peels[Int(foot)] }
 
 pub fn Play.pose(self) -> Pose {
