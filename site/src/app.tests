@@ -56,7 +56,7 @@ test "careless strides end in a fall, which earns nothing and can be tried again
   tab.click("Save picture")
   expect becomes_true(5s, () => tab.downloads().size == 1)
   png = tab.downloads()[0].body
-  expect png[1..4] == "PNG".bytes and (png.be32(16), png.be32(20)) == (900, 1600)
+  expect png[1..4] == "PNG".bytes and (png.be32(16), png.be32(20)) == (1200, 1600)
 
   tab.click("Climb again")
   expect text_of(tab, ".tally dd") == "0 of 35 cm | 0 par 30 | 0 of 3"

@@ -9,7 +9,7 @@ import ./rules/panes { Course }
 import ./rules/point { point }
 import ./rules/score
 
-const width = 900
+const width = 1200
 const height = 1600
 const caption_height = 130.0
 

@@ -14,9 +14,9 @@ pub fn toggle() { @muted.set(not @is_muted) }
 
 // A round of four steps plays a rising chord.
 table pitch(foot: Foot) -> F64 {
-  :back_left => 261.6
-  :front_left => 329.6
-  :back_right => 392.0
+  :back_left   => 261.6
+  :front_left  => 329.6
+  :back_right  => 392.0
   :front_right => 440.0
 }
 
@@ -66,8 +66,8 @@ fn tone(from: F64, to: F64, seconds: F64, loudness: F64, delay: F64 = 0.0) {
   wave.stop(start + seconds)
 }
 
-// A finger going down doesn't count as permission to play, though its coming up does. If the browser
-// still refuses, the game goes on in silence.
+// A finger going down doesn't count as permission to play, though its coming up does. If the
+// browser still refuses, the game goes on in silence.
 action wake(context: AudioContext) {
   restart if running
 

@@ -38,11 +38,17 @@ pub fn aim(pen: Pen, play: Play) {
       badge(pen, foot, pad, forecast)
       if play.climb.next_support(pad) < play.climb.weight { cross(pen, pad) }
     } else {
-      pulse = (play.seconds * 0.9).floor_mod(1.0)
-      ring(pen, pad, 25.0 + 10.0 * pulse, 2.0, "rgb(255 255 255 / {0.85 * (1.0 - pulse)})")
+      beacon(pen, pad, play.seconds)
       badge(pen, foot, pad, play.climb.grip(foot))
     }
   }
+}
+
+// A ring round the foot that's next, which sends out a ripple.
+fn beacon(pen: Pen, pad: Point, seconds: F64) {
+  ripple = (seconds * 0.9).floor_mod(1.0)
+  ring(pen, pad, 27.0, 1.6, "rgb(255 255 255 / 0.85)")
+  ring(pen, pad, 27.0 + 12.0 * ripple, 1.6, "rgb(255 255 255 / {0.6 * (1.0 - ripple)})")
 }
 
 // The arc is a row of white dots for as far as the other feet can carry it, and then a red line.

@@ -44,10 +44,12 @@ fn paint_gecko(pen: Pen, play: Play) {
   }
 }
 
-// The plants are further away than the glass, so they slide by more slowly.
-fn paint_backdrop(pen: Pen, camera: Camera, backdrop: HTMLCanvasElement, height: F64) {
-  side = max(camera.size.x, camera.size.y * 1.35)
-  climbed = (camera.height / height).clamp(0.0, 1.0)
-  top = (camera.size.y - side) * (1.0 - climbed)
-  pen.draw_image(backdrop, (camera.size.x - side) / 2.0, top, side, side)
+// The plants are further away than the glass, so they slide by more slowly. In a narrow window
+// they're squeezed a little, or the leaves at the sides would all be cut off.
+fn paint_backdrop(pen: Pen, camera: Camera, backdrop: HTMLCanvasElement, pane_height: F64) {
+  height = max(camera.size.x * 1.03, camera.size.y * 1.35)
+  width = (camera.size.x * 1.2).clamp(height * 0.55, height)
+  climbed = (camera.height / pane_height).clamp(0.0, 1.0)
+  top = (camera.size.y - height) * (1.0 - climbed)
+  pen.draw_image(backdrop, (camera.size.x - width) / 2.0, top, width, height)
 }

@@ -81,5 +81,8 @@ fn lid(pen: Pen, camera: Camera, top: F64) {
   oval(pen, point(0.0, top), 64.0, 15.0, 0.0, "#fff1c9")
   pen.fill_style = frame_color
   pen.fill_rect(-reach, top, reach * 2.0, max(camera.top() - top, 0.0))
+  slots = (reach / 14.0).to_int_clamped(0, 300)
+  pen.fill_style = "rgb(255 214 150 / 0.07)"
+  for slot in -slots..=slots { pen.fill_rect(F64(slot) * 14.0 - 3.0, top + 8.0, 6.0, 30.0) }
   line(pen, [point(-reach, top), point(reach, top)], 1.5, "rgb(255 214 150 / 0.3)")
 }
