@@ -23,6 +23,7 @@ table pitch(foot: Foot) -> F64 {
 pub fn peel() { tone(900.0, 1700.0, 0.09, 0.015) }
 
 pub fn plant(foot: Foot, surface: Surface, hold: Strength) {
+  if @audio is some(context) and context.state != :running { wake(context) }
   note = pitch(foot)
   if surface == :wet { return tone(380.0, 1150.0, 0.14, 0.12) }
   match hold {
@@ -51,7 +52,6 @@ fn tone(from: F64, to: F64, seconds: F64, loudness: F64, delay: F64 = 0.0) {
   if @is_muted { return }
   if @audio is none and window.supports("AudioContext") { @audio = AudioContext() }
   context = @audio else return
-  if context.state != :running { wake(context) }
   start = context.current_time + delay
   wave = OscillatorNode(context, frequency: from, type: :triangle)
   wave.frequency.set_value_at_time(from, start)
