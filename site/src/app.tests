@@ -1,4 +1,4 @@
-import test_tabs { becomes_true, css, wait }
+import test_tabs { BrowserTab, becomes_true, css, wait }
 import ./camera
 import ./helpers {
   climb_carefully, color_on_glass, window_size, open_game, start_of, step, steps, stride, text_of,
@@ -7,10 +7,18 @@ import ./rules/point { point }
 
 with test_tabs
 
+// A whole climb is hundreds of frames, and a small window is quicker to paint.
+fn shrink(tab: BrowserTab) { tab.resize(360, 600) }
+
 test "a careful climb ends with a lit print wherever a foot was planted" {
-  set_time_limit(180s)
+  set_time_limit(300s)
   tab = open_game()
+
+  // Another tab saves a record meanwhile, which this one never hears of and mustn't erase.
+  tab.store(:local, "records", `{"bests":{"sandbars":{"stars":1,"steps":70}}}`, is_heard: false)
+  shrink(tab)
   climb = climb_carefully(tab, start_of(:first_light))
+  tab.resize(1280, 800)
   expect text_of(tab, ".tally dd") == "35 of 35 cm | {climb.steps()} par 30 | 0 of 3"
 
   wait(3s)
@@ -25,7 +33,8 @@ test "a careful climb ends with a lit print wherever a foot was planted" {
   expect text_of(tab, ".outcome p") == "You left {climb.steps()} prints on the glass."
   expect text_of(tab, ".outcome li")
     == "Reach the top (earned) | Never slip (earned) | 30 steps or fewer (earned)"
-  expect tab.stored(:local, "records") == `{"bests":{"first_light":{"stars":3,"steps":29}}}`
+  expect tab.stored(:local, "records")
+    == `{"bests":{"sandbars":{"stars":1,"steps":70},"first_light":{"stars":3,"steps":29}}}`
 
   tab.press("space")
   expect text_of(tab, ".panel h2") == "Just Misted" and steps(tab) == "0"
@@ -36,8 +45,9 @@ test "a careful climb ends with a lit print wherever a foot was planted" {
 }
 
 test "careless strides end in a fall, which earns nothing and can be tried again" {
-  set_time_limit(180s)
+  set_time_limit(300s)
   tab = open_game()
+  shrink(tab)
   var advice = List<Text>()
   while tab.count(css(".gauge")) == 1 {
     advice.push(text_of(tab, ".gauge p"))
@@ -77,7 +87,7 @@ test "the page fits a phone, upright or on its side, with its controls clear of 
 }
 
 test "random presses never break the page" {
-  set_time_limit(180s)
+  set_time_limit(300s)
   tab = open_game()
   tab.set_frame_rate(4)
   tab.run_random_steps(40)

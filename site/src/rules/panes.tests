@@ -1,4 +1,6 @@
 import ./feet { Foot }
+import ./glass { half_width }
+import ./grip { Reach }
 
 const new_year = Date.of(2027, 1, 1) else panic("not a date")
 const fixed_panes = Pane.all.filter(pane => pane != :daily)
@@ -41,4 +43,24 @@ test "there's a daily pane for each day of a month, now and centuries on" {
   for days in [0, 200_000] {
     for day in days..days + 31 { expect 35 < Pane.daily.course(days_later(day)).par < 120 }
   }
+}
+
+test "a slip never gains height or forces the next, and dust stays on the pane" (
+  pane: Pane,
+  first: Reach,
+  more: List<Reach>,
+) {
+  reaches = [first] + more
+  var climb = pane.recipe(first).begin()
+  for step in 0..60 {
+    (height, slips) = (climb.body().y, climb.slips)
+    climb.lift()
+    for _ in 0..reaches[step % reaches.size] { climb.sweep() }
+    climb.plant()
+    if climb.slips > slips and not climb.is_over() {
+      expect climb.body().y <= height and climb.safe_reach() is not none
+    }
+  }
+
+  expect climb.dust.on_glass.all(speck => speck.x.abs() < half_width)
 }
