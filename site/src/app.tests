@@ -3,12 +3,19 @@ import ./camera
 import ./helpers {
   climb_carefully, color_on_glass, window_size, open_game, start_of, step, steps, stride, text_of,
 }
+import ./rules/climb { Climb, Print }
 import ./rules/point { point }
 
 with test_tabs
 
 // A whole climb is hundreds of frames, and a small window is quicker to paint.
 fn shrink(tab: BrowserTab) { tab.resize(360, 600) }
+
+// Whether the print's middle is clear of the other prints, and of the gecko.
+fn is_alone(print: Print, climb: Climb) -> Bool {
+  place = print.hold.place
+  place.y < 550.0 and climb.prints.count(other => other.hold.place.distance_to(place) < 24.0) == 1
+}
 
 test "a careful climb ends with a lit print wherever a foot was planted" {
   set_time_limit(300s)
@@ -28,6 +35,12 @@ test "a careful climb ends with a lit print wherever a foot was planted" {
     expect color.r + color.g > 300
   }
 
+  // A print that found a weak grip is amber or red, and one that found a good grip is green.
+  alone = climb.prints.filter(print => is_alone(print, climb))
+  were_weak = alone.map(print => print.hold.surface.grip - 2 * print.specks <= 24)
+  colors = alone.map(print => color_on_glass(tab, shown, print.hold.place))
+  expect colors.map(color => color.r > color.g) == were_weak
+  expect were_weak.has(true) and were_weak.has(false)
   expect color_on_glass(tab, shown, point(200.0, -100.0)).g < 80
 
   expect text_of(tab, ".outcome p") == "You left {climb.steps()} prints on the glass."

@@ -34,6 +34,7 @@ test "the load rises with the reach, and falls back with it" {
 }
 
 test "each foot's figure comes from its glass and its dust, and the gauge adds up three" {
+  set_time_limit(120s)
   tab = open_game()
   stride(tab, 6)
   expect tab.texts(css(".feet li")) == [

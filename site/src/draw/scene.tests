@@ -1,11 +1,15 @@
 import test_tabs { TestColor, wait }
 import ../camera
-import ../helpers { choose, color_on_glass, open_game, start_of, step, window_size }
-import ../rules/point { point }
+import ../helpers {
+  choose, color_on_glass, open_game, start_of, step, stride, full_stride, window_size,
+}
+import ../rules/point { point, polar }
+import ../rules/climb { Climb }
 
 with test_tabs
 
 fn is_red(color: TestColor) -> Bool { color.r > 220 and color.g < 120 }
+fn is_amber(color: TestColor) -> Bool { color.r > 200 and color.r > color.g + 40 }
 fn is_pale(color: TestColor) -> Bool { color.r > 190 and color.g > 190 }
 
 const at_start = camera.following(window_size, 0.0)
@@ -86,4 +90,33 @@ test "a cross warns of a place that would make the next lift slip, and it's righ
   expect tab.is_visible("The other three can’t take the weight. This lift will slip.")
   tab.key_down("space")
   expect tab.is_visible("Slipped! The load was more than the grip.")
+}
+
+test "a foot over dust shows the grip that it would get, and then wears the specks" {
+  set_time_limit(120s)
+  var climb = start_of(:first_light)
+  for _ in 0..5 { stride_in(edit climb) }
+  pad = climb.arc().at(99)
+  tab = open_game()
+  stride(tab, 5)
+  tab.key_down("space")
+  wait(full_stride)
+
+  // The foot left a grip of 30, which is green, and would get 18, which is amber.
+  aiming = camera.following(window_size, climb.body().y)
+  across_badge = List.filled_by(17, x => pad + point(F64(x) - 41.0, -24.0))
+  expect across_badge.any(place => is_amber(color_on_glass(tab, aiming, place)))
+
+  tab.key_up("space")
+  wait(2s)
+  stride_in(edit climb)
+  planted = camera.following(window_size, climb.body().y)
+  first_toe = color_on_glass(tab, planted, pad + polar(0.59, 16.9))
+  expect first_toe.r < 170 and first_toe.g < 110 and first_toe.r > first_toe.b + 80
+}
+
+fn stride_in(edit climb: Climb) {
+  climb.lift()
+  for _ in 0..101 { climb.sweep() }
+  climb.plant()
 }
