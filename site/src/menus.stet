@@ -1,6 +1,7 @@
 // The header's buttons, and the dialogs that they open.
 import icons { Icon }
 import widgets/dialog
+import widgets/tooltips
 import ./game
 import ./legend { Legend }
 import ./rules/climb { slips_to_fall }
@@ -26,13 +27,13 @@ fn close() {
 pub view Tools() {
   <nav aria-label="Game">
     <button on.click={show(:panes)}><Icon name={icons.layout_grid}/><span>"Panes"</span></button>
-    <button class="icon" aria-label="Start over" title="Start over" on.click={game.restart()}>
+    <button class="icon" aria-label="Start over" data-tip="Start over" on.click={game.restart()}>
       <Icon name={icons.rotate_ccw}/>
     </button>
     <button
       class="icon"
       aria-label="Sound"
-      title="Sound"
+      data-tip="Sound"
       aria-pressed={not sound.is_muted}
       on.click={
         sound.toggle()
@@ -41,10 +42,11 @@ pub view Tools() {
     >
       <Icon name={if sound.is_muted { icons.volume_x } else { icons.volume_2 }}/>
     </button>
-    <button class="icon" aria-label="How to play" title="How to play" on.click={show(:help)}>
+    <button class="icon" aria-label="How to play" data-tip="How to play" on.click={show(:help)}>
       <Icon name={icons.circle_question_mark}/>
     </button>
   </nav>
+  <tooltips.Tooltips/>
 }
 
 pub view Dialogs() {

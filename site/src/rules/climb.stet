@@ -19,7 +19,7 @@ pub type Stage = standing | lifted(Swing) | arrived | fallen
 
 pub data Hold { place: Point, surface: Surface }
 pub data Print { foot: Foot, hold: Hold, specks: Specks }
-pub data Skid { foot: Foot, from: Point, to: Point }
+pub data Skid { from: Point, to: Point }
 
 pub type Climb {
   pub readonly glass: Glass,
@@ -208,7 +208,7 @@ fn Climb.slip(edit self) {
   body = @end_of_slide()
   for foot in Foot.all {
     place = body + resting_place(foot)
-    @skids.push(Skid { foot, from: @hold(foot).place, to: place })
+    @skids.push(Skid { from: @hold(foot).place, to: place })
     if @stage == :standing { @grab(foot, place) }
   }
 
