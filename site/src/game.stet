@@ -77,7 +77,14 @@ pub fn advance(ms: F64) {
 // A key that's let go in another window is never reported.
 task pause_when_away {
   loop {
-    await Window.wait_for(["blur", "visibilitychange"])
+    await wait_until_away()
     interrupt()
   }
+}
+
+// A phone can hide a tab without taking its focus, which no test can do, so the claim stands in.
+fn wait_until_away() {
+  claim before Window.wait_for(events) { events.has("blur") and events.has("visibilitychange") }
+
+  await Window.wait_for(["blur", "visibilitychange"])
 }

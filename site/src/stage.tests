@@ -1,5 +1,5 @@
-import test_tabs { wait }
-import ./helpers { glass, open_game, step, steps }
+import test_tabs { BrowserTab, wait }
+import ./helpers { glass, open_game, step, steps, text_of }
 
 with test_tabs
 
@@ -57,6 +57,48 @@ test "leaving the tab with Space held doesn't leave the key stuck" {
   tab.show()
   tab.key_up("space")
   expect steps(tab) == "0"
+  tab.click(glass)
+  expect steps(tab) == "1"
+}
+
+type Interruption = lost_focus | hidden_tab | canceled_touch
+
+fn interrupt_with(tab: BrowserTab, interruption: Interruption) {
+  match interruption {
+    // The glass is the page's first control, so this takes the focus out of a window that stays
+    // visible.
+    :lost_focus => tab.press("shift+tab")
+    :hidden_tab => {
+      tab.hide()
+      tab.show()
+    }
+    :canceled_touch => tab.cancel_touch()
+  }
+}
+
+test "after each interruption the foot waits where it was, and then goes on from there" {
+  set_time_limit(120s)
+  interruption = each(Interruption.all)
+  tab = open_game()
+  tab.resize(360, 600)
+
+  // Each round adds 21 notches. The second shows that the page is still listening.
+  for load in ["Load 54", "Load 60"] {
+    tab.focus(glass)
+    if interruption == :canceled_touch {
+      tab.finger_down(glass, 180.0, 300.0)
+    } else {
+      tab.key_down("space")
+    }
+
+    wait(400ms)
+    interrupt_with(tab, interruption)
+    wait(300ms)
+    if interruption != :canceled_touch { tab.key_up("space") }
+    expect text_of(tab, ".gauge p") == "Paused in mid-step. Hold again to go on."
+    expect text_of(tab, ".balance span:first-child") == load and steps(tab) == "0"
+  }
+
   tab.click(glass)
   expect steps(tab) == "1"
 }
