@@ -29,3 +29,19 @@ test "shed dust lies in the print, where the next foot finds all of it" {
   expect dust.after_planting(:back_left, point(100.0, 0.0)) == 10
   expect dust.after_planting(:back_left, origin) == 0
 }
+
+test "wherever a foot sheds, each speck lands under its pad and clear of the others" (
+  x: i16,
+  y: i16,
+  count: Specks,
+) {
+  pad = point(F64(x) / 7.0, F64(y) / 7.0)
+  var dust = Dust(heap(10))
+  dust.pick_up(:front_left, origin)
+  dust.shed(:front_left, pad, count)
+  expect dust.on_glass.size == count
+  for index, speck in dust.on_glass {
+    expect speck.distance_to(pad) < 17.0
+    expect dust.on_glass[..index].all(other => other.distance_to(speck) > 3.0)
+  }
+}
