@@ -1,6 +1,6 @@
 // One climb up one pane. Only `lift`, `sweep` and `plant` change it, and none of them knows the
 // time.
-import ./dust { Dust }
+import ./dust { Dust, away_from, left_by }
 import ./feet { Foot, foot_after }
 import ./glass { Glass }
 import ./grip { Reach, Specks, Surface, Weight, full_reach, grip, load, safe_reach, toe_capacity }
@@ -38,7 +38,10 @@ pub type Climb {
   claim 0 <= @slips <= slips_to_fall and (@stage == :fallen) == (@slips == slips_to_fall)
 
 pub fn Climb.new(take glass: Glass, take specks: List<Point>, weight: Weight) -> Climb {
-  claim result.dust.total == specks.size
+  claim result.dust.total == specks.size and identical(result.dust.on_glass, specks)
+  claim identical(result.glass, glass) and result.weight == weight
+  claim result.stage == :standing and result.steps() == 0 and result.slips == 0
+  claim every foot: Foot { result.stands_on(foot, resting_place(foot)) }
 
   var holds = [Hold { place: Point {}, surface: :plain }; 4]
   for foot in Foot.all { holds[Int(foot)] = hold_at(glass, resting_place(foot)) }
@@ -99,17 +102,17 @@ pub fn Climb.safe_reach(self) -> Reach? { safe_reach(@weight, @support()) }
 pub fn Climb.lift(edit self) {
   spec before = old self
   spec foot = before.turn()
-  claim @dust.total == before.dust.total
+  spec worn = min(before.hold(foot).surface.wear, before.dust.on_toes(foot))
+  claim is_same_pane(before, self)
   claim if before.stage != :standing { identical(self, before) }
   claim if before.stage == :standing {
     if before.weight > before.support() {
       slipped(before, self)
     } else {
-      @stage == :lifted(0)
-        and @steps() == before.steps()
+      identical(self, Climb { ..before, stage: :lifted(0), dust: @dust })
         and held_on(before, self)
-        and @dust.on_toes(foot)
-          == max(before.dust.on_toes(foot) - before.hold(foot).surface.wear, 0)
+        and @dust.on_toes(foot) == before.dust.on_toes(foot) - worn
+        and identical(@dust.on_glass, before.dust.on_glass + left_by(before.hold(foot).place, worn))
     }
   }
 
@@ -122,7 +125,7 @@ pub fn Climb.lift(edit self) {
 // Moves the lifted foot one notch along its arc.
 pub fn Climb.sweep(edit self) {
   spec before = old self
-  claim @dust.total == before.dust.total
+  claim is_same_pane(before, self)
   claim if before.stage is not :lifted(_) { identical(self, before) }
   claim if before.stage is :lifted(swing) {
     if load(before.weight, reach_of(swing_after(swing))) > before.support() {
@@ -138,7 +141,7 @@ pub fn Climb.sweep(edit self) {
 // Puts the lifted foot down where it is, and passes the turn on.
 pub fn Climb.plant(edit self) {
   spec before = old self
-  claim @dust.total == before.dust.total
+  claim is_same_pane(before, self)
   claim if before.stage is not :lifted(_) { identical(self, before) }
   claim if before.stage is :lifted(_) {
     @stage is :standing | :arrived and @steps() == before.steps() + 1 and held_on(before, self)
@@ -151,12 +154,39 @@ pub fn Climb.plant(edit self) {
       and @support() == before.next_support(aim)
   }
 
+  // The foot and its print are where it was let go, and it takes only the specks that were there.
+  claim if before.stage is :lifted(_) {
+    @stands_on(before.turn(), aim)
+      and has_one_more_print(before, self)
+      and identical(@skids, before.skids)
+      and @dust.on_toes(before.turn()) == before.dust.after_planting(before.turn(), aim)
+      and identical(away_from(aim, @dust.on_glass), away_from(aim, before.dust.on_glass))
+  }
+
   if @stage is not :lifted(_) { return }
   place = @arc().at(@reach())
   @stage = :standing
   @grab(@turn(), place)
   @leave_print()
   if @body().y >= @glass.height { @stage = :arrived }
+}
+
+spec fn is_same_pane(before: Climb, after: Climb) -> Bool {
+  identical(after.glass, before.glass)
+    and after.weight == before.weight
+    and after.dust.total == before.dust.total
+}
+
+// The foot is at this place, on the surface that the glass has there.
+spec fn Climb.stands_on(self, foot: Foot, place: Point) -> Bool {
+  identical(@hold(foot), Hold { place, surface: @glass.surface_at(place) })
+}
+
+// The earlier prints are as they were, and the new one shows the foot whose turn it was.
+spec fn has_one_more_print(before: Climb, after: Climb) -> Bool {
+  foot = before.turn()
+  print = Print { foot, hold: after.hold(foot), specks: after.dust.on_toes(foot) }
+  identical(after.prints, before.prints + [print])
 }
 
 // There was no slip, and the three feet whose turn it wasn't are just as they were.
