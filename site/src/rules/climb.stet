@@ -1,8 +1,8 @@
 // One climb up one pane. Only `lift`, `sweep` and `plant` change it, and none of them knows the
 // time.
-import ./dust { Dust, away_from, left_by }
+import ./dust { Dust, away_from, count_under, is_no_dustier, left_by }
 import ./feet { Foot, foot_after }
-import ./glass { Glass }
+import ./glass { Glass, Height }
 import ./grip { Reach, Specks, Surface, Weight, full_reach, grip, load, safe_reach, toe_capacity }
 import ./point { Point, point }
 import ./stance { Arc, arc_from, body_between, resting_place }
@@ -36,15 +36,16 @@ pub type Climb {
   // The gecko never hangs on three feet that are too weak for it.
   claim if @stage is :lifted(swing) { load(@weight, reach_of(swing)) <= @support() }
   claim 0 <= @slips <= slips_to_fall and (@stage == :fallen) == (@slips == slips_to_fall)
+  // The gecko has arrived exactly when its body has got to the top.
+  claim (@stage == :arrived) == (@body().y >= @glass.height)
 
 pub fn Climb.new(take glass: Glass, take specks: List<Point>, weight: Weight) -> Climb {
   claim result.dust.total == specks.size and identical(result.dust.on_glass, specks)
   claim identical(result.glass, glass) and result.weight == weight
   claim result.stage == :standing and result.steps() == 0 and result.slips == 0
-  claim every foot: Foot { result.stands_on(foot, resting_place(foot)) }
+  claim every foot: Foot { result.stands_on(foot, Point {} + resting_place(foot)) }
 
-  var holds = [Hold { place: Point {}, surface: :plain }; 4]
-  for foot in Foot.all { holds[Int(foot)] = hold_at(glass, resting_place(foot)) }
+  holds = holds_around(glass, Point {})
   Climb {
     glass,
     weight,
@@ -59,6 +60,25 @@ pub fn Climb.new(take glass: Glass, take specks: List<Point>, weight: Weight) ->
 
 fn hold_at(glass: Glass, place: Point) -> Hold { Hold { place, surface: glass.surface_at(place) } }
 
+// Where the feet hold on when they're all at rest.
+fn holds_around(glass: Glass, body: Point) -> [Hold; 4] {
+  claim every foot: Foot {
+    identical(result[Int(foot)], hold_at(glass, body + resting_place(foot)))
+  }
+
+  claim if 0.0 <= body.y <= 1e6 { (body_on(result).y - body.y).abs() <= 1e-6 }
+
+  var holds = [Hold { place: Point {}, surface: :plain }; 4]
+  for foot in Foot.all {
+    holds[Int(foot)] = hold_at(glass, body + resting_place(foot))
+  }
+
+  proof stance.body_is_level_with(body, holds.map(hold => hold.place))
+  holds
+}
+
+fn body_on(holds: [Hold; 4]) -> Point { body_between(holds.map(hold => hold.place)) }
+
 pub fn reach_of(swing: Swing) -> Reach { min(swing, 2 * full_reach - swing) }
 
 pub fn Climb.steps(self) -> Size { @prints.size }
@@ -69,7 +89,7 @@ pub fn Climb.turn(self) -> Foot { foot_after(@steps()) }
 
 // A lifted foot's hold is the one that it has just left.
 pub fn Climb.hold(self, foot: Foot) -> Hold { @holds[Int(foot)] }
-pub fn Climb.body(self) -> Point { body_between(@holds.map(hold => hold.place)) }
+pub fn Climb.body(self) -> Point { body_on(@holds) }
 pub fn Climb.arc(self) -> Arc { arc_from(@hold(@turn()).place, @turn(), @body()) }
 
 pub fn Climb.reach(self) -> Reach {
@@ -107,7 +127,7 @@ pub fn Climb.lift(edit self) {
   claim if before.stage != :standing { identical(self, before) }
   claim if before.stage == :standing {
     if before.weight > before.support() {
-      slipped(before, self)
+      slipped(before, self) and is_scrubbed(before, self, worn)
     } else {
       identical(self, Climb { ..before, stage: :lifted(0), dust: @dust })
         and held_on(before, self)
@@ -119,6 +139,9 @@ pub fn Climb.lift(edit self) {
   if @stage != :standing { return }
   hold = @hold(@turn())
   @dust.shed(@turn(), hold.place, hold.surface.wear)
+
+  // This keeps the search short.
+  prove identical(scrubbed(self, 0), scrubbed(before, worn))
   @swing_to(0)
 }
 
@@ -129,7 +152,7 @@ pub fn Climb.sweep(edit self) {
   claim if before.stage is not :lifted(_) { identical(self, before) }
   claim if before.stage is :lifted(swing) {
     if load(before.weight, reach_of(swing_after(swing))) > before.support() {
-      slipped(before, self)
+      slipped(before, self) and is_scrubbed(before, self, 0)
     } else {
       identical(self, Climb { ..before, stage: :lifted(swing_after(swing)) })
     }
@@ -164,11 +187,11 @@ pub fn Climb.plant(edit self) {
   }
 
   if @stage is not :lifted(_) { return }
-  place = @arc().at(@reach())
-  @stage = :standing
-  @grab(@turn(), place)
+  (foot, place) = (@turn(), @arc().at(@reach()))
+  @dust.pick_up(foot, place)
+  @holds[Int(foot)] = hold_at(@glass, place)
+  @stage = if body_on(@holds).y >= @glass.height { :arrived } else { :standing }
   @leave_print()
-  if @body().y >= @glass.height { @stage = :arrived }
 }
 
 spec fn is_same_pane(before: Climb, after: Climb) -> Bool {
@@ -198,11 +221,57 @@ spec fn held_on(before: Climb, after: Climb) -> Bool {
   }
 }
 
-// There was a slip. Unless it was the last, it used up the foot's turn and left all four down.
+// There was a slip. Unless it was the last, it used up the foot's turn and left all four down, 5 cm
+// or more below where they were.
 spec fn slipped(before: Climb, after: Climb) -> Bool {
   after.slips == before.slips + 1
-    and (after.stage == :fallen
-      or (after.stage == :standing and after.steps() == before.steps() + 1))
+    and if after.stage == :fallen {
+      identical(after.prints, before.prints)
+    } else {
+      after.stage == :standing
+        and has_one_more_print(before, after)
+        and has_caught_hold(after)
+        and (after.is_at_bottom() or after.body().y <= before.body().y - 100.0)
+    }
+}
+
+// One slip doesn't force the next, unless there was no more glass to slide down.
+spec fn has_caught_hold(climb: Climb) -> Bool {
+  (climb.is_at_bottom() or climb.support() >= climb.weight)
+    and every foot: Foot { climb.stands_on(foot, climb.hold(foot).place) }
+}
+
+// The body's height is 0 there, give or take some rounding.
+spec fn Climb.is_at_bottom(self) -> Bool { @body().y.abs() < 0.001 }
+
+// All the toes were scrubbed onto the glass. What a foot carries now, it found where it caught
+// hold.
+spec fn is_scrubbed(before: Climb, after: Climb, worn: Int) -> Bool {
+  specks = scrubbed(before, worn)
+  if after.stage == :fallen {
+    identical(after.dust.on_glass, specks)
+  } else {
+    is_no_dustier(after.dust.on_glass, specks) and every foot: Foot {
+      (pad, carried) = (after.hold(foot).place, after.dust.on_toes(foot))
+      carried <= count_under(pad, specks)
+        and (carried == toe_capacity or count_under(pad, after.dust.on_glass) == 0)
+    }
+  }
+}
+
+// The glass's specks once each foot has left all of its own where it was holding on. If the slip
+// came with a lift, the lifted foot had already left `worn` of them.
+spec fn scrubbed(climb: Climb, worn: Int) -> [Point] {
+  climb.dust.on_glass
+    + left_by(climb.hold(climb.turn()).place, worn)
+    + climb.left_in_slip(:back_left, worn)
+    + climb.left_in_slip(:front_left, worn)
+    + climb.left_in_slip(:back_right, worn)
+    + climb.left_in_slip(:front_right, worn)
+}
+
+spec fn Climb.left_in_slip(self, foot: Foot, worn: Int) -> [Point] {
+  left_by(@hold(foot).place, @dust.on_toes(foot) - if foot == @turn() { worn } else { 0 })
 }
 
 fn swing_after(swing: Swing) -> Swing { (swing + 1) % (2 * full_reach) }
@@ -213,15 +282,10 @@ fn Climb.swing_to(edit self, swing: Swing) {
   if load(@weight, reach_of(swing)) > @support() { @slip() } else { @stage = :lifted(swing) }
 }
 
-fn Climb.grab(edit self, foot: Foot, place: Point) {
-  proved require @stage == :standing
-
-  @holds[Int(foot)] = hold_at(@glass, place)
-  @dust.pick_up(foot, place)
-}
-
 fn Climb.leave_print(edit self) {
-  proved require @stage == :standing
+  proved require @stage is not :lifted(_)
+  claim identical(self, Climb { ..old self, prints: @prints })
+    and has_one_more_print(old self, self)
 
   foot = @turn()
   @prints.push(Print { foot, hold: @hold(foot), specks: @dust.on_toes(foot) })
@@ -230,26 +294,106 @@ fn Climb.leave_print(edit self) {
 // The slide scrubs all four feet clean, and they catch hold again further down.
 fn Climb.slip(edit self) {
   proved require not @is_over()
+  claim is_same_pane(old self, self) and slipped(old self, self) and is_scrubbed(old self, self, 0)
 
   @slips += 1
   @stage = if @slips == slips_to_fall { :fallen } else { :standing }
-  for foot in Foot.all { @dust.shed(foot, @hold(foot).place, toe_capacity) }
+  @scrub()
 
   body = @end_of_slide()
-  for foot in Foot.all {
-    place = body + resting_place(foot)
-    @skids.push(Skid { from: @hold(foot).place, to: place })
-    if @stage == :standing { @grab(foot, place) }
+  @skids += Foot.all.map(foot => Skid { from: @hold(foot).place, to: body + resting_place(foot) })
+  if @stage == :fallen { return }
+  spec clean = self
+  @catch_hold(body)
+  prove every foot: Foot {
+    @grip(foot) >= clean.grip_at(foot, body + resting_place(foot))
   }
 
-  if @stage == :standing { @leave_print() }
+  prove every foot: Foot { @stands_on(foot, @hold(foot).place) }
+  prove body.y == 0.0 or every lifted: Foot {
+    Foot.all.sum(foot => if foot == lifted { 0 } else { @grip(foot) }) >= @weight
+  }
+
+  spec caught = self
+  @leave_print()
+  prove identical(@body(), caught.body())
+  prove body.y == 0.0 or @support() >= @weight
+  prove has_caught_hold(self)
+}
+
+fn Climb.scrub(edit self) {
+  proved require @stage is not :lifted(_)
+  claim identical(self, Climb { ..old self, dust: @dust }) and @dust.total == old @dust.total
+  claim identical(@dust.on_glass, scrubbed(old self, 0))
+  claim every foot: Foot { @dust.on_toes(foot) == 0 }
+
+  for foot in Foot.all { @dust.shed(foot, @hold(foot).place, toe_capacity) }
+}
+
+// Each foot does at least as well as its forecast, since the others can only take specks away.
+fn Climb.catch_hold(edit self, body: Point) {
+  spec before = old self
+  proved require @stage == :standing
+  proved require body.y == 0.0 or 0.0 < body.y <= @body().y - 109.0
+  claim identical(self, Climb { ..before, dust: @dust, holds: @holds })
+  claim @dust.total == before.dust.total and is_no_dustier(@dust.on_glass, before.dust.on_glass)
+  claim every foot: Foot {
+    @stands_on(foot, body + resting_place(foot))
+      and has_picked_up(before.dust, @dust, foot, body + resting_place(foot))
+  }
+
+  claim if body.y == 0.0 { @is_at_bottom() } else { @body().y <= before.body().y - 100.0 }
+
+  for index, foot in Foot.all {
+    invariant identical(self, Climb { ..before, dust: @dust })
+    invariant @dust.total == before.dust.total
+      and is_no_dustier(@dust.on_glass, before.dust.on_glass)
+    invariant every other: Foot {
+      if Int(other) < index {
+        has_picked_up(before.dust, @dust, other, body + resting_place(other))
+      } else {
+        @dust.on_toes(other) == before.dust.on_toes(other)
+      }
+    }
+
+    @dust.pick_up(foot, body + resting_place(foot))
+  }
+
+  holds = holds_around(@glass, body)
+  proof slide_goes_down(@body().y, body.y, body_on(holds).y, @glass.height)
+  @holds = holds
+}
+
+// Rounding can't undo a slide, or take the gecko to the top.
+proof fn slide_goes_down(from: F64, to: F64, landed: F64, top: Height) {
+  require not (from >= top) and (to == 0.0 or 0.0 < to <= from - 109.0)
+  require if 0.0 <= to <= 1e6 { (landed - to).abs() <= 1e-6 }
+  claim not (landed >= top)
+  claim if to == 0.0 { landed.abs() < 0.001 } else { landed <= from - 100.0 }
+}
+
+spec fn has_picked_up(before: Dust, after: Dust, foot: Foot, pad: Point) -> Bool {
+  after.on_toes(foot) <= before.after_planting(foot, pad)
+    and (after.on_toes(foot) == toe_capacity or count_under(pad, after.on_glass) == 0)
 }
 
 // The gecko slides until any three of its feet could carry a lift, so that one slip doesn't force
 // the next.
 fn Climb.end_of_slide(self) -> Point {
+  proved require @stage != :arrived
+  claim result.y == 0.0 or 0.0 < result.y <= @body().y - 109.0
+  claim result.y == 0.0 or every lifted: Foot {
+    Foot.all.sum(foot => if foot == lifted {
+      0
+    } else {
+      @grip_at(foot, result + resting_place(foot))
+    }) >= @weight
+  }
+
   var body = @body() - point(0.0, shortest_slide)
   while body.y > 0.0 {
+    invariant not (body.y > 0.0) or body.y <= @body().y - 109.0
+
     grips = Foot.all.map(foot => @grip_at(foot, body + resting_place(foot)))
     if grips.sum() - (grips.max() else 0) >= load(@weight, full_reach / 4) { return body }
     body.y -= slide_notch

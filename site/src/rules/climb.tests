@@ -78,6 +78,21 @@ test "a slip slides the gecko past bad glass, to where it can lift a foot again"
   expect climb.turn() == :front_right and climb.skids.size == 4
 }
 
+test "a slip scrubs all the toes, and leaves their specks where each foot was" {
+  // Each foot comes down on a heap of ten, which can still carry a reach of 65.
+  var clear = bare(weight: 10)
+  for _ in 0..4 { step(edit clear, 65) }
+  pads = Foot.all.map(foot => clear.hold(foot).place)
+  var climb = Climb(Glass { height: 1000.0 }, pads.flat_map(pad => List.filled(10, pad)), 10)
+  for _ in 0..4 { step(edit climb, 65) }
+  expect Foot.all.map(foot => climb.dust.on_toes(foot)) == [10, 10, 10, 10]
+
+  step(edit climb, 100)
+  expect climb.slips == 1 and Foot.all.map(foot => climb.dust.on_toes(foot)) == [0, 0, 0, 0]
+  expect pads.map(pad => climb.dust.on_glass.count(speck => speck.distance_to(pad) < 17.0))
+    == [10, 10, 10, 10]
+}
+
 test "the third slip is a fall, and nothing moves after it" {
   var climb = bare(weight: 90)
   for _ in 0..2 { step(edit climb, 100) }

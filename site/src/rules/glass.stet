@@ -12,8 +12,11 @@ pub fn whole_cm(height: F64) -> Int { (height / units_per_cm).floor().to_int_cla
 
 pub data Spot { center: Point, radius: F64 }
 
+// A pane's top is above where the gecko starts, and not so high that rounding could hide a slide.
+pub type Height = F64 where 1.0 <= it <= 1e6
+
 // The climb is over when the gecko's body gets to `height`.
-pub data Glass { height: F64, droplets: List<Spot> = [], clean_patches: List<Spot> = [] }
+pub data Glass { height: Height, droplets: List<Spot> = [], clean_patches: List<Spot> = [] }
 
 // Water spreads under a pad that so much as touches it, but a clean patch only helps a foot whose
 // middle is on it.

@@ -3,7 +3,7 @@
 import math { tau }
 import random { Rng }
 import ./climb { Climb }
-import ./glass { Glass, Spot, half_width }
+import ./glass { Glass, Height, Spot, half_width }
 import ./grip { Weight }
 import ./point { Point, point, polar }
 
@@ -14,7 +14,7 @@ pub const lowest_mark = 120.0
 // droplets.
 pub data Recipe {
   seed: Int,
-  height: F64,
+  height: Height,
   weight: Weight,
   patches: Size = 0,
   drifts: Size = 0,

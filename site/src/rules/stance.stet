@@ -48,3 +48,10 @@ pub fn Arc.at(self, reach: Reach) -> Point {
   along = F64(reach) / F64(full_reach)
   @start.toward(@bow, along).toward(@bow.toward(@tip, along), along)
 }
+
+// With its feet in their resting places, the body is where they were measured from.
+pub proof fn body_is_level_with(body: Point, places: [Point]) {
+  require places.size == 4
+  require every foot: Foot { identical(places[Int(foot)], body + resting_place(foot)) }
+  claim if 0.0 <= body.y <= 1e6 { (body_between(places).y - body.y).abs() <= 1e-6 }
+}
