@@ -35,7 +35,8 @@ pub type Climb {
   claim every step, print in @prints { print.foot == foot_after(step) }
   // The gecko never hangs on three feet that are too weak for it.
   claim if @stage is :lifted(swing) { load(@weight, reach_of(swing)) <= @support() }
-  claim 0 <= @slips <= slips_to_fall and (@stage == :fallen) == (@slips == slips_to_fall)
+  // The third slip is a fall.
+  claim 0 <= @slips <= 3 and (@stage == :fallen) == (@slips == 3)
   // The gecko has arrived exactly when its body has got to the top.
   claim (@stage == :arrived) == (@body().y >= @glass.height)
 
@@ -93,10 +94,16 @@ pub fn Climb.body(self) -> Point { body_on(@holds) }
 pub fn Climb.arc(self) -> Arc { arc_from(@hold(@turn()).place, @turn(), @body()) }
 
 pub fn Climb.reach(self) -> Reach {
+  claim result == if @stage is :lifted(swing) { 100 - (100 - swing).abs() } else { 0 }
+
   if @stage is :lifted(swing) { reach_of(swing) } else { 0 }
 }
 
-pub fn Climb.grip(self, foot: Foot) -> Int { grip(@hold(foot).surface, @dust.on_toes(foot)) }
+pub fn Climb.grip(self, foot: Foot) -> Int {
+  claim result == grip(@holds[Int(foot)].surface, @dust.on_toes(foot))
+
+  grip(@hold(foot).surface, @dust.on_toes(foot))
+}
 
 // The grip that a foot would have if it were planted here.
 pub fn Climb.grip_at(self, foot: Foot, place: Point) -> Int {
@@ -115,8 +122,25 @@ pub fn Climb.next_support(self, place: Point) -> Int {
   @support() + @grip_at(@turn(), place) - @grip(foot_after(@steps() + 1))
 }
 
-pub fn Climb.load(self) -> Int { load(@weight, @reach()) }
-pub fn Climb.safe_reach(self) -> Reach? { safe_reach(@weight, @support()) }
+// The gauge's load, which is the one that the three planted feet were found to carry.
+pub fn Climb.load(self) -> Int {
+  claim if @stage is :lifted(swing) {
+    result == load(@weight, reach_of(swing)) and result <= @support()
+  } else {
+    result == @weight
+  }
+
+  load(@weight, @reach())
+}
+
+// Where the arc turns red. `lift` and `sweep` claim that this is just where they slip.
+pub fn Climb.safe_reach(self) -> Reach? {
+  claim every reach: Reach {
+    (load(@weight, reach) <= @support()) == (result is some(limit) and reach <= limit)
+  }
+
+  safe_reach(@weight, @support())
+}
 
 // Peels the next foot off the glass, which wears some of its dust away.
 pub fn Climb.lift(edit self) {
@@ -133,6 +157,15 @@ pub fn Climb.lift(edit self) {
         and held_on(before, self)
         and @dust.on_toes(foot) == before.dust.on_toes(foot) - worn
         and identical(@dust.on_glass, before.dust.on_glass + left_by(before.hold(foot).place, worn))
+    }
+  }
+
+  // A lift slips only if its whole arc was red, and peeling doesn't move the red.
+  claim if before.stage == :standing {
+    if before.safe_reach() is some(limit) {
+      @slips == before.slips and @safe_reach() == some(limit)
+    } else {
+      @slips > before.slips
     }
   }
 
@@ -155,6 +188,16 @@ pub fn Climb.sweep(edit self) {
       slipped(before, self) and is_scrubbed(before, self, 0)
     } else {
       identical(self, Climb { ..before, stage: :lifted(swing_after(swing)) })
+    }
+  }
+
+  // A foot moves one notch at a time, and slips only as it goes out onto the red.
+  claim if before.stage is :lifted(swing) {
+    if swing < full_reach and before.safe_reach() == some(before.reach()) {
+      @slips > before.slips
+    } else {
+      @slips == before.slips
+        and @reach() == before.reach() + if swing < full_reach { 1 } else { -1 }
     }
   }
 

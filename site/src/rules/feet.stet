@@ -25,6 +25,7 @@ pub proof fn feet_take_turns(steps: u32) {
   }
 
   claim foot_after(first + 4) == foot_after(first)
+  claim [0, 1, 2, 3].map(foot_after) == [Foot.back_left, :front_left, :back_right, :front_right]
 }
 
 expect [0, 1, 2, 3, 4].map(steps => foot_after(steps).label)

@@ -56,6 +56,16 @@ pub fn safe_reach(weight: Weight, support: Int) -> Reach? {
   ((support - weight + 1) * full_reach - 1) / full_reach_load
 }
 
+// These are the README's figures, written out again so that a change to one has to be meant.
+pub proof fn figures_are_as_promised(specks: Specks, weight: Weight, reach: Reach) {
+  claim grip(:clean, specks) == 40 - 2 * specks
+  claim grip(:plain, specks) == 30 - 2 * specks
+  claim grip(:wet, specks) == if specks < 5 { 10 - 2 * specks } else { 0 }
+  claim toe_capacity == 10
+  claim Surface.clean.wear == 5 and Surface.plain.wear == 3 and Surface.wet.wear >= specks
+  claim load(weight, reach) == weight + 3 * reach / 10
+}
+
 // The player is never punished for care: less dust never grips worse, and a shorter reach never
 // pulls harder.
 pub proof fn care_never_hurts(surface: Surface, weight: Weight) {
