@@ -5,7 +5,7 @@ import time { Date }
 import ./play { Play }
 import ./rules/grip { strength }
 import ./rules/panes { Pane }
-import ./rules/score { Best, Records }
+import ./rules/score { Records }
 import ./sound
 
 // Only the finger or the key that lifted a foot can plant it.
@@ -54,9 +54,8 @@ pub fn let_go(by: Holder) {
 }
 
 fn save_record() {
-  name = score.record_key(@course.pane, @course.day)
-  climbed = Best { stars: score.stars(@play.climb, @course.par), steps: @play.climb.steps() }
-  @saved.change(it => it.add(name, climbed))
+  (finished, climb) = (@course, @play.climb)
+  @saved.change(it => it.add_climb(finished, climb))
 }
 
 pub fn interrupt() {

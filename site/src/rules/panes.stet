@@ -37,6 +37,8 @@ pub data Course { pane: Pane, day: Date, start: Climb, par: Size }
 // About four daily panes in five can be climbed without a slip by the scout, and the first of those
 // is the one that's offered.
 pub fn Pane.course(self, day: Date) -> Course {
+  claim result.pane == self and result.day == day
+
   for attempt in 0..100 {
     start = @recipe(Int(day.day_number()) * 1000 + attempt).begin()
     if scout.steps_to_top(start) is some(steps) {

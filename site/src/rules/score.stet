@@ -2,7 +2,7 @@
 import json { Json }
 import time { Date }
 import ./climb { Climb }
-import ./panes { Pane }
+import ./panes { Course, Pane }
 
 pub type Stars = Int where 0 <= it <= 3
 
@@ -20,6 +20,7 @@ pub fn Goal.is_met(self, climb: Climb, par: Size) -> Bool {
 pub fn stars(climb: Climb, par: Size) -> Stars {
   claim (result == 0) == (climb.stage != :arrived)
   claim (result == 3) == (climb.stage == :arrived and climb.slips == 0 and climb.steps() <= par)
+  claim (result == 1) == (climb.stage == :arrived and climb.slips > 0 and climb.steps() > par)
 
   Goal.all.count(goal => goal.is_met(climb, par))
 }
@@ -32,11 +33,45 @@ pub data Records { bests: Map<Text, Best> = Map() }
 pub Records is Json
 
 // Each day's pane has a record of its own.
-pub fn record_key(pane: Pane, day: Date) -> Text {
+fn record_key(pane: Pane, day: Date) -> Text {
   if pane == :daily { "daily {day}" } else { pane.name }
 }
 
-pub fn Records.add(edit self, key: Str, climbed: Best) {
+// A climb counts for the pane and the day that it began on, however late it ends.
+pub fn Records.add_climb(edit self, course: Course, climb: Climb) {
+  spec before = old self
+  spec climbed = Best { stars: stars(climb, course.par), steps: climb.steps() }
+  claim if climb.stage == :arrived {
+    @best(course.pane, course.day) is some(best)
+      and is_best_of(best, before.best(course.pane, course.day), climbed)
+  } else {
+    identical(self, before)
+  }
+
+  claim every pane: Pane {
+    every day: Date {
+      is_same_pane = pane == course.pane and (pane != :daily or day == course.day)
+      is_same_pane or @best(pane, day) == before.best(pane, day)
+    }
+  }
+
+  if climb.stage != :arrived { return }
+  @add(record_key(course.pane, course.day), Best {
+    stars: stars(climb, course.par),
+    steps: climb.steps(),
+  })
+}
+
+// Each figure is the better of the two, so it's one that some climb really got.
+spec fn is_best_of(best: Best, earlier: Best?, climbed: Best) -> Bool {
+  record = earlier else return best == climbed
+  best.stars == (if climbed.stars > record.stars { climbed.stars } else { record.stars })
+    and best.steps == (if climbed.steps < record.steps { climbed.steps } else { record.steps })
+}
+
+fn Records.add(edit self, key: Str, climbed: Best) {
+  claim @bests.get(key) is some(best) and is_best_of(best, (old @bests).get(key), climbed)
+  claim every name: Text { name == key or @bests.get(name) == (old @bests).get(name) }
   claim @bests.get(key) is some(best)
     and best.stars >= climbed.stars
     and best.steps <= climbed.steps

@@ -38,3 +38,17 @@ test "only the daily pane's record is left behind with its day" {
   expect Pane.all.filter(pane => records.best(pane, tuesday) is none) == [:daily]
   expect records.first_unclimbed(monday) == :daily
 }
+
+test "a climb is saved with its own stars and steps, under the day of its pane" {
+  (clean, shaky, fallen) = (climb_after(0), climb_after(1), climb_after(3))
+  course = Course { pane: :daily, day: monday, start: clean, par: clean.steps() }
+  var records = Records {}
+  records.add_climb(course, fallen)
+  expect records.bests.size == 0
+  records.add_climb(course, shaky)
+  expect records.bests.keys() == ["daily 2027-03-01"]
+  expect records.best(:daily, monday) == Best { stars: 1, steps: shaky.steps() }
+  records.add_climb(course, clean)
+  records.add_climb(course, shaky)
+  expect records.best(:daily, monday) == Best { stars: 3, steps: clean.steps() }
+}
