@@ -34,15 +34,22 @@ pub fn stride(tab: BrowserTab, count: Int) {
   for _ in 0..count { step(tab, full_stride) }
 }
 
+// Takes a step in the page and on a copy of its climb, and waits out any slide.
+pub fn step_both(tab: BrowserTab, edit climb: Climb, held_ms: Int) {
+  slips = climb.slips
+  step(tab, Duration.from_ms(held_ms))
+  climb.lift()
+
+  // The first notch comes after 150 ms, and then there's one every 12.
+  for _ in 0..max((held_ms - 138) / 12, 0) { climb.sweep() }
+  climb.plant()
+  if climb.slips > slips { wait(700ms) }
+}
+
 // Plays as the scout would, in the page and on a copy of its climb, and returns that copy.
-pub fn climb_carefully(tab: BrowserTab, take climb: Climb) -> Climb {
+pub fn climb_carefully(tab: BrowserTab, take climb: Climb, frame_ms: Int = 50) -> Climb {
   while not climb.is_over() {
-    // The first notch comes after 150 ms, and then there's one every 12.
-    held_ms = (138 + 12 * scout.best_reach(climb)) / 50 * 50
-    step(tab, Duration.from_ms(held_ms))
-    climb.lift()
-    for _ in 0..max((held_ms - 138) / 12, 0) { climb.sweep() }
-    climb.plant()
+    step_both(tab, edit climb, (138 + 12 * scout.best_reach(climb)) / frame_ms * frame_ms)
   }
 
   climb

@@ -1,0 +1,92 @@
+import test_tabs { BrowserTab, css, open_blank_tab, wait }
+import ./helpers { climb_carefully, step_both, text_of }
+
+with test_tabs
+
+// A test's clock starts at 09:00 UTC on 1 March 2027. In these two zones, that's 22:00 on
+// 28 February and 23:00 on 1 March.
+const behind_utc = "Pacific/Pago_Pago"
+const ahead_of_utc = "Pacific/Kiritimati"
+
+// A small window and few frames make a long climb quicker to paint.
+fn open_in(zone: Str) -> BrowserTab {
+  tab = open_blank_tab()
+  tab.set_time_zone(zone)
+  tab.set_frame_rate(10)
+  tab.resize(320, 400)
+  tab.visit("/")
+  wait(200ms)
+  tab
+}
+
+// A hidden tab has no frames, so the hours cost nothing.
+fn go_away_past_midnight(tab: BrowserTab) {
+  tab.hide()
+  wait(2h)
+  tab.show()
+  wait(200ms)
+}
+
+fn listed_daily_record(tab: BrowserTab) -> Text {
+  tab.click("Panes")
+  record = text_of(tab, ".panes li:last-child .best")
+  tab.press("escape")
+  record
+}
+
+test "the list shows the record of the player's own day, which ends at their own midnight" {
+  set_time_limit(120s)
+  (zone, evening, morning) = each((behind_utc, 51, 52), (ahead_of_utc, 52, 53))
+  tab = open_in(zone)
+  tab.store(
+    :local,
+    "records",
+    `{"bests":{"daily 2027-02-28":{"stars":1,"steps":51},"daily 2027-03-01":{"stars":1,"steps":52},"daily 2027-03-02":{"stars":1,"steps":53}}}`,
+  )
+  expect listed_daily_record(tab) == "{evening} steps"
+  go_away_past_midnight(tab)
+  expect listed_daily_record(tab) == "{morning} steps"
+}
+
+test "after midnight, starting over keeps the pane, and choosing it again gets the new day's" {
+  set_time_limit(120s)
+
+  // The pane of 28 February has a par of 54, and that of 1 March has 58.
+  tab = open_in(behind_utc)
+  helpers.choose(tab, :daily)
+  expect text_of(tab, ".tally div:nth-child(2) dd") == "0 par 54"
+  go_away_past_midnight(tab)
+  tab.click("Start over")
+  expect text_of(tab, ".tally div:nth-child(2) dd") == "0 par 54"
+  helpers.choose(tab, :daily)
+  expect text_of(tab, ".tally div:nth-child(2) dd") == "0 par 58"
+}
+
+test "once every fixed pane is climbed, the page opens at the pane of the player's own day" {
+  set_time_limit(120s)
+  tab = open_in(behind_utc)
+  bests = Pane.all[..6].map(pane => "\"{pane.name}\":" + `{"stars":1,"steps":99}`)
+  tab.store(:local, "records", `{"bests":{` + bests.join(",") + "}}")
+  tab.reload()
+  expect text_of(tab, ".panel h2") == "Today’s Pane"
+  expect text_of(tab, ".tally div:nth-child(2) dd") == "0 par 54"
+}
+
+test "a shaky daily climb that crosses midnight is saved as it went, under the day of its pane" {
+  set_time_limit(300s)
+  tab = open_in(behind_utc)
+  helpers.choose(tab, :daily)
+  wait(200ms)
+  var climb = Pane.daily.course(Date.of(2027, 2, 28) else panic("not a date")).start
+  while climb.slips == 0 { step_both(tab, edit climb, 1300) }
+  go_away_past_midnight(tab)
+  climb = climb_carefully(tab, climb, frame_ms: 100)
+  wait(3s)
+
+  expect climb.steps() == 65
+  expect text_of(tab, ".tally dd") == "60 of 60 cm | 65 par 54 | {climb.slips} of 3"
+  expect text_of(tab, ".outcome li")
+    == "Reach the top (earned) | Never slip (missed) | 54 steps or fewer (missed)"
+  expect tab.stored(:local, "records") == `{"bests":{"daily 2027-02-28":{"stars":1,"steps":65}}}`
+  expect listed_daily_record(tab) == ""
+}
