@@ -33,6 +33,9 @@ pub type Play {
   peels: [F64; 4] = [0.0; 4],
   slide: Slide? = none,
 }
+  // Only a foot that's in the air is held, and none is in the air during a slide.
+  claim if @is_held { @climb.stage is :lifted(_) }
+  claim if @slide is not none { @climb.stage is not :lifted(_) }
 
 pub fn Play.new(take climb: Climb) -> Play { Play { climb } }
 
@@ -42,25 +45,46 @@ pub fn Play.is_paused(self) -> Bool { @is_lifted() and not @is_held }
 
 // Lifts the next foot, or goes on with a sweep that was paused.
 pub fn Play.hold(edit self) {
+  spec before = old self
+  spec can_lift = before.climb.stage == :standing and not before.is_sliding()
+  claim if can_lift {
+    @is_held or @climb.slips == before.climb.slips + 1
+  } else {
+    identical(@climb, before.climb)
+  }
+
+  claim not @is_paused()
+
   if @is_held or @is_sliding() or @climb.is_over() { return }
-  @is_held = true
   @has_just_slipped = false
   @until_notch_ms = peel_ms
   (pads, slips) = (@pads(), @climb.slips)
   @climb.lift()
-  if @climb.slips > slips { @begin_slide(pads) }
+  if @climb.slips > slips { @begin_slide(pads) } else { @is_held = true }
 }
 
 pub fn Play.release(edit self) {
+  claim if old @is_held {
+    @climb.steps() == (old @climb).steps() + 1 and @climb.slips == old @climb.slips
+  } else {
+    identical(self, old self)
+  }
+
   if @is_held { @climb.plant() }
   @is_held = false
 }
 
 // The foot waits in the air, since planting it somewhere that the player didn't choose could cost
 // them the climb.
-pub fn Play.pause(edit self) { @is_held = false }
+pub fn Play.pause(edit self) {
+  claim identical(@climb, old @climb) and not @is_held
+
+  @is_held = false
+}
 
 pub fn Play.advance(edit self, ms: F64) {
+  claim only_sweeps(old self, self)
+
   @seconds += ms / 1000.0
   if @climb.is_over() { @since_end_ms += ms }
   if edit @slide is some(slide) {
@@ -82,17 +106,37 @@ pub fn Play.advance(edit self, ms: F64) {
 // The climb hears of every notch, so a slow frame can't carry a foot past a load that it can't
 // bear.
 fn Play.sweep_for(edit self, ms: F64) {
+  claim only_sweeps(old self, self)
+
   @until_notch_ms -= ms
   while @is_held and @until_notch_ms <= 0.0 {
+    invariant only_sweeps(old self, self)
+
     @until_notch_ms += notch_ms
     (pads, slips) = (@pads(), @climb.slips)
     @climb.sweep()
-    if @climb.slips > slips { @begin_slide(pads) }
+    if @climb.slips > slips {
+      @is_held = false
+      @begin_slide(pads)
+    }
+  }
+}
+
+// Time does nothing to a climb unless a foot is held. Then it moves that foot and never plants it,
+// and one hold costs one slip at most.
+spec fn only_sweeps(before: Play, after: Play) -> Bool {
+  if not before.is_held {
+    identical(after.climb, before.climb) and not after.is_held
+  } else if after.is_held {
+    after.climb.steps() == before.climb.steps() and after.climb.slips == before.climb.slips
+  } else {
+    after.climb.slips == before.climb.slips + 1 and after.is_sliding()
   }
 }
 
 fn Play.begin_slide(edit self, take from: List<Point>) {
-  @is_held = false
+  proved require not @is_lifted()
+
   @has_just_slipped = true
   @slide = Slide { from }
 }
