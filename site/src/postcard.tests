@@ -1,4 +1,6 @@
 import time { Date }
+import ./rules/climb { Climb }
+import ./rules/glass { Glass }
 import ./rules/panes { Pane }
 
 test "the caption names a fixed pane, and dates a daily one" {
@@ -6,4 +8,17 @@ test "the caption names a fixed pane, and dates a daily one" {
   (fixed, daily) = (Pane.misted.course(day), Pane.daily.course(day))
   expect caption(fixed, Play(fixed.start)) == "Just Misted  ·  0 steps  ·  ☆☆☆"
   expect caption(daily, Play(daily.start)) == "2027-03-01  ·  0 steps  ·  ☆☆☆"
+}
+
+test "the caption has the steps and the stars of a finished climb" {
+  day = Date.of(2027, 3, 1) else panic("not a date")
+  var climb = Climb(Glass { height: 30.0 }, [], 50)
+  while not climb.is_over() {
+    climb.lift()
+    for _ in 0..100 { climb.sweep() }
+    climb.plant()
+  }
+
+  course = Course { ..Pane.misted.course(day), par: 1 }
+  expect caption(course, Play(climb)) == "Just Misted  ·  2 steps  ·  ★★☆"
 }

@@ -1,4 +1,4 @@
-import test_tabs { BrowserTab, wait }
+import test_tabs { BrowserTab, role, wait }
 import ./helpers { glass, open_game, step, steps, text_of }
 
 with test_tabs
@@ -31,6 +31,20 @@ test "a second finger or a key can't plant the foot that the first finger holds"
   expect steps(tab) == "0"
   tab.finger_up()
   expect steps(tab) == "1"
+}
+
+test "a foot is planted even if the mouse or the focus has strayed to a button by then" {
+  tab = open_game()
+  tab.point_at(glass, 640.0, 300.0)
+  tab.pointer_down()
+  tab.hover("Panes")
+  tab.pointer_up()
+  expect steps(tab) == "1"
+
+  tab.key_down("space")
+  tab.focus("Panes")
+  tab.key_up("space")
+  expect steps(tab) == "2" and tab.count(role(:dialog)) == 0
 }
 
 test "a right click takes no step" {

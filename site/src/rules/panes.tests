@@ -1,6 +1,7 @@
 import ./feet { Foot }
 import ./glass { half_width }
 import ./grip { Reach }
+import ./point { Point, point }
 
 const new_year = Date.of(2027, 1, 1) else panic("not a date")
 const fixed_panes = Pane.all.filter(pane => pane != :daily)
@@ -45,7 +46,7 @@ test "there's a daily pane for each day of a month, now and centuries on" {
   }
 }
 
-test "a slip never gains height or forces the next, and dust stays on the pane" (
+test "a slip goes straight down and never forces the next, and dust stays on the pane" (
   pane: Pane,
   first: Reach,
   more: List<Reach>,
@@ -53,14 +54,64 @@ test "a slip never gains height or forces the next, and dust stays on the pane" 
   reaches = [first] + more
   var climb = pane.recipe(first).begin()
   for step in 0..60 {
-    (height, slips) = (climb.body().y, climb.slips)
+    (across, height, slips) = (climb.body().x, climb.body().y, climb.slips)
     climb.lift()
     for _ in 0..reaches[step % reaches.size] { climb.sweep() }
     climb.plant()
     if climb.slips > slips and not climb.is_over() {
       expect climb.body().y <= height and climb.safe_reach() is not none
+      expect climb.body().x.is_near(across, 1e-9)
     }
   }
 
   expect climb.dust.on_glass.all(speck => speck.x.abs() < half_width)
+}
+
+// The scout only chooses the reaches here. Whether they get to the top is up to the climb.
+test "every pane on offer can be climbed without a slip, and its par is an eighth more steps" {
+  set_time_limit(120s)
+  fixed = fixed_panes.map(pane => pane.course(new_year))
+  for course in fixed + List.filled_by(31, day => Pane.daily.course(days_later(day))) {
+    var climb = copy course.start
+    while not climb.is_over() and climb.steps() < course.par {
+      reach = scout.best_reach(climb)
+      climb.lift()
+      for _ in 0..reach { climb.sweep() }
+      climb.plant()
+    }
+
+    expect climb.stage == :arrived and climb.slips == 0
+    expect course.par == climb.steps() * 9 / 8
+  }
+}
+
+test "a day's pane is the same for everyone, whichever version of the page they have" {
+  expect List.filled_by(7, day => Pane.daily.course(days_later(day)).par)
+    == [73, 56, 55, 68, 50, 56, 67]
+}
+
+test "the gecko weighs 48 to 64, by the pane" {
+  expect Pane.all.map(pane => pane.course(new_year).start.weight) == [48, 48, 50, 50, 64, 54, 50]
+}
+
+test "all over a crowded pane, a foot finds the surface and the specks that are under it" {
+  climb = Pane.long_way_up.course(new_year).start
+  var grips = Set<Int>()
+  for x in -240..=240 by 12 {
+    for y in 100..=1700 by 12 {
+      pad = point(F64(x), F64(y))
+      is_wet = climb.glass.droplets.any(drop => is_within(drop.center, pad, drop.radius + 17.0))
+      is_clean = climb.glass.clean_patches.any(patch => is_within(patch.center, pad, patch.radius))
+      specks = min(climb.dust.on_glass.count(speck => is_within(speck, pad, 17.0)), 10)
+      grip = max((if is_wet { 10 } else if is_clean { 40 } else { 30 }) - 2 * specks, 0)
+      expect climb.grip_at(:back_left, pad) == grip
+      grips.add(grip)
+    }
+  }
+
+  expect [0, 10, 20, 30, 40].all(grip => grips.has(grip))
+}
+
+fn is_within(a: Point, b: Point, distance: F64) -> Bool {
+  (a.x - b.x).pow(2.0) + (a.y - b.y).pow(2.0) < distance.pow(2.0)
 }

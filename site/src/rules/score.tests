@@ -22,6 +22,12 @@ test "there's a star each for the top, for no slips, and for par" {
   expect stars(fallen, 100) == 0
 }
 
+test "a climb with two stars is told which one it missed" {
+  (clean, shaky) = (climb_after(0), climb_after(1))
+  expect Goal.all.filter(goal => not goal.is_met(clean, clean.steps() - 1)) == [:par]
+  expect Goal.all.filter(goal => not goal.is_met(shaky, shaky.steps())) == [:no_slips]
+}
+
 test "a record keeps the most stars and the fewest steps" {
   var records = Records {}
   records.add("misted", Best { stars: 2, steps: 50 })
