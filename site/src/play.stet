@@ -110,8 +110,6 @@ fn Play.sweep_for(edit self, ms: F64) {
 
   @until_notch_ms -= ms
   while @is_held and @until_notch_ms <= 0.0 {
-    invariant only_sweeps(old self, self)
-
     @until_notch_ms += notch_ms
     (pads, slips) = (@pads(), @climb.slips)
     @climb.sweep()

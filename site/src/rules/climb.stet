@@ -237,6 +237,125 @@ pub fn Climb.plant(edit self) {
   @leave_print()
 }
 
+fn swing_after(swing: Swing) -> Swing { (swing + 1) % (2 * full_reach) }
+
+fn Climb.swing_to(edit self, swing: Swing) {
+  proved require not @is_over()
+
+  if load(@weight, reach_of(swing)) > @support() { @slip() } else { @stage = :lifted(swing) }
+}
+
+fn Climb.leave_print(edit self) {
+  proved require @stage is not :lifted(_)
+  claim identical(self, Climb { ..old self, prints: @prints })
+    and has_one_more_print(old self, self)
+
+  foot = @turn()
+  @prints.push(Print { foot, hold: @hold(foot), specks: @dust.on_toes(foot) })
+}
+
+// The slide scrubs all four feet clean, and they catch hold again further down.
+fn Climb.slip(edit self) {
+  proved require not @is_over()
+  claim is_same_pane(old self, self) and slipped(old self, self) and is_scrubbed(old self, self, 0)
+
+  @slips += 1
+  @stage = if @slips == slips_to_fall { :fallen } else { :standing }
+  @scrub()
+
+  body = @end_of_slide()
+  @skids += Foot.all.map(foot => Skid { from: @hold(foot).place, to: body + resting_place(foot) })
+  if @stage == :fallen { return }
+  spec clean = self
+  @catch_hold(body)
+
+  // The slide ended where any three forecasts would carry a lift, and each foot got its forecast.
+  prove every foot: Foot {
+    @grip(foot) >= clean.grip_at(foot, body + resting_place(foot))
+  }
+
+  prove every foot: Foot { @stands_on(foot, @hold(foot).place) }
+  prove body.y == 0.0 or every lifted: Foot {
+    Foot.all.sum(foot => if foot == lifted { 0 } else { @grip(foot) }) >= @weight
+  }
+
+  spec caught = self
+  @leave_print()
+  prove identical(@body(), caught.body())
+  prove body.y == 0.0 or @support() >= @weight
+  prove has_caught_hold(self)
+}
+
+fn Climb.scrub(edit self) {
+  proved require @stage is not :lifted(_)
+  claim identical(self, Climb { ..old self, dust: @dust }) and @dust.total == old @dust.total
+  claim identical(@dust.on_glass, scrubbed(old self, 0))
+  claim every foot: Foot { @dust.on_toes(foot) == 0 }
+
+  for foot in Foot.all { @dust.shed(foot, @hold(foot).place, toe_capacity) }
+}
+
+// Each foot does at least as well as its forecast, since the others can only take specks away. The
+// 109 is the shortest slide, less some room for rounding.
+fn Climb.catch_hold(edit self, body: Point) {
+  spec before = old self
+  proved require @stage == :standing
+  proved require body.y == 0.0 or 0.0 < body.y <= @body().y - 109.0
+  claim identical(self, Climb { ..before, dust: @dust, holds: @holds })
+  claim @dust.total == before.dust.total and is_no_dustier(@dust.on_glass, before.dust.on_glass)
+  claim every foot: Foot {
+    @stands_on(foot, body + resting_place(foot))
+      and has_picked_up(before.dust, @dust, foot, body + resting_place(foot))
+  }
+
+  claim if body.y == 0.0 { @is_at_bottom() } else { @body().y <= before.body().y - 100.0 }
+
+  for index, foot in Foot.all {
+    invariant @dust.total == before.dust.total
+      and is_no_dustier(@dust.on_glass, before.dust.on_glass)
+    invariant every other: Foot {
+      if Int(other) < index {
+        has_picked_up(before.dust, @dust, other, body + resting_place(other))
+      } else {
+        @dust.on_toes(other) == before.dust.on_toes(other)
+      }
+    }
+
+    @dust.pick_up(foot, body + resting_place(foot))
+  }
+
+  holds = holds_around(@glass, body)
+  proof slide_goes_down(@body().y, body.y, body_on(holds).y, @glass.height)
+  @holds = holds
+}
+
+// The gecko slides until any three of its feet could carry a lift, so that one slip doesn't force
+// the next.
+fn Climb.end_of_slide(self) -> Point {
+  proved require @stage != :arrived
+  claim result.y == 0.0 or 0.0 < result.y <= @body().y - 109.0
+  claim result.y == 0.0 or every lifted: Foot {
+    Foot.all.sum(foot => if foot == lifted {
+      0
+    } else {
+      @grip_at(foot, result + resting_place(foot))
+    }) >= @weight
+  }
+
+  var body = @body() - point(0.0, shortest_slide)
+  while body.y > 0.0 {
+    invariant not (body.y > 0.0) or body.y <= @body().y - 109.0
+
+    grips = Foot.all.map(foot => @grip_at(foot, body + resting_place(foot)))
+    if grips.sum() - (grips.max() else 0) >= load(@weight, full_reach / 4) { return body }
+    body.y -= slide_notch
+  }
+
+  point(body.x, 0.0)
+}
+
+// The rest is only for the claims, and is never built.
+
 spec fn is_same_pane(before: Climb, after: Climb) -> Bool {
   identical(after.glass, before.glass)
     and after.weight == before.weight
@@ -317,94 +436,10 @@ spec fn Climb.left_in_slip(self, foot: Foot, worn: Int) -> [Point] {
   left_by(@hold(foot).place, @dust.on_toes(foot) - if foot == @turn() { worn } else { 0 })
 }
 
-fn swing_after(swing: Swing) -> Swing { (swing + 1) % (2 * full_reach) }
-
-fn Climb.swing_to(edit self, swing: Swing) {
-  proved require not @is_over()
-
-  if load(@weight, reach_of(swing)) > @support() { @slip() } else { @stage = :lifted(swing) }
-}
-
-fn Climb.leave_print(edit self) {
-  proved require @stage is not :lifted(_)
-  claim identical(self, Climb { ..old self, prints: @prints })
-    and has_one_more_print(old self, self)
-
-  foot = @turn()
-  @prints.push(Print { foot, hold: @hold(foot), specks: @dust.on_toes(foot) })
-}
-
-// The slide scrubs all four feet clean, and they catch hold again further down.
-fn Climb.slip(edit self) {
-  proved require not @is_over()
-  claim is_same_pane(old self, self) and slipped(old self, self) and is_scrubbed(old self, self, 0)
-
-  @slips += 1
-  @stage = if @slips == slips_to_fall { :fallen } else { :standing }
-  @scrub()
-
-  body = @end_of_slide()
-  @skids += Foot.all.map(foot => Skid { from: @hold(foot).place, to: body + resting_place(foot) })
-  if @stage == :fallen { return }
-  spec clean = self
-  @catch_hold(body)
-  prove every foot: Foot {
-    @grip(foot) >= clean.grip_at(foot, body + resting_place(foot))
-  }
-
-  prove every foot: Foot { @stands_on(foot, @hold(foot).place) }
-  prove body.y == 0.0 or every lifted: Foot {
-    Foot.all.sum(foot => if foot == lifted { 0 } else { @grip(foot) }) >= @weight
-  }
-
-  spec caught = self
-  @leave_print()
-  prove identical(@body(), caught.body())
-  prove body.y == 0.0 or @support() >= @weight
-  prove has_caught_hold(self)
-}
-
-fn Climb.scrub(edit self) {
-  proved require @stage is not :lifted(_)
-  claim identical(self, Climb { ..old self, dust: @dust }) and @dust.total == old @dust.total
-  claim identical(@dust.on_glass, scrubbed(old self, 0))
-  claim every foot: Foot { @dust.on_toes(foot) == 0 }
-
-  for foot in Foot.all { @dust.shed(foot, @hold(foot).place, toe_capacity) }
-}
-
-// Each foot does at least as well as its forecast, since the others can only take specks away.
-fn Climb.catch_hold(edit self, body: Point) {
-  spec before = old self
-  proved require @stage == :standing
-  proved require body.y == 0.0 or 0.0 < body.y <= @body().y - 109.0
-  claim identical(self, Climb { ..before, dust: @dust, holds: @holds })
-  claim @dust.total == before.dust.total and is_no_dustier(@dust.on_glass, before.dust.on_glass)
-  claim every foot: Foot {
-    @stands_on(foot, body + resting_place(foot))
-      and has_picked_up(before.dust, @dust, foot, body + resting_place(foot))
-  }
-
-  claim if body.y == 0.0 { @is_at_bottom() } else { @body().y <= before.body().y - 100.0 }
-
-  for index, foot in Foot.all {
-    invariant identical(self, Climb { ..before, dust: @dust })
-    invariant @dust.total == before.dust.total
-      and is_no_dustier(@dust.on_glass, before.dust.on_glass)
-    invariant every other: Foot {
-      if Int(other) < index {
-        has_picked_up(before.dust, @dust, other, body + resting_place(other))
-      } else {
-        @dust.on_toes(other) == before.dust.on_toes(other)
-      }
-    }
-
-    @dust.pick_up(foot, body + resting_place(foot))
-  }
-
-  holds = holds_around(@glass, body)
-  proof slide_goes_down(@body().y, body.y, body_on(holds).y, @glass.height)
-  @holds = holds
+// The foot has no more than was forecast for it, and left a speck only if its toes were full.
+spec fn has_picked_up(before: Dust, after: Dust, foot: Foot, pad: Point) -> Bool {
+  after.on_toes(foot) <= before.after_planting(foot, pad)
+    and (after.on_toes(foot) == toe_capacity or count_under(pad, after.on_glass) == 0)
 }
 
 // Rounding can't undo a slide, or take the gecko to the top.
@@ -413,34 +448,4 @@ proof fn slide_goes_down(from: F64, to: F64, landed: F64, top: Height) {
   require if 0.0 <= to <= 1e6 { (landed - to).abs() <= 1e-6 }
   claim not (landed >= top)
   claim if to == 0.0 { landed.abs() < 0.001 } else { landed <= from - 100.0 }
-}
-
-spec fn has_picked_up(before: Dust, after: Dust, foot: Foot, pad: Point) -> Bool {
-  after.on_toes(foot) <= before.after_planting(foot, pad)
-    and (after.on_toes(foot) == toe_capacity or count_under(pad, after.on_glass) == 0)
-}
-
-// The gecko slides until any three of its feet could carry a lift, so that one slip doesn't force
-// the next.
-fn Climb.end_of_slide(self) -> Point {
-  proved require @stage != :arrived
-  claim result.y == 0.0 or 0.0 < result.y <= @body().y - 109.0
-  claim result.y == 0.0 or every lifted: Foot {
-    Foot.all.sum(foot => if foot == lifted {
-      0
-    } else {
-      @grip_at(foot, result + resting_place(foot))
-    }) >= @weight
-  }
-
-  var body = @body() - point(0.0, shortest_slide)
-  while body.y > 0.0 {
-    invariant not (body.y > 0.0) or body.y <= @body().y - 109.0
-
-    grips = Foot.all.map(foot => @grip_at(foot, body + resting_place(foot)))
-    if grips.sum() - (grips.max() else 0) >= load(@weight, full_reach / 4) { return body }
-    body.y -= slide_notch
-  }
-
-  point(body.x, 0.0)
 }

@@ -46,9 +46,7 @@ pub fn Dust.pick_up(edit self, foot: Foot, pad: Point) {
       @on_toes(foot) + @on_glass[..index].count(seen => is_under_pad(seen, pad)),
       toe_capacity,
     )
-    invariant identical(away_from(pad, left), away_from(pad, @on_glass[..index]))
     invariant is_no_dustier(left, @on_glass[..index])
-    invariant carried == toe_capacity or count_under(pad, left) == 0
 
     if carried < toe_capacity and is_under_pad(speck, pad) {
       carried += 1
