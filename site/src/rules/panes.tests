@@ -67,19 +67,39 @@ test "a slip goes straight down and never forces the next, and dust stays on the
   expect climb.dust.on_glass.all(speck => speck.x.abs() < half_width)
 }
 
-// The scout only chooses the reaches here. Whether they get to the top is up to the climb.
+// The scout only chooses the reaches here, and goes on after a slip.
+fn follow_scout(take climb: Climb) -> Climb {
+  while not climb.is_over() and climb.steps() < 200 {
+    reach = scout.best_reach(climb)
+    climb.lift()
+    for _ in 0..reach { climb.sweep() }
+    climb.plant()
+  }
+
+  climb
+}
+
+test "a layout is turned down if the scout slips on it, even once on the way to the top" {
+  set_time_limit(120s)
+
+  // The scout seldom slips. It does on the last three of these, and still gets up the last two.
+  var got_up_after_one_slip = 0
+  for seed in List.filled_by(20, index => index) + [74, 325, 640] {
+    start = Pane.daily.recipe(seed).begin()
+    climb = follow_scout(start)
+    is_clean = climb.stage == :arrived and climb.slips == 0
+    expect scout.steps_to_top(start) == if is_clean { some(climb.steps()) } else { none }
+    if climb.stage == :arrived and climb.slips == 1 { got_up_after_one_slip += 1 }
+  }
+
+  expect got_up_after_one_slip == 2
+}
+
 test "every pane on offer can be climbed without a slip, and its par is an eighth more steps" {
   set_time_limit(120s)
   fixed = fixed_panes.map(pane => pane.course(new_year))
   for course in fixed + List.filled_by(31, day => Pane.daily.course(days_later(day))) {
-    var climb = copy course.start
-    while not climb.is_over() and climb.steps() < course.par {
-      reach = scout.best_reach(climb)
-      climb.lift()
-      for _ in 0..reach { climb.sweep() }
-      climb.plant()
-    }
-
+    climb = follow_scout(course.start)
     expect climb.stage == :arrived and climb.slips == 0
     expect course.par == climb.steps() * 9 / 8
   }
