@@ -15,26 +15,40 @@ A one-button game. You see a gecko from beneath, through the glass of its terrar
 - A foot grips 40 on a clean patch, 30 on plain glass and 10 if it touches a droplet, less 2 for each speck on its toes, down to 0.
 - A planted foot picks up the specks under it, until it has 10. As it peels, it leaves 5 behind on a clean patch, 3 on plain glass, and all of them in a droplet. Another foot can pick those up.
 - The load is the gecko's weight, which is 48 to 64 by the pane, and up to 30 more as the foot reaches out. The gecko slips as soon as that's more than the grip of the three planted feet.
-- A slip uses up that foot's turn, scrubs all the toes onto the glass, and slides the gecko down to where it can lift a foot again. The third slip is a fall, and ends the climb.
+- A slip uses up that foot's turn, scrubs all the toes onto the glass, and slides the gecko down to where it can lift a foot again, or to the bottom. The third slip is a fall, and ends the climb.
 - If a hold is interrupted, by a dialog, a canceled touch or leaving the window, the foot waits in the air for the next one.
-- There are six fixed panes, and one for each day by your own calendar. A climb to the top earns a star, with one more for no slips and one for par. Par is an eighth more steps than a simple built-in player takes. Each pane's most stars and fewest steps are kept in the browser.
+- There are six fixed panes, and one for each day by your own calendar. A climb to the top earns a star, with one more for no slips and one for par. Par is an eighth more steps than a simple built-in player takes. Each pane's most stars and fewest steps are kept in the browser. A daily climb counts for the day of its pane, even if it ends after midnight.
 
 ## What's proved
 
-These hold for every pane and every sequence of lifts, sweeps and plants, in site/src/rules/.
+These hold for every pane and every sequence of lifts, sweeps and plants. The claims are in site/src/rules/, play.stet and coach.stet.
 
-- **The order.** The trail has the feet in the same order from end to end, and every round has all four. Unless there's a slip, moving a foot leaves the other three's holds and dust as they were. That only one foot is up needs no proof, since the state has no way to hold two.
-- **Slips.** A lift or a sweep slips exactly when its load is more than the other three feet's grip, and planting never slips. The gecko has fallen exactly when it has slipped three times.
-- **Dust.** The specks on the glass and on the toes always add up to the number that the pane began with.
-- **Fair warning.** The safe reach, which is where the arc turns red, is exactly the last that holds. A planted foot gets the grip that was forecast for it, and the next lift gets the support that was forecast. Less dust never grips worse, and a shorter reach never pulls harder.
-- **Records.** Only a climb to the top earns stars, and adding a climb never makes any record worse.
+- **The order.** The trail has the feet in the order above from end to end. Unless there's a slip, moving a foot leaves the other three's holds and dust as they were. That only one foot is up needs no proof, since the state has no way to hold two.
+- **The figures.** Grip, wear, the room on the toes and the load of a reach are the numbers above.
+- **Planting.** A foot and its print go to the point of the arc where it was let go, and earlier prints never change. The gecko has arrived exactly when its body has got to the top, and no move does anything after that or after a fall.
+- **When it slips.** A lift or a sweep slips exactly when its load is more than the other three feet's grip, and planting never slips. The gecko has fallen exactly when it has slipped three times.
+- **What a slip does.** Every speck on every toe comes off where its foot was holding on, and a foot then carries only what it finds where it catches hold. Unless it's a fall, the slip uses up that foot's turn, and the gecko ends up at the bottom, or else at least 5 cm lower with enough grip for the next lift.
+- **Dust.** The specks on the glass and on the toes always add up to the number that the pane began with. A planted foot takes the specks under it, up to 10, and leaves those elsewhere alone. A peeling foot leaves its specks in a fixed pattern around where its pad was.
+- **Fair warning.** The safe reach that the arc and the advice are given is exactly the last that holds, and the load that the gauge is given is the one that decides a slip. A planted foot gets the grip that was forecast for it, and the next lift gets the support that was forecast. Unless it's telling of a slip or a pause, the advice is urgent exactly when some reach would slip. Less dust never grips worse, and a shorter reach never pulls harder.
+- **Holding.** Time does nothing to a climb unless a foot is held, and ends a hold only by a slip. Pausing changes nothing in the climb, and letting go of a paused foot doesn't plant it.
+- **Records.** Only a climb to the top earns stars, and it earns just those above. Once it's added, its pane's record has exactly the most stars and the fewest steps of the climbs added so far, and no other pane's or day's record has changed.
+
+The proofs stop in three places.
+
+- **Geometry.** They take as given which surface and which specks are under a pad, the shape of an arc, and where the body hangs between the feet.
+- **The page.** No claim says that it draws the values that it's given, pauses at the right moments, or hands the right day and climb to the records. Its one claim is that when it waits for the player to leave, it waits for both a lost focus and a hidden tab.
+- **Storage.** They're about the records as a value. The browser may refuse to keep it, and saved text that can't be read counts as no records.
 
 ## What's only tested
 
-- The numbers above, and all the geometry: which surface and which specks are under a pad, the arcs, and that feet stay on the pane.
-- That a slip never gains height, or forces the next one.
-- That each fixed pane can be climbed within par without a slip. A daily pane is checked for that when it's made.
-- Everything on the page: keys, mouse and touch, timing, the figures, saving, small screens, and pixels of the canvas at the marks, the lifted foot, the red arc, the cross and the prints.
+- That geometry, with a plain version of what's under a pad. Also that shed specks land under the pad, that a slide goes straight down, that feet stay on the pane, and that the body goes down only in a slip.
+- That on the game's own panes, a slide to the bottom doesn't force the next slip either.
+- Each pane's weight and par, and that each fixed pane and a month of daily ones can be climbed within par without a slip.
+- The player's own day, in zones on both sides of UTC and across midnight, and what's saved after a three-star climb, a one-star daily climb and a fall.
+- That a dialog, a canceled touch, a hidden tab and a lost focus each pause a held foot.
+- Everything else on the page: keys, mouse and touch, timing, the figures, small screens, and pixels of the canvas at the marks, the lifted foot, the red arc, the cross and the prints.
+
+One rule is checked as the game runs. A pane is offered only once the built-in player has climbed it without a slip, and the page panics if 100 layouts in a row fail that.
 
 No test hears the sound, or checks more of the saved picture than its format, its size and the words of its caption. The game needs sight, though its figures and advice are also text.
 
