@@ -34,6 +34,15 @@ pub fn stride(tab: BrowserTab, count: Int) {
   for _ in 0..count { step(tab, full_stride) }
 }
 
+// The heaviest gecko slips on any full stride, so this is the quickest way to end a climb.
+pub fn slip_twice(tab: BrowserTab) {
+  choose(tab, :after_dinner)
+  for _ in 0..2 {
+    step(tab, full_stride)
+    wait(700ms)
+  }
+}
+
 // Takes a step in the page and on a copy of its climb, and waits out any slide.
 pub fn step_both(tab: BrowserTab, edit climb: Climb, held_ms: Int) {
   slips = climb.slips

@@ -1,5 +1,5 @@
 import test_tabs { BrowserTab, role, wait }
-import ./helpers { glass, open_game, step, steps, text_of }
+import ./helpers { glass, open_game, slip_twice, step, steps, text_of }
 
 with test_tabs
 
@@ -45,6 +45,22 @@ test "a foot is planted even if the mouse or the focus has strayed to a button b
   tab.focus("Panes")
   tab.key_up("space")
   expect steps(tab) == "2" and tab.count(role(:dialog)) == 0
+}
+
+test "a Space that's still held when the result appears doesn't throw the trail away" {
+  set_time_limit(120s)
+  tab = open_game()
+  tab.resize(360, 600)
+  slip_twice(tab)
+  tab.key_down("space")
+  wait(3500ms)
+  expect tab.is_focused("Climb again")
+  tab.key_repeat("space")
+  tab.key_up("space")
+  expect text_of(tab, ".outcome h2") == "Down in the moss"
+
+  tab.press("space")
+  expect text_of(tab, ".tally dd") == "0 of 60 cm | 0 par 57 | 0 of 3"
 }
 
 test "a right click takes no step" {
