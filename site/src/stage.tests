@@ -1,4 +1,4 @@
-import test_tabs { BrowserTab, role, wait }
+import test_tabs { BrowserTab, css, role, wait }
 import ./helpers { glass, open_game, slip_twice, step, steps, text_of }
 
 with test_tabs
@@ -61,6 +61,44 @@ test "a Space that's still held when the result appears doesn't throw the trail 
 
   tab.press("space")
   expect text_of(tab, ".tally dd") == "0 of 60 cm | 0 par 57 | 0 of 3"
+}
+
+type Screen = climbing | pane_list | help | result
+
+test "on every screen, a Space that went down on the glass presses no button" {
+  set_time_limit(300s)
+  screen = each(Screen.all)
+  tab = open_game()
+  tab.set_frame_rate(10)
+  tab.resize(360, 600)
+  if screen == :result {
+    slip_twice(tab)
+    step(tab, 3500ms)
+  }
+
+  // Each round tabs one button further. Pressing any of them would move the focus or save a file.
+  in_dialog = screen is :pane_list | :help
+  focused = css("button:focus")
+  var tried = Set<Text>()
+  loop {
+    tab.focus(glass)
+    tab.key_down("space")
+    if in_dialog {
+      tab.click(if screen == :help { "How to play" } else { "Panes" })
+    }
+
+    for _ in 0..tried.size + (if in_dialog { 0 } else { 1 }) { tab.press("tab") }
+    name = tab.name_of(focused)
+    expect not tried.has(name)
+    tried.add(name)
+
+    tab.key_repeat("space")
+    tab.key_up("space")
+    wait(200ms)
+    expect tab.count(focused) == 1 and tab.name_of(focused) == name and tab.downloads().is_empty()
+    if tried.size == tab.count(css(if in_dialog { "dialog button" } else { "button" })) { break }
+    if in_dialog { tab.press("escape") }
+  }
 }
 
 test "a right click takes no step" {
