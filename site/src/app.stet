@@ -9,7 +9,9 @@ view Page() {
   <main
     class="dark"
     // Space also works when nothing has the focus, but a button that has it keeps the key.
-    on.keydown={if event.target_is_self { stage.key_down(event) }}
+    on.keydown={
+      if event.target_is_self { stage.key_down(event) } else { stage.ignore_held_space(event) }
+    }
     on.keyup={if event.key == " " { game.let_go(:key) }}
   >
     <Stage/>

@@ -8,6 +8,7 @@ import ./rules/climb { slips_to_fall }
 import ./rules/panes { Pane }
 import ./rules/score { Best }
 import ./sound
+import ./stage
 
 type Menu = panes | help
 
@@ -52,7 +53,12 @@ pub view Tools() {
 pub view Dialogs() {
   if @open is some(menu) {
     title = if menu == :panes { "Choose a pane" } else { "How to play" }
-    <dialog.Dialog class="menu" aria-label={title} on.close={close()}>
+    <dialog.Dialog
+      class="menu"
+      aria-label={title}
+      on.close={close()}
+      on.keydown={stage.ignore_held_space(event)}
+    >
       <header>
         <h2>{title}</h2>
         <button class="icon ghost" aria-label="Close" on.click={close()}>

@@ -58,6 +58,12 @@ pub fn key_down(event: KeyEvent) {
   if not event.repeat { game.press(:key) }
 }
 
+// A button that gets the focus while Space is held would take the key's next repeat for a press. A
+// keydown never leaves a dialog, so the page and its dialog each need this.
+pub fn ignore_held_space(event: KeyEvent) {
+  if event.key == " " and event.repeat { event.prevent_default() }
+}
+
 pub view Stage() {
   <canvas
     id="glass"
