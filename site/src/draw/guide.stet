@@ -36,7 +36,7 @@ pub fn aim(pen: Pen, play: Play) {
       forecast = play.climb.grip_at(foot, pad)
       ring(pen, pad, pad_radius, 2.2, "rgb({rgb(strength(forecast))})")
       badge(pen, foot, pad, forecast)
-      if play.climb.next_support(pad) < play.climb.weight { cross(pen, pad) }
+      if play.climb.dooms_next_lift(pad) { cross(pen, pad) }
     } else {
       beacon(pen, pad, play.seconds)
       badge(pen, foot, pad, play.climb.grip(foot))

@@ -122,6 +122,9 @@ pub fn Climb.next_support(self, place: Point) -> Int {
   @support() + @grip_at(@turn(), place) - @grip(foot_after(@steps() + 1))
 }
 
+// Whether planting the lifted foot here would leave a next lift that's sure to slip.
+pub fn Climb.dooms_next_lift(self, place: Point) -> Bool { @next_support(place) < @weight }
+
 // The gauge's load, which is the one that the three planted feet were found to carry.
 pub fn Climb.load(self) -> Int {
   claim if @stage is :lifted(swing) {

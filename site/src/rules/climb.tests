@@ -111,6 +111,16 @@ test "the climb ends on the step that gets the body to the top" {
   expect climb.stage == :arrived
 }
 
+test "a second wet foot dooms the next lift, unless its step is the one that ends the climb" {
+  (height, stage) = each((1000.0, Stage.standing), (5.0, Stage.arrived))
+  aim = bare().arc().at(60)
+  droplets = [droplet_under(:front_right), Spot { center: aim, radius: 5.0 }]
+  var climb = Climb(Glass { height, droplets }, [], 52)
+  expect climb.dooms_next_lift(aim) == (stage == :standing)
+  step(edit climb, 60)
+  expect climb.stage == stage and climb.support() == 50
+}
+
 test "a foot gets the grip that was forecast for it" (reaches: List<Reach>) {
   specks = List.filled_by(600, i => point(F64(i * 37 % 240 - 120), F64(i)))
   droplets = List.filled_by(5, i => Spot { center: point(70.0, 200.0 * F64(i + 1)), radius: 9.0 })
