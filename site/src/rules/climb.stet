@@ -223,6 +223,11 @@ pub fn Climb.plant(edit self) {
       and @support() == before.next_support(aim)
   }
 
+  // The player was warned exactly if they now have to lift a foot, and can't.
+  claim if before.stage is :lifted(_) {
+    before.dooms_next_lift(aim) == (not @is_over() and @safe_reach() is none)
+  }
+
   // The foot and its print are where it was let go, and it takes only the specks that were there.
   claim if before.stage is :lifted(_) {
     @stands_on(before.turn(), aim)
