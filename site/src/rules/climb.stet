@@ -123,7 +123,15 @@ pub fn Climb.next_support(self, place: Point) -> Int {
 }
 
 // Whether planting the lifted foot here would leave a next lift that's sure to slip.
-pub fn Climb.dooms_next_lift(self, place: Point) -> Bool { @next_support(place) < @weight }
+pub fn Climb.dooms_next_lift(self, place: Point) -> Bool {
+  @next_support(place) < @weight and not @would_arrive(place)
+}
+
+fn Climb.would_arrive(self, place: Point) -> Bool {
+  var holds = @holds
+  holds[Int(@turn())] = hold_at(@glass, place)
+  body_on(holds).y >= @glass.height
+}
 
 // The gauge's load, which is the one that the three planted feet were found to carry.
 pub fn Climb.load(self) -> Int {
