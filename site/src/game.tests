@@ -62,6 +62,16 @@ test "after midnight, starting over keeps the pane, and choosing it again gets t
   expect text_of(tab, ".tally div:nth-child(2) dd") == "0 par 58"
 }
 
+test "a daily pane that was left open overnight isn't called today's" {
+  set_time_limit(120s)
+  tab = open_in(behind_utc)
+  helpers.choose(tab, :daily)
+  expect text_of(tab, ".panel h2") == "Today’s Pane"
+  go_away_past_midnight(tab)
+  tab.click("Start over")
+  expect text_of(tab, ".panel h2") == "Pane of Feb 28"
+}
+
 test "once every fixed pane is climbed, the page opens at the pane of the player's own day" {
   set_time_limit(120s)
   tab = open_in(behind_utc)
