@@ -72,6 +72,37 @@ test "a daily pane that was left open overnight isn't called today's" {
   expect text_of(tab, ".panel h2") == "Pane of Feb 28"
 }
 
+test "all that the page says of today turns at midnight, whether or not anyone is looking" {
+  set_time_limit(120s)
+  (pane, is_watched) = each((Pane.daily, false), (Pane.daily, true), (Pane.misted, false))
+  tab = open_in(behind_utc)
+  tab.store(
+    :local,
+    "records",
+    `{"bests":{"daily 2027-02-28":{"stars":3,"steps":51},"daily 2027-03-01":{"stars":1,"steps":52}}}`,
+  )
+  helpers.choose(tab, pane)
+  tab.click("Panes")
+  tab.hide()
+  wait(2h - 8s)
+  if is_watched { tab.show() }
+  shown = ".panel h2, .panes [aria-current] b, .panes li:last-child .best"
+  expect text_of(tab, shown) == "{pane.title} | {pane.title} | 51 steps"
+
+  wait(10s)
+  if not is_watched { tab.show() }
+  wait(200ms)
+  expect text_of(tab, shown)
+    == if pane == :daily {
+      "Pane of Feb 28 | 52 steps"
+    } else {
+      "Just Misted | Just Misted | 52 steps"
+    }
+
+  tab.click(css(".panes button", showing: "Today’s Pane"))
+  expect text_of(tab, ".panel h2, .tally div:nth-child(2) dd") == "Today’s Pane | 0 par 58"
+}
+
 test "once every fixed pane is climbed, the page opens at the pane of the player's own day" {
   set_time_limit(120s)
   tab = open_in(behind_utc)
