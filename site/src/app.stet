@@ -1,3 +1,4 @@
+import locale
 import ./game
 import ./hud
 import ./legend { Legend }
@@ -18,8 +19,13 @@ view Page() {
     <header class="panel">
       <h1>"Three Feet " <em>"on"</em> " Glass"</h1>
       <hgroup>
-        <h2>{game.course.pane.title}</h2>
-        <p>{game.course.pane.blurb}</p>
+        if game.is_course_outdated {
+          <h2>"Pane of {locale.date(game.course.day, :month_and_day)}"</h2>
+          <p>"Today has a new one, under Panes."</p>
+        } else {
+          <h2>{game.course.pane.title}</h2>
+          <p>{game.course.pane.blurb}</p>
+        }
       </hgroup>
       <hud.Tally/>
       <menus.Tools/>

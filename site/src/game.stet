@@ -14,14 +14,28 @@ pub type Holder = key | pointer(Int)
 live saved = storage.slot("records", Records {})
 pub live records = @saved.value
 
-pub var course = @records.first_unclimbed(today()).course(today())
+pub var today = read_calendar()
+pub var course = @records.first_unclimbed(@today).course(@today)
 pub var play = Play(@course.start)
 var holder: Holder? = none
 
-pub fn today() -> Date { locale.local_date(Clock.now()) else time.date(Clock.now()) }
+// A daily pane stays after its midnight, until the player chooses another.
+pub live is_course_outdated = @course.pane == :daily and @course.day != @today
+
+fn read_calendar() -> Date { locale.local_date(Clock.now()) else time.date(Clock.now()) }
+
+// A timer set for midnight would be late after the device has slept. A hidden tab has no frames, so
+// this rests until it's shown.
+task follow_calendar {
+  loop {
+    await sleep(1s)
+    _ = await Window.next_frame()
+    @today = read_calendar()
+  }
+}
 
 pub fn choose(pane: Pane) {
-  @course = pane.course(today())
+  @course = pane.course(@today)
   restart()
 }
 

@@ -74,14 +74,13 @@ pub view Dialogs() {
 }
 
 view PaneList() {
-  var today = game.today()
-
   <ul class="panes">
     for pane in Pane.all {
+      is_current = pane == game.course.pane and not game.is_course_outdated
       <li>
         <button
           class="plain"
-          aria-current={if pane == game.course.pane { "true" } else { none }}
+          aria-current={if is_current { "true" } else { none }}
           on.click={
             close()
             game.choose(pane)
@@ -89,7 +88,7 @@ view PaneList() {
         >
           <b>{pane.title}</b>
           <small>{pane.blurb}</small>
-          <Record best={game.records.best(pane, @today)}/>
+          <Record best={game.records.best(pane, game.today)}/>
         </button>
       </li>
     }
