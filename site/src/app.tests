@@ -87,7 +87,7 @@ test "careless strides end in a fall, which earns nothing and can be tried again
 
 test "the page fits a phone, upright or on its side, with its controls clear of each other" {
   tab = open_game()
-  (width, height) = each((320, 568), (390, 800), (844, 390), (1024, 680))
+  (width, height) = each((320, 568), (390, 800), (844, 390), (1024, 680), (568, 280), (480, 320))
   tab.resize(width, height)
   boxes = tab.bounding_boxes(css("h1, .tally, nav, .gauge"))
   for index, box in boxes {
