@@ -11,6 +11,30 @@ with test_tabs
 // A whole climb is hundreds of frames, and a small window is quicker to paint.
 fn shrink(tab: BrowserTab) { tab.resize(360, 600) }
 
+// The window sizes at which a part of the page is cut off, spills out of its box or covers another.
+// These run from the smallest that README.md promises, and lie on both sides of each change of
+// layout.
+fn cramped_sizes(tab: BrowserTab) -> Text {
+  parts = css("h1, hgroup, .tally, nav, .gauge, aside section, .outcome")
+  var cramped = List<Text>()
+  for width in [320, 390, 480, 568, 640, 740, 840, 960, 1050, 1280] {
+    for height in [280, 320, 379, 420, 480, 559, 560, 640, 700, 800] {
+      if max(width, height) < 480 { continue }
+      tab.resize(width, height)
+      boxes = tab.bounding_boxes(parts)
+      is_clear = boxes.all(box => {
+        0.0 <= box.x <= F64(width) - box.width
+          and 0.0 <= box.y <= F64(height) - box.height
+          and boxes.count(other => other.overlaps(box)) == 1
+      })
+
+      if not is_clear or tab.overflows_horizontally(parts) { cramped.push("{width}x{height}") }
+    }
+  }
+
+  cramped.join(" ")
+}
+
 // Whether the print's middle is clear of the other prints, and of the gecko.
 fn is_alone(print: Print, climb: Climb) -> Bool {
   place = print.hold.place
@@ -97,6 +121,24 @@ test "the page fits a phone, upright or on its side, with its controls clear of 
   }
 
   expect not tab.overflows_horizontally(css(".tally"))
+}
+
+test "in a window of any shape, all of the page shows during a climb" {
+  set_time_limit(300s)
+  tab = open_game()
+  helpers.choose(tab, :long_way_up)
+  expect cramped_sizes(tab) == ""
+}
+
+test "in a window of any shape, all of the page shows at the top" {
+  set_time_limit(300s)
+  tab = open_game()
+  tab.set_frame_rate(10)
+  shrink(tab)
+  _ = climb_carefully(tab, start_of(:first_light), frame_ms: 100)
+  wait(3s)
+  expect tab.count(css(".outcome button")) == 3
+  expect cramped_sizes(tab) == ""
 }
 
 test "random presses never break the page" {
