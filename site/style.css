@@ -81,3 +81,14 @@ header.panel {
 @media (min-aspect-ratio: 3 / 2) and (max-height: 559px) {
   aside.panel { display: none; }
 }
+
+/* A narrow column has room for the feet but not the legend, which the help has too. */
+@media (max-width: 959px) {
+  aside.panel section + section { display: none; }
+}
+
+/* On a small phone on its side, the blurb goes so that the buttons can stay. */
+@media (min-aspect-ratio: 3 / 2) and ((max-height: 379px) or (max-width: 639px)) {
+  .panel h1 { font-size: 1.1rem; }
+  .panel hgroup p { display: none; }
+}

@@ -17,8 +17,8 @@ fn shrink(tab: BrowserTab) { tab.resize(360, 600) }
 fn cramped_sizes(tab: BrowserTab) -> Text {
   parts = css("h1, hgroup, .tally, nav, .gauge, aside section, .outcome")
   var cramped = List<Text>()
-  for width in [320, 390, 480, 568, 640, 740, 840, 960, 1050, 1280] {
-    for height in [280, 320, 379, 420, 480, 559, 560, 640, 700, 800] {
+  for width in [320, 390, 480, 570, 640, 740, 840, 960, 1050, 1280] {
+    for height in [280, 320, 379, 380, 420, 480, 559, 560, 640, 700, 800] {
       if max(width, height) < 480 { continue }
       tab.resize(width, height)
       boxes = tab.bounding_boxes(parts)

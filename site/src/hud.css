@@ -6,8 +6,8 @@
 
 b { font-weight: 600; font-variant-numeric: tabular-nums; color: var(--ink); }
 
-.tally { grid-area: tally; display: flex; justify-content: space-between; gap: 0.2rem 1rem; margin: 0; }
-.tally div { display: flex; align-items: baseline; gap: 0.4rem; }
+.tally { grid-area: tally; display: flex; justify-content: space-between; gap: 0.2rem 0.4rem; margin: 0; }
+.tally div { display: flex; flex-wrap: wrap; align-items: baseline; gap: 0 0.3rem; }
 .tally dt, .tally dd { margin: 0; font-size: 0.75rem; color: var(--dim); white-space: nowrap; }
 .tally b { font-size: 1.05rem; }
 
@@ -76,6 +76,10 @@ b { font-weight: 600; font-variant-numeric: tabular-nums; color: var(--ink); }
 /* A phone on its side has no room under the gecko, so the gauge moves beside the pane. */
 @media (min-aspect-ratio: 3 / 2) and (max-height: 559px) {
   .gauge { inset: auto 0.75rem 0.75rem auto; width: calc(var(--beside-pane) - 1.5rem); padding-inline: 0.6rem; }
-  .balance { grid-template-columns: 1fr 1fr; }
-  .track { grid-area: 2 / span 2; }
+  .balance { display: flex; flex-wrap: wrap; justify-content: space-between; }
+  .track { order: 1; width: 100%; }
+}
+
+@media (min-aspect-ratio: 3 / 2) and (max-height: 379px) {
+  .tally dt, .tally dd, .gauge p { font-size: 0.75rem; }
 }

@@ -33,7 +33,7 @@ nav button:hover { background: #1c332b; }
 .help b { font-weight: 600; color: var(--ink); }
 
 /* On a phone, the Panes button is just its icon, and its word is left for screen readers. */
-@media (max-width: 30rem) {
+@media (max-width: 30rem), (max-height: 379px) {
   nav button { gap: 0; width: 2.5rem; padding: 0; }
   nav span { font-size: 0; }
 }

@@ -40,3 +40,12 @@ footer button { flex: 1 1 auto; }
   ul { flex-direction: column; }
   li { flex-direction: row; gap: 0.6rem; font-size: 0.95rem; }
 }
+
+@media (min-aspect-ratio: 3 / 2) and (max-height: 379px) {
+  .outcome { left: calc(50% + 22dvh); width: min(20rem, 50vw - 22dvh - 0.5rem); }
+  h2 { font-size: 1.1rem; }
+  p, li, footer button { font-size: 0.75rem; }
+  ul, footer { gap: 0.25rem; }
+  li :global(svg) { width: 1rem; height: 1rem; }
+  footer button { min-height: 2rem; padding: 0 0.5rem; }
+}
