@@ -101,6 +101,19 @@ test "on every screen, a Space that went down on the glass presses no button" {
   }
 }
 
+// While another button is down, a browser sends a mouseup and no pointerup. No step of a test can
+// hold two buttons, so this sends that event by itself.
+test "letting go of the mouse's main button plants the foot, even if another is still down" {
+  tab = open_game()
+  tab.point_at(glass, 640.0, 300.0)
+  tab.pointer_down()
+  wait(400ms)
+  tab.fire_event(glass, "mouseup")
+  expect steps(tab) == "1"
+  tab.pointer_up()
+  expect steps(tab) == "1"
+}
+
 test "a right click takes no step" {
   tab = open_game()
   tab.right_click(glass)
