@@ -101,6 +101,53 @@ test "on every screen, a Space that went down on the glass presses no button" {
   }
 }
 
+type Input = key | mouse | finger
+
+fn push_down(tab: BrowserTab, input: Input) {
+  match input {
+    :key => tab.key_down("space")
+    :mouse => tab.pointer_down()
+    :finger => tab.finger_down(glass, 180.0, 300.0)
+  }
+}
+
+fn let_up(tab: BrowserTab, input: Input) {
+  match input {
+    :key => tab.key_up("space")
+    :mouse => tab.pointer_up()
+    :finger => tab.finger_up()
+  }
+}
+
+test "whatever lifted a foot plants it, and nothing else does" {
+  set_time_limit(120s)
+  tab = open_game()
+  tab.resize(360, 600)
+  tab.point_at(glass, 180.0, 300.0)
+  var planted = 0
+  for holder in Input.all {
+    for other in Input.all.filter(input => input != holder) {
+      push_down(tab, holder)
+      push_down(tab, other)
+      let_up(tab, other)
+      wait(50ms)
+      expect steps(tab) == "{planted}"
+      let_up(tab, holder)
+      planted += 1
+      expect steps(tab) == "{planted}"
+    }
+  }
+}
+
+test "a tap or a click on the glass takes the focus back from a button" {
+  tab = open_game()
+  for input in [Input.finger, :mouse] {
+    tab.focus("Panes")
+    if input == :finger { tab.tap(glass) } else { tab.click(glass) }
+    expect tab.is_focused(glass)
+  }
+}
+
 // While another button is down, a browser sends a mouseup and no pointerup. No step of a test can
 // hold two buttons, so this sends that event by itself.
 test "letting go of the mouse's main button plants the foot, even if another is still down" {
