@@ -8,8 +8,8 @@ import ./rules/panes { Pane }
 import ./rules/score { Records }
 import ./sound
 
-// Only the finger or the key that lifted a foot can plant it.
-pub type Holder = key | pointer(Int)
+// Only the key, the mouse or the finger that lifted a foot can plant it.
+pub type Holder = key | mouse | pointer(Int)
 
 live saved = storage.slot("records", Records {})
 pub live records = @saved.value

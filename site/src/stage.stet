@@ -64,6 +64,21 @@ pub fn ignore_held_space(event: KeyEvent) {
   if event.key == " " and event.repeat { event.prevent_default() }
 }
 
+fn holder_of(event: PointerEvent) -> game.Holder {
+  if event.touch or event.pen { :pointer(event.id) } else { :mouse }
+}
+
+fn pointer_down(event: PointerEvent) {
+  // A tap would otherwise end with a mouseup, and plant a foot that the mouse is holding.
+  // Preventing that also stops it from moving the focus.
+  if event.touch {
+    event.prevent_default()
+    Window.focus("glass")
+  }
+
+  if event.button == 0 { game.press(holder_of(event)) }
+}
+
 pub view Stage() {
   <canvas
     id="glass"
@@ -73,11 +88,13 @@ pub view Stage() {
     aria-label="A gecko on the glass. Hold Space to lift a foot, and let go to plant it."
     on.mount={await animate(element)}
     on.keydown={key_down(event)}
-    on.pointerdown={if event.button == 0 { game.press(:pointer(event.id)) }}
+    on.pointerdown={pointer_down(event)}
     // With this handler, the canvas hears of a release that happens outside it.
     on.pointermove={}
-    on.pointerup={game.let_go(:pointer(event.id))}
-    on.pointercancel={game.lose(:pointer(event.id))}
+    on.pointerup={game.let_go(holder_of(event))}
+    // The mouse has no pointerup until all of its buttons are up.
+    on.mouseup={if event.button == 0 { game.let_go(:mouse) }}
+    on.pointercancel={game.lose(holder_of(event))}
     on.contextmenu.prevent={}
   ></canvas>
 }
