@@ -53,6 +53,10 @@ pub fn Play.hold(edit self) {
     identical(@climb, before.climb)
   }
 
+  claim if can_lift and @is_held {
+    @climb.reach() == 0 and @climb.steps() == before.climb.steps()
+  }
+
   claim not @is_paused()
 
   if @is_held or @is_sliding() or @climb.is_over() { return }
@@ -68,6 +72,12 @@ pub fn Play.release(edit self) {
     @climb.steps() == (old @climb).steps() + 1 and @climb.slips == old @climb.slips
   } else {
     identical(self, old self)
+  }
+
+  // The foot lands on the very place that the page was given to draw it at.
+  spec foot = (old @climb).turn()
+  claim if old @is_held {
+    identical(@climb.hold(foot).place, (old self).pads()[Int(foot)])
   }
 
   if @is_held { @climb.plant() }
