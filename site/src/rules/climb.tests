@@ -40,6 +40,14 @@ test "dust weakens a foot, and wears off over its next steps" {
   expect climb.dust.on_glass.size == 10
 }
 
+test "a step on the spot wears nothing off, since the foot finds its own specks again" {
+  (reach, specks) = each((0, 10), (10, 8), (25, 7))
+  var climb = Climb(Glass { height: 1000.0 }, List.filled(10, first_tip), 30)
+  for _ in 0..4 { step(edit climb, 100) }
+  step(edit climb, reach)
+  expect climb.dust.on_toes(:back_left) == specks
+}
+
 test "a droplet grips badly, but rinses the toes" {
   second_tip = point(-46.0, 125.0)
   glass = Glass { height: 1000.0, droplets: [Spot { center: second_tip, radius: 12.0 }] }
