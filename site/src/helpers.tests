@@ -18,6 +18,14 @@ pub fn open_game() -> BrowserTab {
   tab
 }
 
+// A small window and few frames are quicker to paint. With any fewer, the game would slow down.
+pub fn open_small_game() -> BrowserTab {
+  tab = open_game()
+  tab.set_frame_rate(10)
+  tab.resize(360, 600)
+  tab
+}
+
 pub fn step(tab: BrowserTab, held_for: Duration) {
   tab.key_down("space")
   wait(held_for)
@@ -26,6 +34,7 @@ pub fn step(tab: BrowserTab, held_for: Duration) {
 
 pub fn text_of(tab: BrowserTab, selector: Str) -> Text { tab.texts(css(selector)).join(" | ") }
 pub fn steps(tab: BrowserTab) -> Text { text_of(tab, "#steps") }
+pub fn is_foot_up(tab: BrowserTab) -> Bool { tab.count(css(".feet .up")) > 0 }
 
 // This is long enough for a foot to get to the tip of its arc, and no longer.
 pub const full_stride = 1350ms
@@ -41,6 +50,12 @@ pub fn slip_twice(tab: BrowserTab) {
     step(tab, full_stride)
     wait(700ms)
   }
+}
+
+// Falls off After Dinner, and waits for the result.
+pub fn fall(tab: BrowserTab) {
+  slip_twice(tab)
+  step(tab, 3500ms)
 }
 
 // Takes a step in the page and on a copy of its climb, and waits out any slide.

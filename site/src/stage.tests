@@ -1,5 +1,7 @@
 import test_tabs { BrowserTab, css, role, wait }
-import ./helpers { glass, open_game, slip_twice, step, steps, text_of }
+import ./helpers {
+  fall, glass, is_foot_up, open_game, open_small_game, slip_twice, step, steps, text_of,
+}
 
 with test_tabs
 
@@ -229,4 +231,29 @@ test "after each interruption the foot waits where it was, and then goes on from
 
   tab.click(glass)
   expect steps(tab) == "1"
+}
+
+test "a double click on a pane in the list takes no step, and a click 600 ms later does" {
+  tab = open_game()
+  tab.click("Panes")
+  tab.double_click(css(".panes button", showing: "Just Misted"))
+  expect text_of(tab, ".panel h2") == "Just Misted"
+  expect steps(tab) == "0" and not is_foot_up(tab)
+  wait(600ms)
+  tab.click(glass)
+  expect steps(tab) == "1"
+}
+
+test "just after a tap on Climb again, a held finger lifts nothing, but Space does" {
+  set_time_limit(120s)
+  (input, is_heeded) = each((Input.finger, false), (Input.key, true))
+  tab = open_small_game()
+  fall(tab)
+  tab.tap("Climb again")
+  wait(200ms)
+  push_down(tab, input)
+  wait(1s)
+  expect is_foot_up(tab) == is_heeded
+  let_up(tab, input)
+  expect steps(tab) == if is_heeded { "1" } else { "0" }
 }
