@@ -1,6 +1,7 @@
-import test_tabs { BrowserTab, css, role, wait }
+import test_tabs { BoundingBox, BrowserTab, css, role, wait }
 import ./helpers {
-  fall, glass, is_foot_up, open_game, open_small_game, slip_twice, step, steps, text_of,
+  climb_carefully, fall, glass, is_foot_up, open_game, open_small_game, slip_twice, start_of, step,
+  steps, text_of,
 }
 
 with test_tabs
@@ -256,4 +257,128 @@ test "just after a tap on Climb again, a held finger lifts nothing, but Space do
   expect is_foot_up(tab) == is_heeded
   let_up(tab, input)
   expect steps(tab) == if is_heeded { "1" } else { "0" }
+}
+
+// Presses a point of the window, whatever is there by now.
+fn press_point(tab: BrowserTab, input: Input, x: F64, y: F64) {
+  under = if tab.count(css("dialog")) > 0 { css("dialog") } else { css("main") }
+  box = tab.bounding_box(under)
+  if input == :finger {
+    tab.finger_down(under, x - box.x, y - box.y)
+  } else {
+    tab.point_at(under, x - box.x, y - box.y)
+    tab.pointer_down()
+  }
+
+  let_up(tab, input)
+}
+
+fn press_twice(tab: BrowserTab, input: Input, button: BoundingBox) {
+  for _ in 0..2 {
+    press_point(tab, input, button.x + button.width / 2.0, button.y + button.height / 2.0)
+    wait(100ms)
+  }
+}
+
+fn go_to(tab: BrowserTab, screen: Screen) {
+  if tab.count(css("dialog")) > 0 { tab.press("escape") }
+  match screen {
+    :climbing => {}
+    :pane_list => tab.click("Panes")
+    :help => tab.click("How to play")
+    :result => if tab.count(css(".outcome")) == 0 { fall(tab) }
+  }
+
+  wait(600ms)
+}
+
+fn buttons_on(tab: BrowserTab) -> List<BoundingBox> {
+  tab.bounding_boxes(css(if tab.count(css("dialog")) > 0 { "dialog button" } else { "button" }))
+}
+
+test "on every screen, a double click or a double tap on a button takes no step" {
+  set_time_limit(300s)
+  (screen, input) = (each(Screen.all), each(Input.mouse, Input.finger))
+  tab = open_small_game()
+  go_to(tab, screen)
+  for index in 0..buttons_on(tab).size {
+    if index > 0 { go_to(tab, screen) }
+    before = steps(tab)
+    press_twice(tab, input, buttons_on(tab)[index])
+    expect [before, "0"].has(steps(tab)) and not is_foot_up(tab)
+  }
+}
+
+table Closing | is_by_pointer: Bool {
+  click       | true
+  tap         | true
+  click_aside | true
+  tap_aside   | true
+  escape      | false
+  enter       | false
+  space       | false
+}
+
+fn close_dialog(tab: BrowserTab, closing: Closing) {
+  match closing {
+    :click => tab.click("Close")
+    :tap => tab.tap("Close")
+    :click_aside => press_point(tab, :mouse, 2.0, 300.0)
+    :tap_aside => press_point(tab, :finger, 2.0, 300.0)
+    :escape => tab.press("escape")
+    :enter => tab.press_in("Close", "enter")
+    :space => tab.press_in("Close", "space")
+  }
+}
+
+test "the glass ignores just a pointer, just after a pointer has closed a dialog, for 500 ms" {
+  set_time_limit(300s)
+  is_paused = each(false, true)
+  presses: List<(Input, Duration)> = [(:key, 0ms), (:finger, 0ms), (:mouse, 499ms), (:mouse, 500ms)]
+  tab = open_small_game()
+  for closing in Closing.all {
+    for (input, delay) in presses {
+      tab.click("Start over")
+      if is_paused { tab.key_down("space") }
+      tab.click("How to play")
+      if is_paused { tab.key_up("space") }
+      close_dialog(tab, closing)
+      wait(delay)
+      tab.point_at(glass, 180.0, 300.0)
+      push_down(tab, input)
+      wait(100ms)
+      let_up(tab, input)
+      is_ignored = closing.is_by_pointer and input != :key and delay < 500ms
+      expect (steps(tab), is_foot_up(tab))
+        == if is_ignored { ("0", is_paused) } else { ("1", false) }
+    }
+  }
+}
+
+test "each button that closes the result holds the glass off if it's clicked, and not for a key" {
+  set_time_limit(300s)
+  (button, is_clicked) = (each("Climb again", "Start over"), each(true, false))
+  tab = open_small_game()
+  fall(tab)
+  if is_clicked { tab.click(button) } else { tab.press_in(button, "enter") }
+  tab.click(glass)
+  expect steps(tab) == if is_clicked { "0" } else { "1" }
+}
+
+test "a double click on Next pane takes no step" {
+  set_time_limit(300s)
+  tab = open_small_game()
+  _ = climb_carefully(tab, start_of(:first_light), frame_ms: 100)
+  wait(3s)
+  tab.double_click("Next pane")
+  expect text_of(tab, ".panel h2") == "Just Misted" and steps(tab) == "0"
+}
+
+test "the glass works at once after a click that closed nothing" {
+  tab = open_small_game()
+  for button in ["Sound", "Start over"] {
+    tab.click(button)
+    tab.click(glass)
+    expect steps(tab) == "1"
+  }
 }
