@@ -15,7 +15,6 @@ The spec doesn't settle these.
 
 - **Should a step on the spot wear dust off?** It doesn't, even in a droplet, since the foot picks up the specks that it has just left. It takes about a quarter of a stride to get clear of them. If a foot ignored its own specks, a player could tap their toes clean at the cost of steps, and the pars could change.
 - **Should a climb survive a reload, or a stray press of Start over?** It doesn't, and nothing asks first. Only finished climbs' records are kept. The alternative is to save each step, or to ask.
-- **Should a double click in a dialog or on the result take a step?** Its second click lands on the glass, and counts against par. Ignoring presses for a moment would stop that, and also drop a quick player's first step.
 - **Should one unreadable record hide the rest?** It does, with no message, and the next save starts afresh and moves the old text to the key `records.unread`. The game never writes such a record itself. The alternative is to read each record separately.
 
 ## The rules
@@ -27,6 +26,7 @@ The spec doesn't settle these.
 - A slip uses up that foot's turn, scrubs all the toes onto the glass, and slides the gecko down at least 5 cm, to where any three feet can carry a short step, or else to the bottom. The third slip is a fall, and ends the climb.
 - A red cross on the lifted foot means that the next lift would slip. A step that gets to the top has none.
 - Only the key, mouse button or finger that lifted a foot can plant it. A Space that went down on the glass never presses a button.
+- A double click or double tap on a button never takes a step. For half a second after a click or a tap closes a dialog or the result, a mouse or finger that goes down on the glass lifts nothing and resumes nothing, however long it's held. Space always works at once, and so does the glass when a key did the closing.
 - If a hold is interrupted, by a dialog, a canceled touch or leaving the window, the foot waits in the air for the next one.
 - There are six fixed panes, and one for each day by your own calendar. A climb to the top earns a star, with one more for no slips and one for par. Par is an eighth more steps than a simple built-in player takes. Each pane's most stars and fewest steps are kept in the browser. A daily climb counts for the day of its pane, even if it ends after midnight. From then on that pane is headed by its date, and starting over keeps it.
 - The page fits any window from 320 by 480, or 480 by 280 on its side. Smaller layouts leave out the blurb, the legend and the feet's tiles.

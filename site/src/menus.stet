@@ -22,13 +22,19 @@ fn show(menu: Menu) {
 // If the focus went back to the dialog's button, the next Space would open it again.
 fn close() {
   @open = none
+  stage.forget_closing()
   Window.focus("glass")
+}
+
+fn start_over(click: PointerEvent) {
+  if game.play.climb.is_over() { stage.note_closing(click) }
+  game.restart()
 }
 
 pub view Tools() {
   <nav aria-label="Game">
     <button on.click={show(:panes)}><Icon name={icons.layout_grid}/><span>"Panes"</span></button>
-    <button class="icon" aria-label="Start over" data-tip="Start over" on.click={game.restart()}>
+    <button class="icon" aria-label="Start over" data-tip="Start over" on.click={start_over(event)}>
       <Icon name={icons.rotate_ccw}/>
     </button>
     <button
@@ -57,6 +63,8 @@ pub view Dialogs() {
       class="menu"
       aria-label={title}
       on.close={close()}
+      // This comes after whatever the click did, on a button or outside the dialog.
+      on.click={if @open is none { stage.note_closing(event) }}
       on.keydown={stage.ignore_held_space(event)}
     >
       <header>

@@ -3,6 +3,7 @@ import icons { Icon }
 import ./game
 import ./postcard
 import ./rules/score { Goal }
+import ./stage
 
 fn wording(goal: Goal, par: Size) -> Text {
   match goal {
@@ -39,7 +40,8 @@ pub view Outcome() {
         </li>
       }
     </ul>
-    <footer>
+    // A button that has begun a new climb has closed this card.
+    <footer on.click={if not game.play.climb.is_over() { stage.note_closing(event) }}>
       if @next is some(next) {
         <button class="primary" autofocus on.click={game.choose(next)}>"Next pane"</button>
       }

@@ -12,6 +12,12 @@ const longest_frame_ms = 100.0
 // More pixels than this cost frames on a phone, and can't be seen.
 const highest_density = 2.0
 
+// For this long after a click, a press may be the second half of a double click.
+const double_click_ms = 500.0
+
+// When a click or a tap last closed a dialog or the result, unless a key has closed one since.
+var closing_click_ms: F64? = none
+
 fn animate(canvas: HTMLCanvasElement) {
   pen = canvas.get_context("2d", alpha: false) else return
   var painted = game.course.pane, backdrop = plants.paint(game.course.pane)
@@ -64,6 +70,19 @@ pub fn ignore_held_space(event: KeyEvent) {
   if event.key == " " and event.repeat { event.prevent_default() }
 }
 
+// Call this with the click that closed a dialog or the result. A key that presses a button sends a
+// click too, whose count is 0.
+pub fn note_closing(click: PointerEvent) {
+  @closing_click_ms = if click.click_count > 0 { click.time_stamp } else { none }
+}
+
+pub fn forget_closing() { @closing_click_ms = none }
+
+// This goes by the events' own times, since a slow phone may still be laying out the new pane.
+fn is_second_click(press: PointerEvent) -> Bool {
+  @closing_click_ms is some(first) and press.time_stamp - first < double_click_ms
+}
+
 fn holder_of(event: PointerEvent) -> game.Holder {
   if event.touch or event.pen { :pointer(event.id) } else { :mouse }
 }
@@ -76,7 +95,7 @@ fn pointer_down(event: PointerEvent) {
     Window.focus("glass")
   }
 
-  if event.button == 0 { game.press(holder_of(event)) }
+  if event.button == 0 and not is_second_click(event) { game.press(holder_of(event)) }
 }
 
 pub view Stage() {

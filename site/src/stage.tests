@@ -336,6 +336,7 @@ test "the glass ignores just a pointer, just after a pointer has closed a dialog
   is_paused = each(false, true)
   presses: List<(Input, Duration)> = [(:key, 0ms), (:finger, 0ms), (:mouse, 499ms), (:mouse, 500ms)]
   tab = open_small_game()
+  tab.set_frame_rate(2)
   for closing in Closing.all {
     for (input, delay) in presses {
       tab.click("Start over")
