@@ -1,5 +1,5 @@
 import test_tabs { BrowserTab, css, open_blank_tab, role, wait }
-import ./helpers { glass, open_game, step, steps, stride, text_of }
+import ./helpers { choose, glass, open_game, open_small_game, step, steps, stride, text_of }
 
 with test_tabs
 
@@ -80,4 +80,69 @@ test "the sound stays off after a reload, and turning it off leaves Space to the
   expect steps(tab) == "1"
   tab.reload()
   expect tab.attribute("Sound", "aria-pressed") == "false"
+}
+
+const figures = ".tally dd, .feet b, .balance span"
+
+// These are short enough to be quick, and long enough to gain some height.
+fn take_steps(tab: BrowserTab, count: Int) {
+  for _ in 0..count { step(tab, 500ms) }
+}
+
+fn is_asking(tab: BrowserTab) -> Bool { tab.count(css("dialog button", text: "Start again")) == 1 }
+
+test "Start over asks first from the eighth step on, and Escape keeps the climb" {
+  set_time_limit(120s)
+  tab = open_small_game()
+  take_steps(tab, 7)
+  expect steps(tab) == "7"
+  tab.click("Start over")
+  expect tab.count(css("dialog")) == 0 and steps(tab) == "0"
+
+  take_steps(tab, 8)
+  tab.resize(1280, 800)
+  before = text_of(tab, figures)
+  tab.click("Start over")
+  expect tab.texts(css("dialog button")) == ["Keep climbing", "Start again"]
+  expect tab.is_focused("Keep climbing")
+  tab.press("escape")
+  expect not is_asking(tab) and steps(tab) == "8" and text_of(tab, figures) == before
+  tab.press("space")
+  expect steps(tab) == "9"
+
+  tab.click("Start over")
+  tab.click("Start again")
+  expect not is_asking(tab) and text_of(tab, ".tally dd") == "0 of 35 cm | 0 par 30 | 0 of 3"
+  tab.press("space")
+  expect steps(tab) == "1"
+}
+
+test "the question pauses a held foot, and outlasts the Space that held it" {
+  set_time_limit(120s)
+  tab = open_small_game()
+  take_steps(tab, 8)
+  tab.key_down("space")
+  wait(400ms)
+  tab.click("Start over")
+  wait(300ms)
+  tab.key_repeat("space")
+  tab.key_up("space")
+  expect is_asking(tab)
+
+  tab.double_click("Keep climbing")
+  wait(300ms)
+  expect not is_asking(tab) and steps(tab) == "8"
+  expect text_of(tab, ".gauge p") == "Paused in mid-step. Hold again to go on."
+  expect text_of(tab, ".balance span:first-child") == "Load 54"
+}
+
+test "choosing the pane that's being climbed only closes the list, and another asks nothing" {
+  set_time_limit(120s)
+  tab = open_small_game()
+  take_steps(tab, 10)
+  choose(tab, :first_light)
+  expect tab.count(css("dialog")) == 0 and steps(tab) == "10"
+  choose(tab, :sandbars)
+  expect tab.count(css("dialog")) == 0
+  expect text_of(tab, ".panel h2") == "Sandbars" and steps(tab) == "0"
 }
