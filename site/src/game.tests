@@ -131,3 +131,15 @@ test "a shaky daily climb that crosses midnight is saved as it went, under the d
   expect tab.stored(:local, "records") == `{"bests":{"daily 2027-02-28":{"stars":1,"steps":65}}}`
   expect listed_daily_record(tab) == ""
 }
+
+test "a long climb on yesterday's pane gives way to today's, with no question" {
+  set_time_limit(120s)
+  tab = open_in(behind_utc)
+  helpers.choose(tab, :daily)
+  for _ in 0..8 { tab.press("space") }
+  helpers.choose(tab, :daily)
+  expect text_of(tab, ".tally div:nth-child(2) dd") == "8 par 54"
+  go_away_past_midnight(tab)
+  helpers.choose(tab, :daily)
+  expect text_of(tab, ".tally div:nth-child(2) dd") == "0 par 58" and tab.count(css("dialog")) == 0
+}

@@ -146,3 +146,53 @@ test "choosing the pane that's being climbed only closes the list, and another a
   expect tab.count(css("dialog")) == 0
   expect text_of(tab, ".panel h2") == "Sandbars" and steps(tab) == "0"
 }
+
+test "no single click or tap loses a climb of 8 steps, but for one on another pane" {
+  set_time_limit(300s)
+  (pane, is_tap) = each((Pane.first_light, false), (Pane.daily, true))
+  tab = open_small_game()
+  choose(tab, pane)
+  take_steps(tab, 8)
+  tab.set_frame_rate(2)
+  before = text_of(tab, ".panel h2, .tally dd")
+  expect steps(tab) == "8"
+
+  // Each round tabs one button further, on the page and then in each of its menus.
+  focused = css("button:focus")
+  for opener in [none, some("Panes"), some("How to play")] {
+    for index in 0..20 {
+      tab.focus(glass)
+      if opener is some(name) { tab.click(name) }
+      count = tab.count(css(if opener is none { "button" } else { "dialog button" }))
+      for _ in 0..index + (if opener is none { 1 } else { 0 }) { tab.press("tab") }
+      if tab.count(css(".panes button:focus:not([aria-current])")) == 0 {
+        if is_tap { tab.tap(focused) } else { tab.click(focused) }
+      }
+
+      if tab.count(css("dialog")) > 0 { tab.press("escape") }
+      expect text_of(tab, ".panel h2, .tally dd") == before
+      if index == count - 1 { break }
+    }
+  }
+}
+
+test "once a long climb is over, Start over and its own pane each begin again at once" {
+  set_time_limit(120s)
+  is_from_list = each(false, true)
+  tab = open_small_game()
+  choose(tab, :after_dinner)
+  for _ in 0..8 { tab.press("space") }
+  while tab.count(css(".gauge")) == 1 { step(tab, 1500ms) }
+  expect steps(tab) == "10"
+  if is_from_list { choose(tab, :after_dinner) } else { tab.click("Start over") }
+  expect tab.count(css("dialog")) == 0
+  expect text_of(tab, ".tally dd") == "0 of 60 cm | 0 par 57 | 0 of 3"
+}
+
+test "choosing the pane that's being climbed keeps even its first step, paused" {
+  tab = open_small_game()
+  tab.key_down("space")
+  choose(tab, :first_light)
+  tab.key_up("space")
+  expect text_of(tab, ".gauge p") == "Paused in mid-step. Hold again to go on."
+}
