@@ -14,7 +14,7 @@ A one-button game. You see a gecko from beneath, through the glass of its terrar
 The spec doesn't settle these.
 
 - **Should a step on the spot wear dust off?** It doesn't, even in a droplet, since the foot picks up the specks that it has just left. It takes about a quarter of a stride to get clear of them. If a foot ignored its own specks, a player could tap their toes clean at the cost of steps, and the pars could change.
-- **Should a climb survive a reload, or a stray press of Start over?** It doesn't, and nothing asks first. Only finished climbs' records are kept. The alternative is to save each step, or to ask.
+- **Should a climb survive a reload?** It doesn't, and nothing asks first. Only finished climbs' records are kept.
 - **Should one unreadable record hide the rest?** It does, with no message, and the next save starts afresh and moves the old text to the key `records.unread`. The game never writes such a record itself. The alternative is to read each record separately.
 
 ## The rules
@@ -28,6 +28,7 @@ The spec doesn't settle these.
 - Only the key, mouse button or finger that lifted a foot can plant it. A Space that went down on the glass never presses a button.
 - A double click or double tap on a button never takes a step. For half a second after a click or a tap closes a dialog or the result, a mouse or finger that goes down on the glass lifts nothing and resumes nothing, however long it's held. Space always works at once, and so does the glass when a key did the closing.
 - If a hold is interrupted, by a dialog, a canceled touch or leaving the window, the foot waits in the air for the next one.
+- No single click or tap throws away an unfinished climb of 8 steps or more, other than choosing a different pane or day in the list. Start over asks first, and Escape means Keep climbing. With fewer steps, or once the climb is over, it starts over at once. Choosing the list's current pane only closes the list, unless its climb is over.
 - There are six fixed panes, and one for each day by your own calendar. A climb to the top earns a star, with one more for no slips and one for par. Par is an eighth more steps than a simple built-in player takes. Each pane's most stars and fewest steps are kept in the browser. A daily climb counts for the day of its pane, even if it ends after midnight. From then on that pane is headed by its date, and starting over keeps it.
 - The page fits any window from 320 by 480, or 480 by 280 on its side. Smaller layouts leave out the blurb, the legend and the feet's tiles.
 
@@ -70,4 +71,4 @@ No test hears the sound, or checks more of the saved picture than its format, it
 
 In site/src/, rules/ is the game, with no clock and no page. play.stet puts a climb in time, game.stet has the page's state, and stage.stet has the canvas and its input. pose.stet and draw/ paint it, and the other files are the views around it.
 
-The page uses Stet's look, icons, dialog and tooltips. It leaves widgets/shortcuts, which runs a command on a press, because its one key has to be held and let go. It leaves extra/data_table, because the four feet are tiles that are laid out as the gecko is, with nothing to sort. It leaves extra/zoomable, because the camera moves by itself and a press on the glass is a step.
+The page uses Stet's look, icons, dialog and tooltips. It draws its one question in an AlertDialog and not by `dialog.confirm`, whose dialog takes no handlers for a held Space or a closing click. It leaves widgets/shortcuts, which runs a command on a press, because its one key has to be held and let go. It leaves extra/data_table, because the four feet are tiles that are laid out as the gecko is, with nothing to sort. It leaves extra/zoomable, because the camera moves by itself and a press on the glass is a step.

@@ -22,6 +22,8 @@ var holder: Holder? = none
 // A daily pane stays after its midnight, until the player chooses another.
 pub live is_course_outdated = @course.pane == :daily and @course.day != @today
 
+pub fn is_current(pane: Pane) -> Bool { pane == @course.pane and not @is_course_outdated }
+
 fn read_calendar() -> Date { locale.local_date(Clock.now()) else time.date(Clock.now()) }
 
 // A timer set for midnight would be late after the device has slept. A hidden tab has no frames, so
@@ -35,6 +37,7 @@ task follow_calendar {
 }
 
 pub fn choose(pane: Pane) {
+  if is_current(pane) and not @play.climb.is_over() { return }
   @course = pane.course(@today)
   restart()
 }

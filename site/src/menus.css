@@ -6,6 +6,11 @@ nav button:hover { background: #1c332b; }
 .menu header { display: flex; align-items: center; justify-content: space-between; margin-bottom: 0.8rem; }
 .menu h2 { font-size: 1.6rem; }
 
+.question { width: min(21rem, 100% - 1.5rem); }
+.question p { margin: 0.6rem 0 1.2rem; color: var(--dim); }
+.question footer { display: flex; gap: 0.75rem; margin: 0; }
+.question button { flex: 1; }
+
 .panes { display: grid; gap: 0.3rem; margin: 0; padding: 0; list-style: none; }
 
 .panes button {

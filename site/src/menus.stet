@@ -10,7 +10,10 @@ import ./rules/score { Best }
 import ./sound
 import ./stage
 
-type Menu = panes | help
+// From this many steps on, Start over asks before it throws a climb away.
+const steps_worth_keeping = 8
+
+type Menu = panes | help | question
 
 var open: Menu? = none
 
@@ -27,8 +30,18 @@ fn close() {
 }
 
 fn start_over(click: PointerEvent) {
-  if game.play.climb.is_over() { stage.note_closing(click) }
+  if game.play.climb.is_over() {
+    stage.note_closing(click)
+  } else if game.play.climb.steps() >= steps_worth_keeping {
+    return show(:question)
+  }
+
   game.restart()
+}
+
+// A dialog hears a click after whatever that click did, on a button or outside the dialog.
+fn after_click(click: PointerEvent) {
+  if @open is none { stage.note_closing(click) }
 }
 
 pub view Tools() {
@@ -57,14 +70,15 @@ pub view Tools() {
 }
 
 pub view Dialogs() {
-  if @open is some(menu) {
+  if @open == :question {
+    <Question/>
+  } else if @open is some(menu) {
     title = if menu == :panes { "Choose a pane" } else { "How to play" }
     <dialog.Dialog
       class="menu"
       aria-label={title}
       on.close={close()}
-      // This comes after whatever the click did, on a button or outside the dialog.
-      on.click={if @open is none { stage.note_closing(event) }}
+      on.click={after_click(event)}
       on.keydown={stage.ignore_held_space(event)}
     >
       <header>
@@ -73,22 +87,42 @@ pub view Dialogs() {
           <Icon name={icons.x}/>
         </button>
       </header>
-      match menu {
-        :panes => <PaneList/>
-        :help => <Help/>
-      }
+      if menu == :panes { <PaneList/> } else { <Help/> }
     </dialog.Dialog>
   }
+}
+
+view Question() {
+  <dialog.AlertDialog
+    class="menu question"
+    aria-label="Start over?"
+    on.close={close()}
+    on.click={after_click(event)}
+    on.keydown={stage.ignore_held_space(event)}
+  >
+    <h2>"Start over?"</h2>
+    <p>"You’ll lose this climb of {game.play.climb.steps()} steps."</p>
+    <footer>
+      <button class="primary" autofocus on.click={close()}>"Keep climbing"</button>
+      <button
+        on.click={
+          close()
+          game.restart()
+        }
+      >
+        "Start again"
+      </button>
+    </footer>
+  </dialog.AlertDialog>
 }
 
 view PaneList() {
   <ul class="panes">
     for pane in Pane.all {
-      is_current = pane == game.course.pane and not game.is_course_outdated
       <li>
         <button
           class="plain"
-          aria-current={if is_current { "true" } else { none }}
+          aria-current={if game.is_current(pane) { "true" } else { none }}
           on.click={
             close()
             game.choose(pane)

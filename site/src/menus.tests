@@ -1,5 +1,7 @@
 import test_tabs { BrowserTab, css, open_blank_tab, role, wait }
-import ./helpers { choose, glass, open_game, open_small_game, step, steps, stride, text_of }
+import ./helpers {
+  choose, glass, is_foot_up, open_game, open_small_game, step, steps, stride, text_of,
+}
 
 with test_tabs
 
@@ -195,4 +197,18 @@ test "choosing the pane that's being climbed keeps even its first step, paused" 
   choose(tab, :first_light)
   tab.key_up("space")
   expect text_of(tab, ".gauge p") == "Paused in mid-step. Hold again to go on."
+}
+
+test "a double click on Start over leaves the question open, and Space then keeps the climb" {
+  set_time_limit(120s)
+  tab = open_small_game()
+  for _ in 0..8 { tab.press("space") }
+  for (width, height) in [(320, 480), (480, 280), (1280, 800)] {
+    tab.resize(width, height)
+    tab.double_click(role(:button, "Start over"))
+    expect is_asking(tab) and tab.is_focused("Keep climbing")
+    tab.press("space")
+    expect not is_asking(tab) and steps(tab) == "8" and not is_foot_up(tab)
+    wait(500ms)
+  }
 }

@@ -66,7 +66,7 @@ test "a Space that's still held when the result appears doesn't throw the trail 
   expect text_of(tab, ".tally dd") == "0 of 60 cm | 0 par 57 | 0 of 3"
 }
 
-type Screen = climbing | pane_list | help | result
+type Screen = climbing | pane_list | help | question | result
 
 test "on every screen, a Space that went down on the glass presses no button" {
   set_time_limit(300s)
@@ -79,16 +79,18 @@ test "on every screen, a Space that went down on the glass presses no button" {
     step(tab, 3500ms)
   }
 
+  if screen == :question {
+    for _ in 0..8 { tab.press("space") }
+  }
+
   // Each round tabs one button further. Pressing any of them would move the focus or save a file.
-  in_dialog = screen is :pane_list | :help
+  in_dialog = screen is :pane_list | :help | :question
   focused = css("button:focus")
   var tried = Set<Text>()
   loop {
     tab.focus(glass)
     tab.key_down("space")
-    if in_dialog {
-      tab.click(if screen == :help { "How to play" } else { "Panes" })
-    }
+    if in_dialog { go_to(tab, screen) }
 
     for _ in 0..tried.size + (if in_dialog { 0 } else { 1 }) { tab.press("tab") }
     name = tab.name_of(focused)
@@ -286,6 +288,13 @@ fn go_to(tab: BrowserTab, screen: Screen) {
     :climbing => {}
     :pane_list => tab.click("Panes")
     :help => tab.click("How to play")
+    :question => {
+      if steps(tab) == "0" {
+        for _ in 0..8 { tab.press("space") }
+      }
+
+      tab.click(role(:button, "Start over"))
+    }
     :result => if tab.count(css(".outcome")) == 0 { fall(tab) }
   }
 
