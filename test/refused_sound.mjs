@@ -8,6 +8,7 @@ import { existsSync, mkdtempSync, readFileSync, rmSync } from "node:fs"
 import { createServer } from "node:http"
 import { tmpdir } from "node:os"
 import { extname, join } from "node:path"
+import { isDeepStrictEqual } from "node:util"
 
 // This runs in the page before the game does. It notes each use of Web Audio, makes the one named
 // `refused` throw, and takes over the frames so that a hold is exactly as long as it's meant to be.
@@ -25,7 +26,19 @@ function prepare(refused, isMuted) {
     })
   }
 
-  for (const name of ["AudioContext"]) window[name] = watched(name, window[name])
+  for (const name of Object.getOwnPropertyNames(window).filter(name => /Audio|.Node$/.test(name))) {
+    const { prototype } = window[name]
+    for (const [method, { value }] of Object.entries(Object.getOwnPropertyDescriptors(prototype))) {
+      if (typeof value === "function" && method !== "constructor") prototype[method] = watched(method, value)
+    }
+
+    window[name] = watched(name, window[name])
+  }
+
+  // Nothing here looks at the picture, and painting would take most of the time.
+  for (const method of ["fill", "fillRect", "stroke", "drawImage"]) {
+    CanvasRenderingContext2D.prototype[method] = () => {}
+  }
 
   let now = 0, waiting = []
   window.requestAnimationFrame = callback => waiting.push(callback)
@@ -131,12 +144,15 @@ try {
 
   const heard = await playWith({})
   assert.deepEqual(heard.shown, silent.shown)
-  assert.ok(heard.used.includes("AudioContext"))
+  assert.ok(heard.used.includes("AudioContext") && heard.used.includes("start"))
 
+  const harmful = []
   for (const refused of heard.used) {
     const { shown } = await playWith({ refused })
-    assert.deepEqual({ refused, ...shown }, { refused, ...silent.shown })
+    if (!isDeepStrictEqual(shown, silent.shown)) harmful.push(`${refused}: ${JSON.stringify(shown)}`)
   }
+
+  assert.deepEqual(harmful, [])
 } finally {
   chromium.kill()
   await closed
