@@ -1,6 +1,7 @@
 // Small synthesized sounds, which tell the player's ear what their eye may have missed.
 import browser
 import storage
+import tasks
 import ./rules/feet { Foot }
 import ./rules/grip { Strength, Surface }
 
@@ -47,11 +48,21 @@ pub fn arrive() {
   }
 }
 
-// A note that glides from one frequency to another as it fades.
-fn tone(from: F64, to: F64, seconds: F64, loudness: F64, delay: F64 = 0.0) {
+// A note that glides from one frequency to another as it fades. Whatever the browser throws is a
+// panic, which would undo the step that made the sound, so the note is played apart from it.
+action tone(from: F64, to: F64, seconds: F64, loudness: F64, delay: F64 = 0.0) {
+  overlap if running
+
   if @is_muted { return }
-  if @audio is none and window.supports("AudioContext") { @audio = AudioContext() }
+  if @audio is none and window.supports("AudioContext") {
+    @audio = AudioContext() catch _ { return }
+  }
+
   context = @audio else return
+  await tasks.isolated(() => play(context, from, to, seconds, loudness, delay)) catch _ {}
+}
+
+fn play(context: AudioContext, from: F64, to: F64, seconds: F64, loudness: F64, delay: F64) {
   start = context.current_time + delay
   wave = OscillatorNode(context, frequency: from, type: :triangle)
   wave.frequency.set_value_at_time(from, start)
