@@ -212,3 +212,11 @@ test "a double click on Start over leaves the question open, and Space then keep
     wait(500ms)
   }
 }
+
+test "How to play begins with the goal, and says how to be rid of dust" {
+  tab = open_small_game()
+  tab.click("How to play")
+  lines = tab.texts(css("dialog p, dialog li"))
+  expect lines[0] == "Climb to the moth at the top."
+  expect lines.has("To wear dust off, a foot must step clear of the specks it leaves.")
+}
