@@ -1,4 +1,4 @@
-import test_tabs { BrowserTab, becomes_true, css, wait }
+import test_tabs { BoundingBox, BrowserTab, becomes_true, css, wait }
 import ./camera
 import ./helpers {
   climb_carefully, color_on_glass, window_size, open_game, start_of, step, steps, stride, text_of,
@@ -11,28 +11,35 @@ with test_tabs
 // A whole climb is hundreds of frames, and a small window is quicker to paint.
 fn shrink(tab: BrowserTab) { tab.resize(360, 600) }
 
-// The window sizes at which a part of the page is cut off, spills out of its box or covers another.
-// These run from the smallest that README.md promises, and lie on both sides of each change of
-// layout.
-fn cramped_sizes(tab: BrowserTab) -> Text {
-  parts = css("h1, hgroup, .tally, nav, .gauge, aside section, .outcome")
+// The window sizes at which `fits` is false. These run from the smallest that README.md promises,
+// and lie on both sides of each change of layout.
+fn sizes_unless(tab: BrowserTab, fits: fn(BoundingBox) -> Bool) -> Text {
   var cramped = List<Text>()
   for width in [320, 390, 480, 570, 640, 740, 840, 960, 1050, 1280] {
     for height in [280, 320, 379, 380, 420, 480, 559, 560, 640, 700, 800] {
       if max(width, height) < 480 { continue }
       tab.resize(width, height)
-      boxes = tab.bounding_boxes(parts)
-      is_clear = boxes.all(box => {
-        0.0 <= box.x <= F64(width) - box.width
-          and 0.0 <= box.y <= F64(height) - box.height
-          and boxes.count(other => other.overlaps(box)) == 1
-      })
-
-      if not is_clear or tab.overflows_horizontally(parts) { cramped.push("{width}x{height}") }
+      window = BoundingBox { x: 0.0, y: 0.0, width: F64(width), height: F64(height) }
+      if not fits(window) { cramped.push("{width}x{height}") }
     }
   }
 
   cramped.join(" ")
+}
+
+fn is_within(inner: BoundingBox, outer: BoundingBox) -> Bool {
+  outer.x <= inner.x <= outer.x + outer.width - inner.width
+    and outer.y <= inner.y <= outer.y + outer.height - inner.height
+}
+
+// The sizes at which a part of the page is cut off, spills out of its box or covers another.
+fn cramped_sizes(tab: BrowserTab) -> Text {
+  parts = css("h1, hgroup, .tally, nav, .gauge, aside section, .outcome")
+  sizes_unless(tab, window => {
+    boxes = tab.bounding_boxes(parts)
+    boxes.all(box => is_within(box, window) and boxes.count(other => other.overlaps(box)) == 1)
+      and not tab.overflows_horizontally(parts)
+  })
 }
 
 // Whether the print's middle is clear of the other prints, and of the gecko.
@@ -141,6 +148,31 @@ test "in a window of any shape, all of the page shows at the top" {
   wait(3s)
   expect tab.count(css(".outcome button")) == 3
   expect cramped_sizes(tab) == ""
+}
+
+test "in a window of any shape, all of the page shows after a fall" {
+  set_time_limit(300s)
+  tab = helpers.open_small_game()
+  helpers.fall(tab)
+  expect cramped_sizes(tab) == ""
+}
+
+test "in a window of any shape, the instructions and the question show without scrolling" {
+  set_time_limit(300s)
+  button = each("How to play", "Start over")
+  tab = helpers.open_small_game()
+  for _ in 0..8 { tab.press("space") }
+  tab.click(button)
+  wait(500ms)
+  words = css("dialog h2, dialog p, dialog button, .help li")
+  cramped = sizes_unless(tab, window => {
+    dialog = tab.bounding_box(css("dialog"))
+    is_within(dialog, window)
+      and tab.bounding_boxes(words).all(box => is_within(box, dialog))
+      and not tab.overflows_horizontally(css("dialog, dialog button"))
+  })
+
+  expect cramped == ""
 }
 
 test "random presses never break the page" {

@@ -48,6 +48,18 @@ test "a step on the spot wears nothing off, since the foot finds its own specks 
   expect climb.dust.on_toes(:back_left) == specks
 }
 
+// This is what the help and the card after a fall tell the player.
+test "a foot loses its dust by stepping clear of the specks that it leaves, and only so" {
+  reach = each(0..=100)
+  var climb = Climb(Glass { height: 1000.0 }, List.filled(10, first_tip), 30)
+  for _ in 0..4 { step(edit climb, 100) }
+  climb.lift()
+  left = copy climb.dust.on_glass
+  step(edit climb, reach)
+  stepped_on = left.count(speck => speck.distance_to(climb.hold(:back_left).place) < 17.0)
+  expect left.size == 3 and climb.dust.on_toes(:back_left) == 7 + stepped_on
+}
+
 test "a droplet grips badly, but rinses the toes" {
   second_tip = point(-46.0, 125.0)
   glass = Glass { height: 1000.0, droplets: [Spot { center: second_tip, radius: 12.0 }] }
