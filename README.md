@@ -31,7 +31,7 @@ The spec doesn't settle these.
 - No single click or tap throws away an unfinished climb of 8 steps or more, other than choosing a different pane or day in the list. Start over asks first, and Escape means Keep climbing. With fewer steps, or once the climb is over, it starts over at once. Choosing the list's current pane only closes the list, unless its climb is over.
 - Sound never changes a climb. If the browser refuses it, the game goes on in silence.
 - There are six fixed panes, and one for each day by your own calendar. A climb to the top earns a star, with one more for no slips and one for par. Par is an eighth more steps than a simple built-in player takes. Each pane's most stars and fewest steps are kept in the browser. A daily climb counts for the day of its pane, even if it ends after midnight. From then on that pane is headed by its date, and starting over keeps it.
-- The page fits any window from 320 by 480, or 480 by 280 on its side. Smaller layouts leave out the blurb, the legend and the feet's tiles.
+- The page fits any window from 320 by 480, or 480 by 280 on its side. Smaller layouts leave out the blurb, the legend and the feet's tiles. How to play shows its goal and its steps at every size, and scrolls to its legend.
 
 ## What's proved
 

@@ -106,7 +106,7 @@ test "careless strides end in a fall, which earns nothing and can be tried again
   wait(3s)
   expect text_of(tab, ".outcome h2") == "Down in the moss"
   expect text_of(tab, ".outcome p")
-    == "No harm done. Short steps carry less load, but a foot must step clear of its specks to lose them."
+    == "No harm done. Short steps carry less load, but the shortest shed no dust."
   expect tab.count(css(".outcome .met")) == 0 and tab.stored(:local, "records") is none
   expect tab.texts(css(".outcome button")) == ["Climb again", "Save picture"]
   tab.click("Save picture")

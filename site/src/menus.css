@@ -34,8 +34,20 @@ nav button:hover { background: #1c332b; }
 .stars { grid-area: stars; display: flex; gap: 2px; color: #ffffff40; }
 .earned :global(svg) { color: var(--star); fill: var(--star); }
 
+.goal { margin: 0 0 0.8rem; font-weight: 600; }
 .help { display: grid; gap: 0.6rem; margin: 0 0 1.4rem; padding-left: 1.2rem; color: var(--dim); }
 .help b { font-weight: 600; color: var(--ink); }
+
+/* In a low window, the instructions are set tighter so that only the legend needs scrolling to. */
+@media (max-height: 559px) {
+  .menu:has(.help) { padding: 0.5rem 1rem 1rem; }
+  .menu:has(.help) header, .goal { margin-bottom: 0.2rem; }
+  .help { gap: 0.25rem; font-size: 0.8rem; line-height: 1.3; }
+}
+
+@media (max-height: 379px) {
+  .help { gap: 0.15rem; font-size: 0.75rem; line-height: 1.25; }
+}
 
 /* On a phone, the Panes button is just its icon, and its word is left for screen readers. */
 @media (max-width: 30rem), (max-height: 379px) {

@@ -151,6 +151,7 @@ view Record(best: Best?) {
 }
 
 view Help() {
+  <p class="goal">"Climb to the moth at the top."</p>
   <ol class="help">
     <li>
       <b>"Hold"</b>
@@ -164,6 +165,7 @@ view Help() {
       <b>"The other three carry the load,"</b>
       " which grows with the reach. The arc turns red where they’d slip, and {slips_to_fall} slips are a fall."
     </li>
+    <li><b>"To wear dust off,"</b> " a foot must step clear of the specks it leaves."</li>
     <li><b>"Steer"</b> " by taking shorter, wider steps on the side that you want to go to."</li>
   </ol>
   <Legend/>

@@ -25,7 +25,7 @@ pub view Outcome() {
       if @has_arrived {
         "You left {game.play.climb.steps()} prints on the glass."
       } else {
-        "No harm done. Short steps wear dust off, and carry less load."
+        "No harm done. Short steps carry less load, but the shortest shed no dust."
       }
     </p>
     <ul>
