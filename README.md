@@ -23,7 +23,8 @@ The spec doesn't settle these.
 - A foot grips 40 on a clean patch, 30 on plain glass and 10 if it touches a droplet, less 2 for each speck on its toes, down to 0.
 - A planted foot picks up the specks under it, until it has 10. As it peels, it leaves 5 behind on a clean patch, 3 on plain glass, and all of them in a droplet. Any foot can pick those up, including the same one.
 - The load is the gecko's weight, which is 48 to 64 by the pane, and up to 30 more as the foot reaches out. The gecko slips as soon as that's more than the grip of the three planted feet.
-- A slip uses up that foot's turn, scrubs all the toes onto the glass, and slides the gecko down at least 5 cm, to where any three feet can carry a short step, or else to the bottom. The third slip is a fall, and ends the climb.
+- A slip uses up that foot's turn, scrubs all the toes onto the glass, and slides the gecko down. The third slip is a fall, and ends the climb.
+- A slide stops at the first place, trying 5.5 cm down and then every half centimeter, where any three feet can carry a quarter of a full reach, or else at the bottom.
 - A red cross on the lifted foot means that the next lift would slip. A step that gets to the top has none.
 - Only the key, mouse button or finger that lifted a foot can plant it. A Space that went down on the glass never presses a button.
 - A double click or double tap on a button never takes a step. For half a second after a click or a tap closes a dialog or the result, a mouse or finger that goes down on the glass lifts nothing and resumes nothing, however long it's held. Space always works at once, and so does the glass when a key did the closing.

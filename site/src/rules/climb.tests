@@ -1,3 +1,4 @@
+import random { Rng }
 import ./glass { Spot }
 
 fn bare(weight: Weight = 52) -> Climb { Climb(Glass { height: 1000.0 }, [], weight) }
@@ -154,4 +155,74 @@ test "a foot gets the grip that was forecast for it" (reaches: List<Reach>) {
     climb.plant()
     expect climb.grip(foot) == forecast
   }
+}
+
+test "a slide stops at the first place where any three feet can carry a quarter of a full reach" {
+  // One wet foot leaves 70, and that reach pulls 68 at the first weight and 71 at the second.
+  (weight, reach, slide, last_grip) = each((61, 90, 120.0, 10), (64, 80, 260.0, 30))
+  var climb = bare(weight: weight)
+  for _ in 0..30 { step(edit climb, reach) }
+  top = climb.body()
+  climb.glass.droplets = [Spot { center: top + point(90.0, -100.0), radius: 70.0 }]
+  step(edit climb, 100)
+  expect climb.slips == 1 and climb.body().y.is_near(top.y - slide, 0.001)
+  expect Foot.all.map(foot => climb.grip(foot)) == [30, 30, 30, last_grip]
+}
+
+// README.md's rule for a slide, with its own figures and none of the game's code. A cm is 20.
+fn plain_end_of_slide(from: Point, weight: Weight, glass: Glass, specks: [Point]) -> Point {
+  for halves in 11..1000 {
+    body = point(from.x, from.y - 10.0 * F64(halves))
+    if body.y <= 0.0 { break }
+    grips = [(-58.0, -66.0), (-58.0, 72.0), (58.0, -66.0), (58.0, 72.0)].map(((x, y)) => {
+      pad = point(body.x + x, body.y + y)
+      is_wet = glass.droplets.any(drop => drop.center.distance_to(pad) < drop.radius + 17.0)
+      is_clean = glass.clean_patches.any(patch => patch.center.distance_to(pad) < patch.radius)
+      carried = min(specks.count(speck => speck.distance_to(pad) < 17.0), 10)
+      max((if is_wet { 10 } else if is_clean { 40 } else { 30 }) - 2 * carried, 0)
+    })
+
+    if grips.all(lifted => grips.sum() - lifted >= weight + 7) { return body }
+  }
+
+  point(from.x, 0.0)
+}
+
+fn scatter(edit rng: Rng, count: Size) -> List<Point> {
+  List.filled_by(count, _ => point(rng.float() * 240.0 - 120.0, rng.float() * 900.0))
+}
+
+test "on any glass, a slide goes no further and stops no sooner than the rule says" {
+  var slides = Set<Int>(), to_bottom = 0
+  for seed in 0..600 {
+    var rng = random.new(seed), climb = bare(weight: 10)
+    for _ in 0..rng.below(30) { step(edit climb, 60 + rng.below(41)) }
+
+    // The marks and the weight come after the climb, so that it gets this far.
+    heaps = Foot.all.flat_map(foot => List.filled(rng.below(8), climb.hold(foot).place))
+    specks = heaps + scatter(edit rng, rng.below(600))
+    droplets = scatter(edit rng, rng.below(30)).map(center => Spot { center, radius: 15.0 })
+    clean_patches = scatter(edit rng, rng.below(12)).map(center => Spot { center, radius: 35.0 })
+    climb.glass = Glass { height: 1000.0, droplets, clean_patches }
+    climb.dust = Dust(specks)
+    climb.weight = 61 + rng.below(30)
+    for foot in Foot.all { climb.dust.pick_up(foot, climb.hold(foot).place) }
+
+    // The lift wears three specks off one foot, and the slip scrubs off all the rest.
+    var left = copy climb.dust
+    left.shed(climb.turn(), climb.hold(climb.turn()).place, 3)
+    for foot in Foot.all { left.shed(foot, climb.hold(foot).place, 10) }
+
+    from = climb.body()
+    end = plain_end_of_slide(from, climb.weight, climb.glass, left.on_glass)
+    step(edit climb, 100)
+    expect climb.slips == 1 and climb.body().distance_to(end) < 0.001
+    if end.y == 0.0 {
+      to_bottom += 1
+    } else {
+      slides.add((from.y - end.y).round().to_int_clamped(0))
+    }
+  }
+
+  expect to_bottom > 0 and [110, 120, 130, 300].all(slide => slides.has(slide))
 }
