@@ -162,7 +162,7 @@ pub fn Climb.lift(edit self) {
   claim if before.stage != :standing { identical(self, before) }
   claim if before.stage == :standing {
     if before.weight > before.support() {
-      slipped(before, self) and is_scrubbed(before, self, worn)
+      slipped(before, self) and is_scrubbed(before, self, worn) and has_slid(before, self, worn)
     } else {
       identical(self, Climb { ..before, stage: :lifted(0), dust: @dust })
         and held_on(before, self)
@@ -196,7 +196,7 @@ pub fn Climb.sweep(edit self) {
   claim if before.stage is not :lifted(_) { identical(self, before) }
   claim if before.stage is :lifted(swing) {
     if load(before.weight, reach_of(swing_after(swing))) > before.support() {
-      slipped(before, self) and is_scrubbed(before, self, 0)
+      slipped(before, self) and is_scrubbed(before, self, 0) and has_slid(before, self, 0)
     } else {
       identical(self, Climb { ..before, stage: :lifted(swing_after(swing)) })
     }
@@ -274,6 +274,7 @@ fn Climb.leave_print(edit self) {
 fn Climb.slip(edit self) {
   proved require not @is_over()
   claim is_same_pane(old self, self) and slipped(old self, self) and is_scrubbed(old self, self, 0)
+  claim has_slid(old self, self, 0)
 
   @slips += 1
   @stage = if @slips == slips_to_fall { :fallen } else { :standing }
@@ -345,10 +346,11 @@ fn Climb.catch_hold(edit self, body: Point) {
   @holds = holds
 }
 
-// The gecko slides until any three of its feet could carry a lift, so that one slip doesn't force
-// the next.
+// The gecko slides until any three of its feet could carry a quarter of a full reach, so that one
+// slip doesn't force the next.
 fn Climb.end_of_slide(self) -> Point {
   proved require @stage != :arrived
+  proved require every foot: Foot { @dust.on_toes(foot) == 0 }
   claim result.y == 0.0 or 0.0 < result.y <= @body().y - 109.0
   claim result.y == 0.0 or every lifted: Foot {
     Foot.all.sum(foot => if foot == lifted {
@@ -358,13 +360,24 @@ fn Climb.end_of_slide(self) -> Point {
     }) >= @weight
   }
 
+  spec slope = slope_under(self, @dust.on_glass)
+  claim every passed: Size {
+    if slope.stops_after(passed) { identical(result, slope.stop(passed)) }
+  }
+
   var body = @body() - point(0.0, shortest_slide)
+  spec var tried = 0
   while body.y > 0.0 {
     invariant not (body.y > 0.0) or body.y <= @body().y - 109.0
+    invariant tried >= 0 and identical(body, slid(slope.from, tried))
+    invariant every earlier in 0..tried { slope.is_passed(slid(slope.from, earlier)) }
 
     grips = Foot.all.map(foot => @grip_at(foot, body + resting_place(foot)))
+    prove every foot: Foot { grips[Int(foot)] == slope.grip(body + resting_place(foot)) }
+    prove slope.is_passed(body) == (grips.sum() - (grips.max() else 0) < @weight + 7)
     if grips.sum() - (grips.max() else 0) >= load(@weight, full_reach / 4) { return body }
     body.y -= slide_notch
+    spec tried += 1
   }
 
   point(body.x, 0.0)
@@ -417,6 +430,54 @@ spec fn slipped(before: Climb, after: Climb) -> Bool {
 spec fn has_caught_hold(climb: Climb) -> Bool {
   (climb.is_at_bottom() or climb.support() >= climb.weight)
     and every foot: Foot { climb.stands_on(foot, climb.hold(foot).place) }
+}
+
+// Unless it was a fall, the feet caught hold at the first place on the scrubbed glass that would
+// do.
+spec fn has_slid(before: Climb, after: Climb, worn: Int) -> Bool {
+  slope = slope_under(before, scrubbed(before, worn))
+  after.stage == :fallen or every passed: Size {
+    if slope.stops_after(passed) {
+      every foot: Foot {
+        after.stands_on(foot, slope.stop(passed) + resting_place(foot))
+      }
+    }
+  }
+}
+
+// All that decides where a slide stops. The figures below are the README's, written out again so
+// that a change to one has to be meant.
+spec data Slope { from: Point, weight: Int, glass: Glass, specks: [Point] }
+
+spec fn slope_under(climb: Climb, specks: [Point]) -> Slope {
+  Slope { from: climb.body(), weight: climb.weight, glass: climb.glass, specks }
+}
+
+// The place that's tried after this many others: 5.5 cm down, and then every half centimeter.
+spec fn slid(from: Point, passed: Int) -> Point {
+  if passed <= 0 { return from - point(0.0, 110.0) }
+  last = slid(from, passed - 1)
+  point(last.x, last.y - 10.0)
+}
+
+spec fn Slope.stops_after(self, passed: Int) -> Bool {
+  not @is_passed(slid(@from, passed))
+    and every earlier in 0..passed { @is_passed(slid(@from, earlier)) }
+}
+
+spec fn Slope.stop(self, passed: Int) -> Point {
+  place = slid(@from, passed)
+  if place.y > 0.0 { place } else { point(place.x, 0.0) }
+}
+
+// It's above the bottom, and some three feet can't carry a quarter of a full reach, which adds 7.
+spec fn Slope.is_passed(self, body: Point) -> Bool {
+  grips = Foot.all.map(foot => @grip(body + resting_place(foot)))
+  body.y > 0.0 and grips.any(lifted => grips.sum() - lifted < @weight + 7)
+}
+
+spec fn Slope.grip(self, pad: Point) -> Int {
+  max(@glass.surface_at(pad).grip - 2 * min(count_under(pad, @specks), 10), 0)
 }
 
 // The body's height is 0 there, give or take some rounding.
