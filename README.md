@@ -5,23 +5,15 @@ A one-button game. You see a gecko from beneath, through the glass of its terrar
 **Hold** Space, the mouse or a finger to peel the next foot, which sweeps out along an arc and back. **Let go** to plant it. The other three carry the load meanwhile, and the arc turns red where they would slip. Shorter, wider steps on one side steer that way. At the end the view pulls back to show your trail of prints, which you can save as a picture.
 
     stet run --watch    # serves it at http://127.0.0.1:8080 (needs Node 22.15 or later)
-    stet test           # the page's tests need Chromium
+    stet test --scripts # the page's tests need Chromium
     stet prove
     stet release        # writes the site to site/dist
-
-## Questions for the owner
-
-The spec doesn't settle these.
-
-- **Should a step on the spot wear dust off?** It doesn't, even in a droplet, since the foot picks up the specks that it has just left. It takes about a quarter of a stride to get clear of them. If a foot ignored its own specks, a player could tap their toes clean at the cost of steps, and the pars could change.
-- **Should a climb survive a reload?** It doesn't, and nothing asks first. Only finished climbs' records are kept.
-- **Should one unreadable record hide the rest?** It does, with no message, and the next save starts afresh and moves the old text to the key `records.unread`. The game never writes such a record itself. The alternative is to read each record separately.
 
 ## The rules
 
 - The feet move in this order, one at a time: back left, front left, back right, front right. Left and right are as you see them.
 - A foot grips 40 on a clean patch, 30 on plain glass and 10 if it touches a droplet, less 2 for each speck on its toes, down to 0.
-- A planted foot picks up the specks under it, until it has 10. As it peels, it leaves 5 behind on a clean patch, 3 on plain glass, and all of them in a droplet. Any foot can pick those up, including the same one.
+- A planted foot picks up the specks under it, until it has 10. As it peels, it leaves 5 behind on a clean patch, 3 on plain glass, and all of them in a droplet. Any foot can pick those up, including the same one. So a step on the spot wears no dust off, even in a droplet, and it takes about a quarter of a stride to get clear.
 - The load is the gecko's weight, which is 48 to 64 by the pane, and up to 30 more as the foot reaches out. The gecko slips as soon as that's more than the grip of the three planted feet.
 - A slip uses up that foot's turn, scrubs all the toes onto the glass, and slides the gecko down. The third slip is a fall, and ends the climb.
 - A slide stops at the first place, trying 5.5 cm down and then every half centimeter, where any three feet can carry a quarter of a full reach, or else at the bottom.
@@ -32,6 +24,8 @@ The spec doesn't settle these.
 - No single click or tap throws away an unfinished climb of 8 steps or more, other than choosing a different pane or day in the list. Start over asks first, and Escape means Keep climbing. With fewer steps, or once the climb is over, it starts over at once. Choosing the list's current pane only closes the list, unless its climb is over.
 - Sound never changes a climb. If the browser refuses it, the game goes on in silence.
 - There are six fixed panes, and one for each day by your own calendar. A climb to the top earns a star, with one more for no slips and one for par. Par is an eighth more steps than a simple built-in player takes. Each pane's most stars and fewest steps are kept in the browser. A daily climb counts for the day of its pane, even if it ends after midnight. From then on that pane is headed by its date, and starting over keeps it.
+- A reload ends a climb in progress, without asking. Only finished climbs' records are kept.
+- One unreadable record hides the rest, with no message, and the next save starts afresh and moves the old text to the key `records.unread`. The game never writes such a record.
 - The page fits any window from 320 by 480, or 480 by 280 on its side. Smaller layouts leave out the blurb, the legend and the feet's tiles. How to play shows its goal and its steps at every size, and scrolls to its legend.
 
 ## What's proved
@@ -43,6 +37,7 @@ These hold for every pane and every sequence of lifts, sweeps and plants. The cl
 - **Planting.** A foot and its print go to the point of the arc where it was let go, which is the place that the page was given to draw it at, and earlier prints never change. The gecko has arrived exactly when its body has got to the top, and no move does anything after that or after a fall.
 - **When it slips.** A lift or a sweep slips exactly when its load is more than the other three feet's grip, and planting never slips. The gecko has fallen exactly when it has slipped three times.
 - **What a slip does.** Every speck on every toe comes off where its foot was holding on, and a foot then carries only what it finds where it catches hold. Unless it's a fall, the slip uses up that foot's turn, and the gecko ends up at the bottom, or else at least 5 cm lower with enough grip for the next lift.
+- **Where a slide stops.** Unless it's a fall, the feet catch hold exactly where the rule above says, no sooner and no further, going by the glass as the scrubbed toes have left it.
 - **Dust.** The specks on the glass and on the toes always add up to the number that the pane began with. A planted foot takes the specks under it, up to 10, and leaves those elsewhere alone. A peeling foot leaves its specks in a fixed pattern around where its pad was.
 - **Fair warning.** The safe reach that the arc and the advice are given is exactly the last that holds, and the load that the gauge is given is the one that decides a slip. A planted foot gets the grip that was forecast for it, and the next lift gets the support that was forecast. The cross is called for exactly when planting there would leave a lift to make that can't hold. Unless it's telling of a slip or a pause, the advice is urgent exactly when some reach would slip. Less dust never grips worse, and a shorter reach never pulls harder.
 - **Holding.** A foot lifts at the start of its arc. Time does nothing to a climb unless a foot is held, and ends a hold only by a slip. Pausing changes nothing in the climb, and letting go of a paused foot doesn't plant it.
@@ -57,12 +52,14 @@ The proofs stop in three places.
 ## What's only tested
 
 - That geometry, with a plain version of what's under a pad. Also that shed specks land under the pad, that a slide goes straight down, that feet stay on the pane, and that the body goes down only in a slip.
-- That a slide stops as soon as it can, in one example. The proofs would let every slip go to the bottom.
+- The geometry under a slide, by comparing 600 slips on scattered glass with a plain version of the rule.
 - That a held foot moves at all, and how fast. The proofs only limit what time may do.
 - That on the game's own panes, a slide to the bottom doesn't force the next slip either.
 - Each pane's weight and par, and that each fixed pane and a month of daily ones can be climbed within par without a slip.
 - The player's own day, in zones on both sides of UTC and across midnight, that the heading and an open list turn with it, and what's saved after a three-star climb, a one-star daily climb and a fall.
 - That a dialog, a canceled touch, a hidden tab and a lost focus each pause a held foot.
+- That a double click or tap takes no step, and that a single one loses no long climb, on each button of the page and its dialogs. Also the half second, for each way of closing a dialog.
+- That a climb is the same with the sound off, on or refused. test/refused_sound.mjs makes each of the game's Web Audio calls throw in turn.
 - Everything else on the page: keys, mouse and touch, a held Space on every button, timing, the figures, about a hundred window sizes, and pixels of the canvas at the marks, the lifted foot, the red arc, the cross and the prints.
 
 One rule is checked as the game runs. A pane is offered only once the built-in player has climbed it without a slip, and the page panics if 100 layouts in a row fail that.

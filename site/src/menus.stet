@@ -31,6 +31,7 @@ fn close() {
 
 fn start_over(click: PointerEvent) {
   if game.play.climb.is_over() {
+    // This closes the result, and the tally may shrink and move the button from under the pointer.
     stage.note_closing(click)
   } else if game.play.climb.steps() >= steps_worth_keeping {
     return show(:question)
