@@ -58,7 +58,7 @@ The proofs stop in three places.
 - Each pane's weight and par, and that each fixed pane and a month of daily ones can be climbed within par without a slip.
 - The player's own day, in zones on both sides of UTC and across midnight, that the heading and an open list turn with it, and what's saved after a three-star climb, a one-star daily climb and a fall.
 - That a dialog, a canceled touch, a hidden tab and a lost focus each pause a held foot.
-- That a double click or tap takes no step, and that a single one loses no long climb, on each button of the page and its dialogs. Also the half second, for each way of closing a dialog.
+- That a double click or tap on any button takes no step, and that a single one on the page, in the list or in the help loses no long climb. Also the half second, for each way of closing a dialog.
 - That a climb is the same with the sound off, on or refused. test/refused_sound.mjs makes each of the game's Web Audio calls throw in turn.
 - Everything else on the page: keys, mouse and touch, a held Space on every button, timing, the figures, about a hundred window sizes, and pixels of the canvas at the marks, the lifted foot, the red arc, the cross and the prints.
 
