@@ -2,7 +2,7 @@
 
 A one-button game. You see a gecko from beneath, through the glass of its terrarium, and climb it to the moth under the lamp. It's written in Stet, whose pages are experimental, and has only been tried in Chromium.
 
-**Hold** Space, the mouse or a finger to peel the next foot, which sweeps out along an arc and back. **Let go** to plant it. The other three carry the load meanwhile, and the arc turns red where they would slip. Shorter, wider steps on one side steer that way. At the end the view pulls back to show your trail of prints, which you can save as a picture.
+**Hold** Space, the mouse or a finger to peel the next foot, which sweeps out along an arc and back. **Let go** to plant it. The other three carry the load meanwhile, and the arc turns red where they would slip. Shorter, wider steps on one side steer that way. At the end the view pulls back to show your trail of prints, which you can save as a picture. Any finished climb can be replayed, and practiced from any move but its last.
 
     stet run --watch    # serves it at http://127.0.0.1:8080 (needs Node 22.15 or later)
     stet test --scripts # the page's tests need Chromium
@@ -19,14 +19,37 @@ A one-button game. You see a gecko from beneath, through the glass of its terrar
 - A slide stops at the first place, trying 5.5 cm down and then every half centimeter, where any three feet can carry a quarter of a full reach, or else at the bottom.
 - A red cross on the lifted foot means that the next lift would slip. A step that gets to the top has none.
 - Only the key, mouse button or finger that lifted a foot can plant it. A Space that went down on the glass never presses a button.
-- A double click or double tap on a button never takes a step. For half a second after a click or a tap closes a dialog or the result, a mouse or finger that goes down on the glass lifts nothing and resumes nothing, however long it's held. Space always works at once, and so does the glass when a key did the closing.
+- A double click or double tap on a button never takes a step. For half a second after a click or a tap closes a dialog, a replay or the result, a mouse or finger that goes down on the glass lifts nothing and resumes nothing, however long it's held. Space always works at once, and so does the glass when a key did the closing.
 - If a hold is interrupted, by a dialog, a canceled touch or leaving the window, the foot waits in the air for the next one.
-- No single click or tap throws away an unfinished climb of 8 steps or more, other than choosing a different pane or day in the list. Start over asks first, and Escape means Keep climbing. With fewer steps, or once the climb is over, it starts over at once. Choosing the list's current pane only closes the list, unless its climb is over.
+- No single click or tap throws away an unfinished climb of 8 steps or more, other than choosing a different pane or day in the list. Start over and Practice from here ask first, and Escape means Keep climbing. With fewer steps, or once the climb is over, they act at once. Choosing the list's current pane only closes the list, unless its climb is over.
 - Sound never changes a climb. If the browser refuses it, the game goes on in silence.
 - There are six fixed panes, and one for each day by your own calendar. A climb to the top earns a star, with one more for no slips and one for par. Par is an eighth more steps than a simple built-in player takes. Each pane's most stars and fewest steps are kept in the browser. A daily climb counts for the day of its pane, even if it ends after midnight. From then on that pane is headed by its date, and starting over keeps it.
-- A reload ends a climb in progress, without asking. Only finished climbs' records are kept.
+- A reload ends a climb in progress, without asking. Only the records and each pane's best climb are kept.
 - One unreadable record hides the rest, with no message, and the next save starts afresh and moves the old text to the key `records.unread`. The game never writes such a record.
 - The page fits any window from 320 by 480, or 480 by 280 on its side. Smaller layouts leave out the blurb, the legend and the feet's tiles. How to play shows its goal and its steps at every size, and scrolls to its legend.
+
+### Replay
+
+- A move is one lift, with its plant or slip. Move 0 is the start, and a fall is one move more than its steps.
+- Every result has Replay. A replay opens at move 0, stopped, as close as in play. Back, Forward, the left and right arrows and the slider choose a move, and never go past either end.
+- The page shows the climb exactly as it stood after that move, down to each speck, and a line says what the move was. A slip gives the first load that was too much, and the other three's grip. At a fall the gecko stays where it lost its hold, so that it can be seen.
+- Play shows about a move a second, in silence, and waits out a slide. It stops at the last move, or when a move is chosen, and from the last it begins again. Pause goes back to the move that the line gives. A foot that was let go on its way back sweeps straight to where it was planted.
+- Watching never changes the climb that's waiting. Nothing lifts a foot, and the header's buttons are put away. Close or Escape brings back that climb or its result, with a held foot paused.
+
+### The best climb
+
+- The browser keeps each pane's best climb to the top: most stars, then fewest steps, and on a tie the older. Its row in the list has Watch, even during another climb.
+- Today's Pane offers only today's. Earlier days' are dropped when a climb is next kept.
+- A kept climb is apart from its pane's record. So a record from before climbs were kept has no Watch until the next climb to the top, however poor.
+- A kept climb that's unreadable, or whose last move isn't the one that gets to the top, counts as none. Each has a key of its own, such as `climb/first_light`, so it hides no record and no other kept climb.
+
+### Practice
+
+- Practice from here takes over on the replay's pane at any move but the last, under the usual rules. If it asks first, Keep climbing closes the replay too.
+- Only an ordinary climb, played from the bottom, earns stars or changes a record or a kept climb. The page says Practice throughout, and in a practice's replay. The result and the saved picture say so in place of stars.
+- Only in practice, Take back or Backspace undoes the latest move, as far as move 0, and also from the result. With a foot up, held or paused, it undoes just that lift, and letting go then plants nothing. Space goes straight to the gecko afterward.
+- A practice's replay runs from the bottom, without what was taken back.
+- Start over and Climb again begin an ordinary climb at the bottom. An unfinished practice of 8 steps or more is asked about as any climb is.
 
 ## What's proved
 
