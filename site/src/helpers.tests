@@ -1,6 +1,8 @@
+import random
 import test_tabs { BrowserTab, TestColor, css, open_blank_tab, wait }
 import time { Date }
 import ./camera { Camera }
+import ./play { Play }
 import ./rules/climb { Climb }
 import ./rules/panes { Pane }
 import ./rules/point { Point }
@@ -81,6 +83,26 @@ pub fn climb_carefully(tab: BrowserTab, take climb: Climb, frame_ms: Int = 50) -
 
 pub fn start_of(pane: Pane) -> Climb {
   pane.course(Date.of(2027, 3, 1) else panic("not a date")).start
+}
+
+// Plays to the end, with holds of any length and a pause in each. The list has the climb as it stood
+// at the start and after each move.
+pub fn play_at_random(start: Climb, seed: Int) -> (Play, List<Climb>) {
+  var rng = random.new(seed), play = Play(start), stood: List<Climb> = [start]
+  while not play.climb.is_over() {
+    for _ in 0..2 {
+      play.pause()
+      play.hold()
+      play.advance(rng.float() * 1000.0)
+      if not play.is_lifted() { break }
+    }
+
+    play.release()
+    play.advance(700.0)
+    stood.push(play.climb)
+  }
+
+  (play, stood)
 }
 
 pub fn choose(tab: BrowserTab, pane: Pane) {

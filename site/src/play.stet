@@ -3,6 +3,7 @@ import ./camera { floor }
 import ./pose { Pose, ease }
 import ./rules/climb { Climb }
 import ./rules/feet { Foot }
+import ./rules/moves { Move }
 import ./rules/point { Point }
 import ./rules/stance { body_between }
 
@@ -23,6 +24,9 @@ data Slide { from: List<Point>, age_ms: F64 = 0.0 }
 
 pub type Play {
   pub readonly climb: Climb,
+  pub readonly start: Climb,
+  // These have led from `start` to `climb`. A foot that's in the air hasn't made its move yet.
+  pub readonly moves: List<Move> = [],
   pub readonly seconds: F64 = 0.0,
   // The height that the camera is following, which trails the body's.
   pub readonly watched_height: F64 = 0.0,
@@ -37,7 +41,7 @@ pub type Play {
   claim if @is_held { @climb.stage is :lifted(_) }
   claim if @slide is not none { @climb.stage is not :lifted(_) }
 
-pub fn Play.new(take climb: Climb) -> Play { Play { climb } }
+pub fn Play.new(take climb: Climb) -> Play { Play { start: climb, climb } }
 
 pub fn Play.is_sliding(self) -> Bool { @slide is not none }
 pub fn Play.is_lifted(self) -> Bool { @climb.stage is :lifted(_) }
@@ -64,7 +68,7 @@ pub fn Play.hold(edit self) {
   @until_notch_ms = peel_ms
   (pads, slips) = (@pads(), @climb.slips)
   @climb.lift()
-  if @climb.slips > slips { @begin_slide(pads) } else { @is_held = true }
+  if @climb.slips > slips { @begin_slide(pads, 0) } else { @is_held = true }
 }
 
 pub fn Play.release(edit self) {
@@ -80,7 +84,9 @@ pub fn Play.release(edit self) {
     identical(@climb.hold(foot).place, (old self).pads()[Int(foot)])
   }
 
-  if @is_held { @climb.plant() }
+  if not @is_held { return }
+  @moves.push(@climb.reach())
+  @climb.plant()
   @is_held = false
 }
 
@@ -121,11 +127,11 @@ fn Play.sweep_for(edit self, ms: F64) {
   @until_notch_ms -= ms
   while @is_held and @until_notch_ms <= 0.0 {
     @until_notch_ms += notch_ms
-    (pads, slips) = (@pads(), @climb.slips)
+    (pads, slips, reach) = (@pads(), @climb.slips, @climb.reach())
     @climb.sweep()
     if @climb.slips > slips {
       @is_held = false
-      @begin_slide(pads)
+      @begin_slide(pads, reach + 1)
     }
   }
 }
@@ -142,9 +148,10 @@ spec fn only_sweeps(before: Play, after: Play) -> Bool {
   }
 }
 
-fn Play.begin_slide(edit self, take from: List<Point>) {
+fn Play.begin_slide(edit self, take from: List<Point>, slip: Move) {
   proved require not @is_lifted()
 
+  @moves.push(slip)
   @has_just_slipped = true
   @slide = Slide { from }
 }

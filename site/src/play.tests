@@ -1,5 +1,8 @@
+import ./helpers { play_at_random, start_of }
 import ./rules/glass { Glass }
 import ./rules/grip { Weight }
+import ./rules/moves { after_moves }
+import ./rules/panes { Pane }
 
 fn bare(weight: Weight = 50) -> Play { Play(Climb(Glass { height: 500.0 }, [], weight)) }
 
@@ -53,4 +56,25 @@ test "nothing can be lifted during a slide, and the hold that slipped plants not
   play.advance(700.0)
   play.hold()
   expect play.is_lifted()
+}
+
+test "a move is noted at the reach where its foot was planted or slipped, on the way out or back" {
+  var play = bare()
+  for held_ms in [100.0, 750.0, 1950.0] {
+    play.hold()
+    play.advance(held_ms)
+    play.release()
+  }
+
+  var heavy = bare(weight: 64)
+  heavy.hold()
+  heavy.advance(1350.0)
+  expect play.moves == [0, 51, 49] and heavy.moves == [90]
+}
+
+test "a climb's moves give it again as it stood after each, down to each speck" {
+  (pane, seed) = (each(Pane.all), each(0..3))
+  (play, stood) = play_at_random(start_of(pane), seed)
+  expect stood.size == play.moves.size + 1
+  for count, climb in stood { expect after_moves(play.start, play.moves[..count]) == climb }
 }
