@@ -4,7 +4,7 @@ import time { Date }
 import ./camera { Camera }
 import ./play { Play }
 import ./rules/climb { Climb }
-import ./rules/panes { Pane }
+import ./rules/panes { Course, Pane }
 import ./rules/point { Point }
 import ./rules/scout
 
@@ -81,9 +81,10 @@ pub fn climb_carefully(tab: BrowserTab, take climb: Climb, frame_ms: Int = 50) -
   climb
 }
 
-pub fn start_of(pane: Pane) -> Climb {
-  pane.course(Date.of(2027, 3, 1) else panic("not a date")).start
-}
+// A test's clock starts on this day.
+pub fn course_of(pane: Pane) -> Course { pane.course(Date.of(2027, 3, 1) else panic("not a date")) }
+
+pub fn start_of(pane: Pane) -> Climb { course_of(pane).start }
 
 // Plays to the end, with holds of any length and a pause in each. The list has the climb as it stood
 // at the start and after each move.

@@ -3,7 +3,8 @@ import ./camera { floor }
 import ./pose { Pose, ease }
 import ./rules/climb { Climb }
 import ./rules/feet { Foot }
-import ./rules/moves { Move }
+import ./rules/grip { Reach }
+import ./rules/moves { Move, after_moves }
 import ./rules/point { Point }
 import ./rules/stance { body_between }
 
@@ -15,6 +16,9 @@ const slide_ms = 650.0
 // At the end the camera waits for the gecko's moth or its fall, and then pulls back.
 const pull_back_after_ms = 900.0
 const pull_back_ms = 1400.0
+
+// After a jump to another move, the camera has no further than this to catch up.
+const longest_glide = 30.0
 
 // A gecko that has fallen is this deep in the moss, with its eyes showing.
 const sunk_height = floor - 82.0
@@ -42,6 +46,14 @@ pub type Play {
   claim if @slide is not none { @climb.stage is not :lifted(_) }
 
 pub fn Play.new(take climb: Climb) -> Play { Play { start: climb, climb } }
+
+// Puts the gecko where these moves from the start would leave it, with no foot in the air.
+pub fn Play.jump_to(edit self, take moves: List<Move>) {
+  climb = after_moves(@start, moves)
+  lag = (@watched_height - climb.body().y).clamp(-longest_glide, longest_glide)
+  watched_height = climb.body().y + lag
+  self = Play { climb, start: @start, moves, seconds: @seconds, watched_height }
+}
 
 pub fn Play.is_sliding(self) -> Bool { @slide is not none }
 pub fn Play.is_lifted(self) -> Bool { @climb.stage is :lifted(_) }
@@ -127,12 +139,22 @@ fn Play.sweep_for(edit self, ms: F64) {
   @until_notch_ms -= ms
   while @is_held and @until_notch_ms <= 0.0 {
     @until_notch_ms += notch_ms
-    (pads, slips, reach) = (@pads(), @climb.slips, @climb.reach())
-    @climb.sweep()
-    if @climb.slips > slips {
-      @is_held = false
-      @begin_slide(pads, reach + 1)
-    }
+    @sweep_one_notch()
+  }
+}
+
+// Holds the next foot until it has got this far out or has slipped, however little time that takes.
+pub fn Play.sweep_to(edit self, reach: Reach) {
+  @hold()
+  while @is_held and @climb.reach() < reach { @sweep_one_notch() }
+}
+
+fn Play.sweep_one_notch(edit self) {
+  (pads, slips, reach) = (@pads(), @climb.slips, @climb.reach())
+  @climb.sweep()
+  if @climb.slips > slips {
+    @is_held = false
+    @begin_slide(pads, reach + 1)
   }
 }
 
@@ -181,6 +203,9 @@ pub fn Play.overview(self) -> F64 { ease((@since_end_ms - pull_back_after_ms) / 
 pub fn Play.settled(self) -> Play {
   Play { ..self, slide: none, since_end_ms: pull_back_after_ms + pull_back_ms }
 }
+
+// Puts off what follows a climb's end, which is the gecko's moth or its drop, and the pull back.
+pub fn Play.linger(edit self) { @since_end_ms = 0.0 }
 
 pub fn Play.peel(self, foot: Foot) -> F64 { @peels[Int(foot)] }
 
