@@ -5,6 +5,7 @@ import ./legend { Legend }
 import ./menus
 import ./outcome { Outcome }
 import ./stage { Stage }
+import ./viewer
 
 view Page() {
   <main
@@ -12,6 +13,7 @@ view Page() {
     // Space also works when nothing has the focus, but a button that has it keeps the key.
     on.keydown={
       if event.target_is_self { stage.key_down(event) } else { stage.ignore_held_space(event) }
+      viewer.key_down(event)
     }
     on.keyup={if event.key == " " { game.let_go(:key) }}
   >
@@ -19,22 +21,26 @@ view Page() {
     <header class="panel">
       <h1>"Three Feet " <em>"on"</em> " Glass"</h1>
       <hgroup>
-        if game.is_course_outdated {
-          <h2>"Pane of {locale.date(game.course.day, :month_and_day)}"</h2>
+        if game.is_outdated(game.shown_course) {
+          <h2>"Pane of {locale.date(game.shown_course.day, :month_and_day)}"</h2>
           <p>"Today has a new one, under Panes."</p>
         } else {
-          <h2>{game.course.pane.title}</h2>
-          <p>{game.course.pane.blurb}</p>
+          <h2>{game.shown_course.pane.title}</h2>
+          <p>{game.shown_course.pane.blurb}</p>
         }
       </hgroup>
       <hud.Tally/>
-      <menus.Tools/>
+      if game.replay is none { <menus.Tools/> }
     </header>
-    if not game.play.climb.is_over() {
+    if game.replay is not none or not game.play.climb.is_over() {
       <aside class="panel">
         <hud.Feet/>
         <Legend/>
       </aside>
+    }
+    if game.replay is some(replay) {
+      <viewer.Controls replay={replay}/>
+    } else if not game.play.climb.is_over() {
       <hud.Gauge/>
     } else if game.play.overview() > 0.5 {
       // The wait keeps a player who's still in the rhythm of Space from pressing its button.

@@ -108,7 +108,7 @@ test "careless strides end in a fall, which earns nothing and can be tried again
   expect text_of(tab, ".outcome p")
     == "No harm done. Short steps carry less load, but the shortest shed no dust."
   expect tab.count(css(".outcome .met")) == 0 and tab.stored(:local, "records") is none
-  expect tab.texts(css(".outcome button")) == ["Climb again", "Save picture"]
+  expect tab.texts(css(".outcome button")) == ["Climb again", "Replay", "Save picture"]
   tab.click("Save picture")
   expect becomes_true(5s, () => tab.downloads().size == 1)
   png = tab.downloads()[0].body
@@ -146,7 +146,7 @@ test "in a window of any shape, all of the page shows at the top" {
   shrink(tab)
   _ = climb_carefully(tab, start_of(:first_light), frame_ms: 100)
   wait(3s)
-  expect tab.count(css(".outcome button")) == 3
+  expect tab.count(css(".outcome button")) == 4
   expect cramped_sizes(tab) == ""
 }
 

@@ -1,10 +1,12 @@
-// The page's state: which pane is being climbed, and what's holding the foot up.
+// The page's state: which pane is being climbed or watched, and what's holding the foot up.
 import locale
 import storage
 import time { Date }
 import ./play { Play }
+import ./replay { Replay }
 import ./rules/grip { strength }
-import ./rules/panes { Pane }
+import ./rules/moves { Move }
+import ./rules/panes { Course, Pane }
 import ./rules/score { Records }
 import ./sound
 
@@ -19,10 +21,15 @@ pub var course = @records.first_unclimbed(@today).course(@today)
 pub var play = Play(@course.start)
 var holder: Holder? = none
 
-// A daily pane stays after its midnight, until the player chooses another.
-pub live is_course_outdated = @course.pane == :daily and @course.day != @today
+// While there's a replay, the page shows that, and `play` waits.
+pub var replay: Replay? = none
+pub live shown = if @replay is some(replay) { replay.shown } else { @play }
+pub live shown_course = if @replay is some(replay) { replay.course } else { @course }
 
-pub fn is_current(pane: Pane) -> Bool { pane == @course.pane and not @is_course_outdated }
+// A daily pane stays after its midnight, until the player chooses another.
+pub fn is_outdated(of: Course) -> Bool { of.pane == :daily and of.day != @today }
+
+pub fn is_current(pane: Pane) -> Bool { pane == @course.pane and not is_outdated(@course) }
 
 fn read_calendar() -> Date { locale.local_date(Clock.now()) else time.date(Clock.now()) }
 
@@ -48,8 +55,23 @@ pub fn restart() {
   Window.focus("glass")
 }
 
+pub fn watch(of: Course, moves: [Move]) {
+  interrupt()
+  @replay = Replay(of, moves)
+}
+
+pub fn go_to_move(move: Int) {
+  if edit @replay is some(replay) { replay.go_to(move) }
+}
+
+pub fn play_or_pause() {
+  if edit @replay is some(replay) { replay.play_or_pause() }
+}
+
+pub fn stop_watching() { @replay = none }
+
 pub fn press(by: Holder) {
-  if @holder is not none { return }
+  if @holder is not none or @replay is not none { return }
   @holder = by
   slips = @play.climb.slips
   @play.hold()
@@ -85,6 +107,7 @@ pub fn lose(by: Holder) {
 }
 
 pub fn advance(ms: F64) {
+  if edit @replay is some(replay) { return replay.advance(ms) }
   slips = @play.climb.slips
   @play.advance(ms)
   if @play.climb.slips > slips { sound.slip() }

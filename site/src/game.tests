@@ -86,13 +86,13 @@ test "all that the page says of today turns at midnight, whether or not anyone i
   tab.hide()
   wait(2h - 8s)
   if is_watched { tab.show() }
-  shown = ".panel h2, .panes [aria-current] b, .panes li:last-child .best"
-  expect text_of(tab, shown) == "{pane.title} | {pane.title} | 51 steps"
+  dated = ".panel h2, .panes [aria-current] b, .panes li:last-child .best"
+  expect text_of(tab, dated) == "{pane.title} | {pane.title} | 51 steps"
 
   wait(10s)
   if not is_watched { tab.show() }
   wait(200ms)
-  expect text_of(tab, shown)
+  expect text_of(tab, dated)
     == if pane == :daily {
       "Pane of Feb 28 | 52 steps"
     } else {

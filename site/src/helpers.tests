@@ -36,6 +36,7 @@ pub fn step(tab: BrowserTab, held_for: Duration) {
 
 pub fn text_of(tab: BrowserTab, selector: Str) -> Text { tab.texts(css(selector)).join(" | ") }
 pub fn steps(tab: BrowserTab) -> Text { text_of(tab, "#steps") }
+pub fn line(tab: BrowserTab) -> Text { text_of(tab, ".replay p") }
 pub fn is_foot_up(tab: BrowserTab) -> Bool { tab.count(css(".feet .up")) > 0 }
 
 // This is long enough for a foot to get to the tip of its arc, and no longer.
@@ -59,6 +60,22 @@ pub fn fall(tab: BrowserTab) {
   slip_twice(tab)
   step(tab, 3500ms)
 }
+
+// Strides until the gecko has fallen, and waits for the result. A stride needs 20 frames a second.
+pub fn stride_to_fall(tab: BrowserTab, pane: Pane, strides: Int) {
+  choose(tab, pane)
+  tab.set_frame_rate(20)
+  wait(200ms)
+  for _ in 0..strides {
+    slips = text_of(tab, ".tally div:last-child b")
+    stride(tab, 1)
+    if text_of(tab, ".tally div:last-child b") != slips { wait(700ms) }
+  }
+
+  wait(2s)
+}
+
+pub fn fall_off_sandbars(tab: BrowserTab) { stride_to_fall(tab, :sandbars, 17) }
 
 // Takes a step in the page and on a copy of its climb, and waits out any slide.
 pub fn step_both(tab: BrowserTab, edit climb: Climb, held_ms: Int) {

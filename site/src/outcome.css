@@ -26,6 +26,12 @@ li :global(svg) { flex: none; width: 1.5rem; height: 1.5rem; stroke-width: 1.4; 
 footer { display: flex; flex-wrap: wrap; gap: 0.5rem; }
 footer button { flex: 1 1 auto; }
 
+/* Under the pane, a second row of buttons would cover the foot of the trail. */
+@media not (min-aspect-ratio: 3 / 2) {
+  footer { flex-wrap: nowrap; gap: min(0.5rem, 1.2vw); }
+  footer button { padding: 0 0.3rem; font-size: clamp(0.75rem, 3.5vw, 0.88rem); line-height: 1.1; white-space: normal; }
+}
+
 @media (min-aspect-ratio: 3 / 2) {
   .outcome {
     inset: 50% auto auto calc(50% + 30dvh);
@@ -41,7 +47,7 @@ footer button { flex: 1 1 auto; }
   li { flex-direction: row; gap: 0.6rem; font-size: 0.95rem; }
 }
 
-@media (min-aspect-ratio: 3 / 2) and (max-height: 379px) {
+@media (min-aspect-ratio: 3 / 2) and ((max-height: 379px) or (max-width: 639px)) {
   .outcome { left: calc(50% + 22dvh); width: min(20rem, 50vw - 22dvh - 0.5rem); }
   h2 { font-size: 1.1rem; }
   p, li, footer button { font-size: 0.75rem; }

@@ -48,6 +48,7 @@ pub view Outcome() {
       <button class.primary={@next is none} autofocus={@next is none} on.click={game.restart()}>
         "Climb again"
       </button>
+      <button on.click={game.watch(game.course, game.play.moves)}>"Replay"</button>
       <button on.click={await postcard.download(game.course, game.play)}>"Save picture"</button>
     </footer>
   </section>

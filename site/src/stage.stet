@@ -15,22 +15,23 @@ const highest_density = 2.0
 // For this long after a click, a press may be the second half of a double click.
 const double_click_ms = 500.0
 
-// When a click or a tap last closed a dialog or the result, unless a key has closed one since.
+// When a click or a tap last closed a dialog, a replay or the result, unless a key has closed one
+// since.
 var closing_click_ms: F64? = none
 
 fn animate(canvas: HTMLCanvasElement) {
   pen = canvas.get_context("2d", alpha: false) else return
-  var painted = game.course.pane, backdrop = plants.paint(game.course.pane)
+  var painted = game.shown_course.pane, backdrop = plants.paint(game.shown_course.pane)
   var last_frame = await Window.next_frame()
   loop {
-    if painted != game.course.pane {
-      painted = game.course.pane
+    if painted != game.shown_course.pane {
+      painted = game.shown_course.pane
       backdrop = plants.paint(painted)
     }
 
     size = point(F64(max(canvas.client_width, 1)), F64(max(canvas.client_height, 1)))
     sharpen(canvas)
-    scene.paint(pen, camera_for(size), backdrop, game.play)
+    scene.paint(pen, camera_for(size), backdrop, game.shown)
     now = await Window.next_frame()
     game.advance(min(now - last_frame, longest_frame_ms))
     last_frame = now
@@ -41,11 +42,11 @@ fn camera_for(size: Point) -> Camera {
   // style.css has the same test. In a narrow window, the header and the result cover the glass.
   is_wide = size.x / size.y >= 1.5
   (above, below) = if is_wide { (0.0, 0.0) } else { (92.0, 215.0) }
-  whole = camera.whole_pane(size, game.play.climb.glass.height, above, below)
+  whole = camera.whole_pane(size, game.shown.climb.glass.height, above, below)
 
-  overview = game.play.overview()
+  overview = game.shown.overview()
   is_calm = Window.matches_media("(prefers-reduced-motion: reduce)")
-  near = camera.following(size, game.play.watched_height)
+  near = camera.following(size, game.shown.watched_height)
   near.toward(whole, if is_calm { overview.ceil() } else { overview })
 }
 
@@ -70,7 +71,7 @@ pub fn ignore_held_space(event: KeyEvent) {
   if event.key == " " and event.repeat { event.prevent_default() }
 }
 
-// Call this with the click that closed a dialog or the result. A key that presses a button sends a
+// Call this with the click that closed one of those. A key that presses a button sends a
 // click too, whose count is 0.
 pub fn note_closing(click: PointerEvent) {
   @closing_click_ms = if click.click_count > 0 { click.time_stamp } else { none }

@@ -1,0 +1,66 @@
+// A replay's controls, which take the gauge's place.
+import icons { Icon }
+import ./game
+import ./replay { Replay }
+import ./stage
+
+fn move_by(count: Int) {
+  if game.replay is some(replay) { game.go_to_move(replay.move + count) }
+}
+
+fn close() {
+  game.stop_watching()
+  stage.forget_closing()
+  Window.focus("glass")
+}
+
+pub fn key_down(event: KeyEvent) {
+  if game.replay is none or event.alt or event.ctrl or event.meta { return }
+  match event.key {
+    "ArrowLeft" => move_by(-1)
+    "ArrowRight" => move_by(1)
+    "Escape" => close()
+    else => return
+  }
+
+  // If the slider has the focus, it would take the same arrow for one more move.
+  event.prevent_default()
+}
+
+pub view Controls(replay: Replay) {
+  <section class="replay" aria-label="Replay">
+    <p role="status">{replay.line()}</p>
+    <button class="icon back" aria-label="Back" on.click={move_by(-1)}>
+      <Icon name={icons.step_back}/>
+    </button>
+    <button
+      class="icon primary play"
+      aria-label={if replay.is_playing { "Pause" } else { "Play" }}
+      autofocus
+      on.click={game.play_or_pause()}
+    >
+      <Icon name={if replay.is_playing { icons.pause } else { icons.play }}/>
+    </button>
+    <button class="icon forward" aria-label="Forward" on.click={move_by(1)}>
+      <Icon name={icons.step_forward}/>
+    </button>
+    <input
+      type="range"
+      aria-label="Move"
+      min="0"
+      max={replay.moves.size}
+      value={replay.move}
+      on.input={game.go_to_move(value)}
+    />
+    <button
+      class="icon close"
+      aria-label="Close"
+      on.click={
+        close()
+        stage.note_closing(event)
+      }
+    >
+      <Icon name={icons.x}/>
+    </button>
+  </section>
+}
