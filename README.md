@@ -39,7 +39,7 @@ A one-button game. You see a gecko from beneath, through the glass of its terrar
 ### The best climb
 
 - The browser keeps each pane's best climb to the top: most stars, then fewest steps, and on a tie the older. Its row in the list has Watch, even during another climb.
-- Today's Pane offers only today's. Earlier days' are dropped when a climb is next kept.
+- Today's Pane offers only today's. Earlier days' are dropped after any climb to the top.
 - A kept climb is apart from its pane's record. So a record from before climbs were kept has no Watch until the next climb to the top, however poor.
 - A kept climb that's unreadable, or whose last move isn't the one that gets to the top, counts as none. Each has a key of its own, such as `climb/first_light`, so it hides no record and no other kept climb.
 

@@ -2,9 +2,11 @@
 import locale
 import storage
 import time { Date }
+import ./library
 import ./play { Play }
 import ./replay { Replay }
 import ./rules/grip { strength }
+import ./rules/kept { Kept }
 import ./rules/moves { Move }
 import ./rules/panes { Course, Pane }
 import ./rules/score { Records }
@@ -58,6 +60,7 @@ pub fn restart() {
 pub fn watch(of: Course, moves: [Move]) {
   interrupt()
   @replay = Replay(of, moves)
+  Window.focus("play")
 }
 
 pub fn go_to_move(move: Int) {
@@ -95,6 +98,8 @@ pub fn let_go(by: Holder) {
 fn save_record() {
   (finished, climb) = (@course, @play.climb)
   @saved.change(it => it.add_climb(finished, climb))
+  library.keep_if_best(@course, Kept { moves: @play.moves })
+  library.drop_days_before(@today)
 }
 
 pub fn interrupt() {

@@ -1,5 +1,8 @@
+import json
 import test_tabs { BrowserTab, css, open_blank_tab, wait }
 import ./helpers { climb_carefully, step_both, text_of }
+import ./rules/moves { after_moves }
+import ./rules/scout
 
 with test_tabs
 
@@ -130,6 +133,32 @@ test "a shaky daily climb that crosses midnight is saved as it went, under the d
     == "Reach the top (earned) | Never slip (missed) | 54 steps or fewer (missed)"
   expect tab.stored(:local, "records") == `{"bests":{"daily 2027-02-28":{"stars":1,"steps":65}}}`
   expect listed_daily_record(tab) == ""
+  expect tab.stored_keys(:local) == ["records"]
+}
+
+// The scout's way up the pane of 28 February, as the browser would keep it.
+fn kept_on_last_of_february() -> Text {
+  start = Pane.daily.course(Date.of(2027, 2, 28) else panic("not a date")).start
+  var moves = List<Move>()
+  loop {
+    climb = after_moves(start, moves)
+    if climb.is_over() { return json.encode(Kept { moves }) }
+    moves.push(scout.best_reach(climb))
+  }
+}
+
+test "Today's Pane offers a kept climb until midnight, and a replay that's open outlasts that" {
+  set_time_limit(120s)
+  is_watching = each(false, true)
+  tab = open_in(behind_utc)
+  tab.store(:local, "climb/daily 2027-02-28", kept_on_last_of_february())
+  tab.click("Panes")
+  expect tab.is_visible("Watch Today’s Pane")
+  if is_watching { tab.click("Watch Today’s Pane") }
+  go_away_past_midnight(tab)
+  expect tab.count(css(".watch")) == 0
+  expect text_of(tab, ".panel h2, .replay p")
+    == if is_watching { "Pane of Feb 28 | Move 0 of 48: The start." } else { "First Light" }
 }
 
 test "a long climb on yesterday's pane gives way to today's, with no question" {

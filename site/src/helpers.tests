@@ -4,6 +4,7 @@ import time { Date }
 import ./camera { Camera }
 import ./play { Play }
 import ./rules/climb { Climb }
+import ./rules/moves { Move }
 import ./rules/panes { Course, Pane }
 import ./rules/point { Point }
 import ./rules/scout
@@ -98,13 +99,45 @@ pub fn climb_carefully(tab: BrowserTab, take climb: Climb, frame_ms: Int = 50) -
   climb
 }
 
+// Ways up First Light, as the tenths of a second that each foot is held for. The last has a slip.
+pub const in_28: List<Int> = [
+  13, 13, 13, 13, 13, 9, 13, 13, 13, 11, 13, 13, 12, 13, 11, 13, 13, 13, 13, 13, 13, 13, 12, 7, 13,
+  13, 13, 13,
+]
+
+pub const in_29: List<Int> = [
+  13, 13, 13, 13, 13, 13, 13, 13, 13, 13, 13, 12, 10, 13, 11, 13, 13, 9, 13, 13, 10, 13, 13, 6, 10,
+  13, 11, 13, 13,
+]
+
+pub const in_35: List<Int> = [
+  13, 13, 13, 13, 13, 13, 13, 13, 13, 8, 13, 13, 12, 13, 12, 13, 13, 13, 13, 13, 13, 13, 12, 13, 9,
+  9, 13, 13, 10, 9, 9, 13, 13, 12, 13,
+]
+
+// Adds three rounds of steps on the spot, which change nothing on the bare glass near the bottom.
+pub fn dawdling(holds: [Int], after: Size = 0) -> List<Int> {
+  holds[..after] + List.filled(12, 0) + holds[after..]
+}
+
+pub fn moves_of(holds: [Int]) -> List<Move> {
+  holds.map(tenths => max((100 * tenths - 138) / 12, 0))
+}
+
+// Takes these steps from the bottom of First Light, and waits for the result.
+pub fn top_first_light(tab: BrowserTab, holds: [Int]) {
+  var climb = start_of(:first_light)
+  for tenths in holds { step_both(tab, edit climb, 100 * tenths) }
+  wait(2s)
+}
+
 // A test's clock starts on this day.
 pub fn course_of(pane: Pane) -> Course { pane.course(Date.of(2027, 3, 1) else panic("not a date")) }
 
 pub fn start_of(pane: Pane) -> Climb { course_of(pane).start }
 
-// Plays to the end, with holds of any length and a pause in each. The list has the climb as it stood
-// at the start and after each move.
+// Plays to the end, with holds of any length and a pause in each. The list has the climb as it
+// stood at the start and after each move.
 pub fn play_at_random(start: Climb, seed: Int) -> (Play, List<Climb>) {
   var rng = random.new(seed), play = Play(start), stood: List<Climb> = [start]
   while not play.climb.is_over() {

@@ -13,11 +13,13 @@ nav button:hover { background: #1c332b; }
 
 .panes { display: grid; gap: 0.3rem; margin: 0; padding: 0; list-style: none; }
 
-.panes button {
+.panes li { display: flex; gap: 0.3rem; }
+
+.panes .plain {
   display: grid;
   grid-template: "title stars" "blurb best" / 1fr auto;
   gap: 0 0.8rem;
-  width: 100%;
+  flex: 1;
   padding: 0.5rem 0.75rem;
   border-radius: 0.6rem;
   text-align: left;
@@ -25,7 +27,9 @@ nav button:hover { background: #1c332b; }
   background: #ffffff08;
 }
 
-.panes button:hover { background: #ffffff16; }
+.watch { height: auto; padding: 0 0.5rem; border-radius: 0.6rem; font-size: 0.8rem; }
+
+.panes .plain:hover { background: #ffffff16; }
 .panes button[aria-current] { box-shadow: inset 3px 0 #a8dd6b; }
 .panes b { grid-area: title; font-weight: 600; }
 .panes small { grid-area: blurb; color: var(--dim); }

@@ -1,10 +1,14 @@
 // The header's buttons, and the dialogs that they open.
 import icons { Icon }
+import storage
+import time { Date }
 import widgets/dialog
 import widgets/tooltips
 import ./game
 import ./legend { Legend }
+import ./library
 import ./rules/climb { slips_to_fall }
+import ./rules/kept { Kept }
 import ./rules/panes { Pane }
 import ./rules/score { Best }
 import ./sound
@@ -133,9 +137,32 @@ view PaneList() {
           <small>{pane.blurb}</small>
           <Record best={game.records.best(pane, game.today)}/>
         </button>
+        <Watch pane={pane} day={game.today} key={game.today}/>
       </li>
     }
   </ul>
+}
+
+view Watch(pane: Pane, day: Date) {
+  live kept = storage.slot(library.key_of(pane, day), Kept {})
+
+  // Laying a pane out takes a while, so that's skipped for those with nothing to watch.
+  if @kept.value.moves.is_empty() { return }
+
+  course = pane.course(day)
+
+  if @kept.value.score(course) is not none {
+    <button
+      class="watch"
+      aria-label="Watch {pane.title}"
+      on.click={
+        close()
+        game.watch(course, @kept.value.moves)
+      }
+    >
+      "Watch"
+    </button>
+  }
 }
 
 view Record(best: Best?) {

@@ -34,9 +34,9 @@ pub view Controls(replay: Replay) {
       <Icon name={icons.step_back}/>
     </button>
     <button
+      id="play"
       class="icon primary play"
       aria-label={if replay.is_playing { "Pause" } else { "Play" }}
-      autofocus
       on.click={game.play_or_pause()}
     >
       <Icon name={if replay.is_playing { icons.pause } else { icons.play }}/>

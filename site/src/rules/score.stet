@@ -33,7 +33,7 @@ pub data Records { bests: Map<Text, Best> = Map() }
 pub Records is Json
 
 // Each day's pane has a record of its own.
-fn record_key(pane: Pane, day: Date) -> Text {
+pub fn record_key(pane: Pane, day: Date) -> Text {
   if pane == :daily { "daily {day}" } else { pane.name }
 }
 

@@ -1,0 +1,23 @@
+// Each pane's best climb to the top, which is kept as its moves.
+import json { Json }
+import ./moves { Move, after_moves }
+import ./panes { Course }
+import ./score { Best, stars }
+
+// The default has no moves, and so counts as no climb.
+pub data Kept { moves: List<Move> = [] }
+pub Kept is Json { is_saved = true }
+
+// The stars and steps are worked out and not saved, so that damaged moves can't pass for a climb.
+// It's none unless the last move gets to the top.
+pub fn Kept.score(self, course: Course) -> Best? {
+  climb = after_moves(course.start, @moves)
+  if climb.stage != :arrived or climb.steps() != @moves.size { return none }
+  Best { stars: stars(climb, course.par), steps: climb.steps() }
+}
+
+pub fn Kept.beats(self, older: Kept, course: Course) -> Bool {
+  mine = @score(course) else return false
+  theirs = older.score(course) else return true
+  if mine.stars == theirs.stars { mine.steps < theirs.steps } else { mine.stars > theirs.stars }
+}
