@@ -56,6 +56,19 @@ header.panel {
 .panel h2 { font: 0.82rem/1.5 var(--font-sans); color: #ffd58a; }
 .panel hgroup p, aside.panel { display: none; }
 
+/* The header has no room to spare, so this hangs below it, or else over the top of the pane. */
+.practice-tag {
+  position: absolute;
+  bottom: 0;
+  left: max(1rem, 50vw - 17rem);
+  padding: 0 0.6rem;
+  border-radius: 1rem;
+  font: 600 0.8rem/1.5 var(--font-sans);
+  color: #1d1503;
+  background: #ffd58a;
+  text-shadow: none;
+}
+
 @media (min-aspect-ratio: 3 / 2) {
   header.panel, aside.panel {
     --width: min(18rem, var(--beside-pane) - 2 * var(--gutter));
@@ -73,6 +86,7 @@ header.panel {
 
   header.panel { inset: 0 auto 0 var(--offset); }
   aside.panel { inset: 0 var(--offset) 0 auto; }
+  .practice-tag { position: fixed; inset: 0.6rem auto auto 50%; translate: -50%; }
   .panel h1 { max-width: 6em; font-size: clamp(1.3rem, min(6.2vh, 3.6vw), 3rem); }
   .panel h2 { font: clamp(1rem, 3vh, 1.45rem) var(--font-heading); }
   .panel hgroup p { display: block; margin: 0.3rem 0 0; font-size: 0.88rem; color: var(--dim); }

@@ -29,6 +29,7 @@ view Page() {
           <p>{game.shown_course.pane.blurb}</p>
         }
       </hgroup>
+      if game.shows_practice { <strong class="practice-tag">"Practice"</strong> }
       <hud.Tally/>
       if game.replay is none { <menus.Tools/> }
     </header>

@@ -27,6 +27,7 @@ var holder: Holder? = none
 pub var replay: Replay? = none
 pub live shown = if @replay is some(replay) { replay.shown } else { @play }
 pub live shown_course = if @replay is some(replay) { replay.course } else { @course }
+pub live shows_practice = @replay?.is_of_practice else @play.is_practice
 
 // A daily pane stays after its midnight, until the player chooses another.
 pub fn is_outdated(of: Course) -> Bool { of.pane == :daily and of.day != @today }
@@ -57,9 +58,9 @@ pub fn restart() {
   Window.focus("glass")
 }
 
-pub fn watch(of: Course, moves: [Move]) {
+pub fn watch(of: Course, moves: [Move], is_of_practice: Bool = false) {
   interrupt()
-  @replay = Replay(of, moves)
+  @replay = Replay(of, moves, is_of_practice: is_of_practice)
   Window.focus("play")
 }
 
@@ -72,6 +73,14 @@ pub fn play_or_pause() {
 }
 
 pub fn stop_watching() { @replay = none }
+
+pub fn practice() {
+  watched = copy @replay else return
+  @play = watched.practice() else return
+  @course = watched.course
+  @replay = none
+  Window.focus("glass")
+}
 
 pub fn press(by: Holder) {
   if @holder is not none or @replay is not none { return }
@@ -91,15 +100,15 @@ pub fn let_go(by: Holder) {
   sound.plant(foot, @play.climb.hold(foot).surface, strength(@play.climb.grip(foot)))
   if @play.climb.stage == :arrived {
     sound.arrive()
-    save_record()
+    save(@course, @play, @today)
   }
 }
 
-fn save_record() {
-  (finished, climb) = (@course, @play.climb)
-  @saved.change(it => it.add_climb(finished, climb))
-  library.keep_if_best(@course, Kept { moves: @play.moves })
-  library.drop_days_before(@today)
+fn save(climbed: Course, finished: Play, day: Date) {
+  if finished.is_practice { return }
+  @saved.change(it => it.add_climb(climbed, finished.climb))
+  library.keep_if_best(climbed, Kept { moves: finished.moves })
+  library.drop_days_before(day)
 }
 
 pub fn interrupt() {

@@ -1,9 +1,11 @@
+import json
 import random
 import test_tabs { BrowserTab, TestColor, css, open_blank_tab, wait }
 import time { Date }
 import ./camera { Camera }
 import ./play { Play }
 import ./rules/climb { Climb }
+import ./rules/kept { Kept }
 import ./rules/moves { Move }
 import ./rules/panes { Course, Pane }
 import ./rules/point { Point }
@@ -38,6 +40,7 @@ pub fn step(tab: BrowserTab, held_for: Duration) {
 pub fn text_of(tab: BrowserTab, selector: Str) -> Text { tab.texts(css(selector)).join(" | ") }
 pub fn steps(tab: BrowserTab) -> Text { text_of(tab, "#steps") }
 pub fn line(tab: BrowserTab) -> Text { text_of(tab, ".replay p") }
+pub fn is_practice(tab: BrowserTab) -> Bool { tab.is_visible(css("header strong", text: "Practice")) }
 pub fn is_foot_up(tab: BrowserTab) -> Bool { tab.count(css(".feet .up")) > 0 }
 
 // This is long enough for a foot to get to the tip of its arc, and no longer.
@@ -122,6 +125,16 @@ pub fn dawdling(holds: [Int], after: Size = 0) -> List<Int> {
 
 pub fn moves_of(holds: [Int]) -> List<Move> {
   holds.map(tenths => max((100 * tenths - 138) / 12, 0))
+}
+
+// This stands in for a climb of First Light in 29 steps.
+pub fn keep_a_climb(tab: BrowserTab) {
+  tab.store(:local, "climb/first_light", json.encode(Kept { moves: moves_of(in_29) }))
+}
+
+pub fn watch_kept(tab: BrowserTab) {
+  tab.click("Panes")
+  tab.click("Watch First Light")
 }
 
 // Takes these steps from the bottom of First Light, and waits for the result.

@@ -1,7 +1,7 @@
 import test_tabs { BrowserTab, css, wait }
 import ./helpers {
-  choose, climb_carefully, dawdling, in_28, in_29, in_35, line, moves_of, open_small_game, start_of,
-  text_of, top_first_light,
+  choose, climb_carefully, dawdling, in_28, in_29, in_35, is_practice, line, moves_of,
+  open_small_game, start_of, text_of, top_first_light,
 }
 
 with test_tabs
@@ -23,6 +23,30 @@ fn listed(tab: BrowserTab, pane: Pane) -> Text {
 }
 
 fn text_for(holds: [Int]) -> Text { json.encode(Kept { moves: moves_of(holds) }) }
+
+test "a practice earns nothing, even one that's played from the bottom and beats the record" {
+  set_time_limit(400s)
+  tab = open_small_game()
+  top_first_light(tab, in_29)
+  tab.reload()
+  tab.click("Panes")
+  tab.click("Watch First Light")
+  expect line(tab) == "Move 0 of 29: The start." and not is_practice(tab)
+  tab.click("Practice from here")
+  top_first_light(tab, in_28)
+  expect text_of(tab, ".tally dd") == "35 of 35 cm | 28 par 30 | 0 of 3" and is_practice(tab)
+  expect text_of(tab, ".outcome h2, .outcome strong") == "The moth is yours | Practice"
+  expect tab.count(css(".outcome li, .outcome svg")) == 0
+  expect listed(tab, :first_light) == "3 stars, 29 steps, 29 moves"
+
+  tab.click("Replay")
+  expect line(tab) == "Move 0 of 28: The start." and is_practice(tab)
+  tab.press("escape")
+  tab.click("Climb again")
+  expect not is_practice(tab)
+  top_first_light(tab, in_28)
+  expect listed(tab, :first_light) == "3 stars, 28 steps, 28 moves"
+}
 
 test "the kept climb has the most stars and then the fewest steps, and on a tie is the older" {
   set_time_limit(400s)

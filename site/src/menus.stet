@@ -14,10 +14,10 @@ import ./rules/score { Best }
 import ./sound
 import ./stage
 
-// From this many steps on, Start over asks before it throws a climb away.
+// From this many steps on, the player is asked before an unfinished climb is thrown away.
 const steps_worth_keeping = 8
 
-type Menu = panes | help | question
+type Menu = panes | help | start_over | practice
 
 var open: Menu? = none
 
@@ -33,15 +33,34 @@ fn close() {
   Window.focus("glass")
 }
 
+fn is_worth_keeping() -> Bool {
+  not game.play.climb.is_over() and game.play.climb.steps() >= steps_worth_keeping
+}
+
 fn start_over(click: PointerEvent) {
-  if game.play.climb.is_over() {
-    // This closes the result, and the tally may shrink and move the button from under the pointer.
-    stage.note_closing(click)
-  } else if game.play.climb.steps() >= steps_worth_keeping {
-    return show(:question)
+  if is_worth_keeping() { return show(:start_over) }
+
+  // This closes the result, and the tally may shrink and move the button from under the pointer.
+  if game.play.climb.is_over() { stage.note_closing(click) }
+  game.restart()
+}
+
+pub fn practice(click: PointerEvent) {
+  replay = game.replay else return
+  if replay.is_at_end() { return }
+  if is_worth_keeping() {
+    // The replay mustn't play on while the question is open.
+    game.go_to_move(replay.move)
+    return show(:practice)
   }
 
-  game.restart()
+  stage.note_closing(click)
+  game.practice()
+}
+
+fn keep_climbing() {
+  game.stop_watching()
+  close()
 }
 
 // A dialog hears a click after whatever that click did, on a button or outside the dialog.
@@ -75,8 +94,10 @@ pub view Tools() {
 }
 
 pub view Dialogs() {
-  if @open == :question {
-    <Question/>
+  if @open == :start_over {
+    <Question title="Start over?" accept="Start again" on.accept={game.restart()}/>
+  } else if @open == :practice {
+    <Question title="Practice from here?" accept="Start practice" on.accept={game.practice()}/>
   } else if @open is some(menu) {
     title = if menu == :panes { "Choose a pane" } else { "How to play" }
     <dialog.Dialog
@@ -97,25 +118,25 @@ pub view Dialogs() {
   }
 }
 
-view Question() {
+view Question(title: Str, accept: Str, on.accept) {
   <dialog.AlertDialog
     class="menu question"
-    aria-label="Start over?"
-    on.close={close()}
+    aria-label={title}
+    on.close={keep_climbing()}
     on.click={after_click(event)}
     on.keydown={stage.ignore_held_space(event)}
   >
-    <h2>"Start over?"</h2>
+    <h2>{title}</h2>
     <p>"You’ll lose this climb of {game.play.climb.steps()} steps."</p>
     <footer>
-      <button class="primary" autofocus on.click={close()}>"Keep climbing"</button>
+      <button class="primary" autofocus on.click={keep_climbing()}>"Keep climbing"</button>
       <button
         on.click={
           close()
-          game.restart()
+          on.accept()
         }
       >
-        "Start again"
+        {accept}
       </button>
     </footer>
   </dialog.AlertDialog>

@@ -17,6 +17,7 @@
 
 h2 { font-size: 1.5rem; }
 p { margin: 0; font-size: 0.88rem; color: var(--dim); }
+strong { font-weight: 600; color: var(--star); }
 ul { display: flex; justify-content: space-evenly; gap: 0.5rem; margin: 0; padding: 0; list-style: none; }
 li { display: flex; flex-direction: column; align-items: center; font-size: 0.8rem; color: var(--dim); }
 li :global(svg) { flex: none; width: 1.5rem; height: 1.5rem; stroke-width: 1.4; }

@@ -13,6 +13,8 @@ fn wording(goal: Goal, par: Size) -> Text {
   }
 }
 
+fn replay() { game.watch(game.course, game.play.moves, is_of_practice: game.play.is_practice) }
+
 pub view Outcome() {
   live has_arrived = game.play.climb.stage == :arrived
   live next = if @has_arrived { game.course.pane.next() } else { none }
@@ -28,18 +30,7 @@ pub view Outcome() {
         "No harm done. Short steps carry less load, but the shortest shed no dust."
       }
     </p>
-    <ul>
-      for goal in Goal.all {
-        is_met = goal.is_met(game.play.climb, game.course.par)
-        <li class.met={is_met}>
-          <Icon name={icons.star}/>
-          {wording(goal, game.course.par)}
-          <span class="sr-only">
-            if is_met { "(earned)" } else { "(missed)" }
-          </span>
-        </li>
-      }
-    </ul>
+    if game.play.is_practice { <strong>"Practice"</strong> } else { <Goals/> }
     // A button that has begun a new climb has closed this card.
     <footer on.click={if not game.play.climb.is_over() { stage.note_closing(event) }}>
       if @next is some(next) {
@@ -48,8 +39,23 @@ pub view Outcome() {
       <button class.primary={@next is none} autofocus={@next is none} on.click={game.restart()}>
         "Climb again"
       </button>
-      <button on.click={game.watch(game.course, game.play.moves)}>"Replay"</button>
+      <button on.click={replay()}>"Replay"</button>
       <button on.click={await postcard.download(game.course, game.play)}>"Save picture"</button>
     </footer>
   </section>
+}
+
+view Goals() {
+  <ul>
+    for goal in Goal.all {
+      is_met = goal.is_met(game.play.climb, game.course.par)
+      <li class.met={is_met}>
+        <Icon name={icons.star}/>
+        {wording(goal, game.course.par)}
+        <span class="sr-only">
+          if is_met { "(earned)" } else { "(missed)" }
+        </span>
+      </li>
+    }
+  </ul>
 }

@@ -31,6 +31,7 @@ pub type Play {
   pub readonly start: Climb,
   // These have led from `start` to `climb`. A foot that's in the air hasn't made its move yet.
   pub readonly moves: List<Move> = [],
+  pub readonly is_practice: Bool = false,
   pub readonly seconds: F64 = 0.0,
   // The height that the camera is following, which trails the body's.
   pub readonly watched_height: F64 = 0.0,
@@ -47,12 +48,13 @@ pub type Play {
 
 pub fn Play.new(take climb: Climb) -> Play { Play { start: climb, climb } }
 
-// Puts the gecko where these moves from the start would leave it, with no foot in the air.
+// Puts the gecko where these moves from the start would leave it, with no foot in the air. It
+// hasn't been played from the bottom, so from then on it's only practice.
 pub fn Play.jump_to(edit self, take moves: List<Move>) {
   climb = after_moves(@start, moves)
   lag = (@watched_height - climb.body().y).clamp(-longest_glide, longest_glide)
   watched_height = climb.body().y + lag
-  self = Play { climb, start: @start, moves, seconds: @seconds, watched_height }
+  self = Play { climb, start: @start, moves, is_practice: true, seconds: @seconds, watched_height }
 }
 
 pub fn Play.is_sliding(self) -> Bool { @slide is not none }

@@ -16,7 +16,8 @@ const caption_height = 130.0
 fn caption(course: Course, play: Play) -> Text {
   name = if course.pane == :daily { "{course.day}" } else { course.pane.title }
   stars = score.stars(play.climb, course.par)
-  "{name}  ·  {play.climb.steps()} steps  ·  {"★".repeat(stars)}{"☆".repeat(3 - stars)}"
+  earned = if play.is_practice { "Practice" } else { "★".repeat(stars) + "☆".repeat(3 - stars) }
+  "{name}  ·  {play.climb.steps()} steps  ·  {earned}"
 }
 
 pub fn download(course: Course, play: Play) {

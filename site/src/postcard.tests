@@ -1,4 +1,5 @@
 import time { Date }
+import ./helpers { course_of, in_28, moves_of }
 import ./rules/climb { Climb }
 import ./rules/glass { Glass }
 import ./rules/panes { Pane }
@@ -21,4 +22,11 @@ test "the caption has the steps and the stars of a finished climb" {
 
   course = Course { ..Pane.misted.course(day), par: 1 }
   expect caption(course, Play(climb)) == "Just Misted  ·  2 steps  ·  ★★☆"
+}
+
+test "a practice's caption says so in place of stars" {
+  course = course_of(:first_light)
+  var play = Play(course.start)
+  play.jump_to(moves_of(in_28))
+  expect caption(course, play) == "First Light  ·  28 steps  ·  Practice"
 }

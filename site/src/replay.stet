@@ -10,6 +10,7 @@ const sweep_ms = 600.0
 pub type Replay {
   pub readonly course: Course,
   pub readonly moves: List<Move>,
+  pub readonly is_of_practice: Bool,
   // How many of the moves have been made.
   pub readonly move: Size = 0,
   pub readonly shown: Play,
@@ -18,8 +19,18 @@ pub type Replay {
   into_move_ms: F64 = 0.0,
 }
 
-pub fn Replay.new(take course: Course, take moves: List<Move>) -> Replay {
-  Replay { shown: Play(course.start), endings: endings(course.start, moves), course, moves }
+pub fn Replay.new(
+  take course: Course,
+  take moves: List<Move>,
+  is_of_practice: Bool = false,
+) -> Replay {
+  Replay {
+    shown: Play(course.start),
+    endings: endings(course.start, moves),
+    course,
+    moves,
+    is_of_practice,
+  }
 }
 
 pub fn Replay.is_at_end(self) -> Bool { @move == @moves.size }
@@ -56,6 +67,13 @@ pub fn Replay.advance(edit self, ms: F64) {
   @move += 1
   @into_move_ms = 0.0
   @is_playing = not @is_at_end()
+}
+
+pub fn Replay.practice(self) -> Play? {
+  if @is_at_end() { return none }
+  var play = copy @shown
+  play.jump_to(@moves[..@move])
+  play
 }
 
 pub fn Replay.line(self) -> Text {

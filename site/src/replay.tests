@@ -74,3 +74,20 @@ test "at the end the view stays close, and the gecko stays in it" {
   advance_for(edit replay, 5000)
   expect replay.shown.overview() == 0.0 and replay.shown.pads() == pads
 }
+
+test "practice takes over at any move but the last, even while the next is being played" {
+  course = course_of(each(Pane.all))
+  (play, stood) = play_at_random(course.start, 9)
+  var replay = Replay(course, play.moves)
+  for move, climb in stood[..stood.size - 1] {
+    replay.go_to(move)
+    replay.play_or_pause()
+    advance_for(edit replay, 500)
+    if replay.move != move { continue }
+    practice = replay.practice() else panic("it was refused")
+    expect practice.climb == climb and practice.moves == play.moves[..move] and practice.is_practice
+  }
+
+  replay.go_to(play.moves.size)
+  expect replay.practice() is none
+}

@@ -25,6 +25,7 @@ button { min-height: var(--button); padding: 0 0.4rem; font-size: 0.8rem; }
 .back { grid-area: back; }
 .play { grid-area: play; }
 .forward { grid-area: forward; }
+.practice { grid-area: practice; line-height: 1.1; white-space: normal; }
 .close { grid-area: close; }
 
 @media (min-width: 480px) {

@@ -1,6 +1,7 @@
 // A replay's controls, which take the gauge's place.
 import icons { Icon }
 import ./game
+import ./menus
 import ./replay { Replay }
 import ./stage
 
@@ -52,6 +53,10 @@ pub view Controls(replay: Replay) {
       value={replay.move}
       on.input={game.go_to_move(value)}
     />
+    // A button that's really disabled would swallow the arrows, if it had the focus.
+    <button class="practice" aria-disabled={replay.is_at_end()} on.click={menus.practice(event)}>
+      "Practice from here"
+    </button>
     <button
       class="icon close"
       aria-label="Close"

@@ -1,8 +1,8 @@
 import test_tabs { BrowserTab, css, wait }
 import ./camera
 import ./helpers {
-  color_on_glass, fall, fall_off_sandbars, glass, is_foot_up, line, open_small_game, start_of, step,
-  steps, text_of, window_size,
+  color_on_glass, fall, fall_off_sandbars, choose, glass, is_foot_up, is_practice, keep_a_climb,
+  watch_kept, line, open_small_game, start_of, step, steps, text_of, window_size,
 }
 import ./rules/moves { after_moves }
 import ./rules/point { point }
@@ -39,6 +39,9 @@ test "a replay shows each move of a fall as it stood, and Escape brings the resu
   for _ in 0..2 { tab.click("Forward") }
   expect line(tab) == "Move 17 of 17: Back left slipped, load 73, grip 72."
   expect steps(tab) == "16" and text_of(tab, ".tally div:last-child b") == "3"
+  expect tab.attribute("Practice from here", "aria-disabled") == "true"
+  tab.fire_event("Practice from here", "click")
+  expect tab.count(css(".replay")) == 1 and not is_practice(tab)
   tab.press("escape")
   expect text_of(tab, "main") == result and text_of(tab, ".outcome h2") == "Down in the moss"
   expect tab.is_focused(glass)
@@ -130,4 +133,89 @@ test "an arrow moves by one wherever the focus is, and Space plays" {
 
   tab.press_in("Play", "space")
   expect tab.is_focused("Pause")
+}
+
+// Leaves a climb of 8 steps on Just Misted with its ninth foot up, and returns the page's words.
+fn leave_a_foot_up(tab: BrowserTab) -> Text {
+  keep_a_climb(tab)
+  choose(tab, :misted)
+  for _ in 0..8 { step(tab, 500ms) }
+  tab.key_down("space")
+  wait(400ms)
+  tab.click("Panes")
+  tab.key_up("space")
+  tab.press("escape")
+  expect text_of(tab, ".gauge p, .balance span:first-child")
+    == "Paused in mid-step. Hold again to go on. | Load 54"
+  text_of(tab, "main")
+}
+
+test "practice asks before it throws a long climb away, and Keep climbing goes back to that" {
+  set_time_limit(120s)
+  tab = open_small_game()
+  waiting = leave_a_foot_up(tab)
+  for answer in ["Keep climbing", "escape", "Start practice"] {
+    tab.key_down("space")
+    tab.click("Panes")
+    tab.key_up("space")
+    tab.click("Watch First Light")
+    expect text_of(tab, ".panel h2") == "First Light"
+    tab.type("Move", "5")
+    wait(600ms)
+    tab.click(glass)
+    expect steps(tab) == "5" and not is_foot_up(tab)
+
+    // The question stops a replay that's playing.
+    tab.click("Play")
+    tab.click("Practice from here")
+    wait(1500ms)
+    expect text_of(tab, "dialog p") == "You’ll lose this climb of 8 steps."
+    expect tab.is_focused("Keep climbing")
+    if answer == "escape" { tab.press(answer) } else { tab.click(answer) }
+    expect tab.is_focused(glass)
+    if answer != "Start practice" { expect text_of(tab, "main") == waiting }
+  }
+
+  expect text_of(tab, ".panel h2") == "First Light" and steps(tab) == "5" and is_practice(tab)
+  tab.press("space")
+  expect steps(tab) == "6"
+}
+
+test "practice takes the place of a climb of 7 steps without asking" {
+  tab = open_small_game()
+  keep_a_climb(tab)
+  for _ in 0..7 { tab.press("space") }
+  watch_kept(tab)
+  tab.click("Practice from here")
+  expect steps(tab) == "0" and is_practice(tab)
+}
+
+test "nothing that's pressed in a replay changes the climb that's waiting" {
+  set_time_limit(120s)
+  tab = open_small_game()
+  waiting = leave_a_foot_up(tab)
+  for closing in ["Close", "escape"] {
+    watch_kept(tab)
+    tab.type("Move", "5")
+    wait(600ms)
+    tab.tap(glass)
+    tab.click(glass)
+    step(tab, 300ms)
+    for key in ["backspace", "enter"] { tab.press(key) }
+    expect steps(tab) == "5" and not is_foot_up(tab)
+    tab.click("Play")
+    wait(1700ms)
+
+    // A Space that went down in the replay holds nothing afterward, either.
+    tab.focus(glass)
+    tab.key_down("space")
+    if closing == "escape" { tab.press(closing) } else { tab.click(closing) }
+    tab.key_repeat("space")
+    wait(300ms)
+    tab.key_up("space")
+    expect text_of(tab, "main") == waiting
+  }
+
+  tab.press("space")
+  expect steps(tab) == "9"
 }
