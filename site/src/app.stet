@@ -13,6 +13,7 @@ view Page() {
     // Space also works when nothing has the focus, but a button that has it keeps the key.
     on.keydown={
       if event.target_is_self { stage.key_down(event) } else { stage.ignore_held_space(event) }
+      if event.key == "Backspace" { game.take_back() }
       viewer.key_down(event)
     }
     on.keyup={if event.key == " " { game.let_go(:key) }}

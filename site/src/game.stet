@@ -82,6 +82,15 @@ pub fn practice() {
   Window.focus("glass")
 }
 
+pub fn is_held_by_touch() -> Bool { @holder is some(:pointer(_)) }
+
+pub fn take_back() {
+  if not @play.is_practice or @replay is not none { return }
+  @play.take_back()
+  @holder = none
+  Window.focus("glass")
+}
+
 pub fn press(by: Holder) {
   if @holder is not none or @replay is not none { return }
   @holder = by

@@ -137,6 +137,15 @@ pub fn watch_kept(tab: BrowserTab) {
   tab.click("Watch First Light")
 }
 
+// Leaves the page in a practice on First Light, with the glass ready for a press.
+pub fn practice_from(tab: BrowserTab, move: Int) {
+  keep_a_climb(tab)
+  watch_kept(tab)
+  tab.type("Move", "{move}")
+  tab.click("Practice from here")
+  wait(600ms)
+}
+
 // Takes these steps from the bottom of First Light, and waits for the result.
 pub fn top_first_light(tab: BrowserTab, holds: [Int]) {
   var climb = start_of(:first_light)

@@ -26,6 +26,17 @@ b { font-weight: 600; font-variant-numeric: tabular-nums; color: var(--ink); }
 .gauge p { margin: 0 0 0.45rem; font-size: 0.88rem; text-align: center; text-wrap: balance; }
 .gauge .urgent { color: #ffc46b; }
 
+/* The gauge grows upward with its advice, so this keeps its distance from the bottom. If it moved,
+   the second half of a double click would land on the glass. */
+.take-back { grid-area: back; align-self: end; min-height: 2rem; padding: 0 0.5rem; font-size: 0.8rem; pointer-events: auto; }
+.gauge:has(.take-back) { display: grid; grid-template: "advice back" "balance balance" / 1fr auto; gap: 0.2rem 0.4rem; padding: 0.5rem 0.6rem; }
+.gauge:has(.take-back) p { grid-area: advice; align-self: center; margin: 0; font-size: clamp(0.75rem, min(3.4vw, 2vh), 0.88rem); line-height: 1.3; }
+.gauge:has(.take-back) .balance { grid-area: balance; }
+
+@media (max-height: 479px) {
+  .gauge:has(.take-back) { grid-template: "advice back" "balance back" / 1fr auto; }
+}
+
 .balance { display: grid; grid-template-columns: 4.2rem 1fr 4.4rem; align-items: center; gap: 0.4rem; }
 .balance span { font-size: 0.8rem; color: var(--dim); white-space: nowrap; }
 .balance span:last-child { text-align: right; }
@@ -78,6 +89,7 @@ b { font-weight: 600; font-variant-numeric: tabular-nums; color: var(--ink); }
   .gauge { inset: auto 0.75rem 0.75rem auto; width: calc(var(--beside-pane) - 1.5rem); padding-inline: 0.6rem; }
   .balance { display: flex; flex-wrap: wrap; justify-content: space-between; }
   .track { order: 1; width: 100%; }
+  .gauge:has(.take-back) { grid-template: "advice" "balance" "back" / 100%; gap: 0.5rem; }
 }
 
 @media (min-aspect-ratio: 3 / 2) and (max-height: 379px) {

@@ -41,7 +41,31 @@ pub view Gauge() {
       </div>
       <span>"Grip " <b>"{game.play.climb.support()}"</b></span>
     </div>
+    if game.play.is_practice { <TakeBack/> }
   </section>
+}
+
+// While one finger is on the glass, some browsers send no click for another's tap. So that tap
+// counts as it goes down, and any click that follows doesn't.
+view TakeBack() {
+  var is_second_finger = false
+
+  <button
+    class="take-back"
+    on.pointerdown={
+      @is_second_finger = event.touch and game.is_held_by_touch()
+      if @is_second_finger { game.take_back() }
+    }
+    on.click={
+      if not @is_second_finger or event.click_count == 0 {
+        game.take_back()
+      } else {
+        Window.focus("glass")
+      }
+    }
+  >
+    "Take back"
+  </button>
 }
 
 fn percent(grip: Int) -> F64 { F64(grip) * 100.0 / F64(best_support) }

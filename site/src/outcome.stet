@@ -31,7 +31,7 @@ pub view Outcome() {
       }
     </p>
     if game.play.is_practice { <strong>"Practice"</strong> } else { <Goals/> }
-    // A button that has begun a new climb has closed this card.
+    // A button that leaves a climb to go on with has closed this card.
     <footer on.click={if not game.play.climb.is_over() { stage.note_closing(event) }}>
       if @next is some(next) {
         <button class="primary" autofocus on.click={game.choose(next)}>"Next pane"</button>
@@ -39,6 +39,7 @@ pub view Outcome() {
       <button class.primary={@next is none} autofocus={@next is none} on.click={game.restart()}>
         "Climb again"
       </button>
+      if game.play.is_practice { <button on.click={game.take_back()}>"Take back"</button> }
       <button on.click={replay()}>"Replay"</button>
       <button on.click={await postcard.download(game.course, game.play)}>"Save picture"</button>
     </footer>

@@ -57,6 +57,13 @@ pub fn Play.jump_to(edit self, take moves: List<Move>) {
   self = Play { climb, start: @start, moves, is_practice: true, seconds: @seconds, watched_height }
 }
 
+// Undoes the lift of a foot that's in the air, or else the latest move.
+pub fn Play.take_back(edit self) {
+  if not @is_practice { return }
+  count = if @is_lifted() { @moves.size } else { max(@moves.size - 1, 0) }
+  @jump_to(@moves[..count])
+}
+
 pub fn Play.is_sliding(self) -> Bool { @slide is not none }
 pub fn Play.is_lifted(self) -> Bool { @climb.stage is :lifted(_) }
 pub fn Play.is_paused(self) -> Bool { @is_lifted() and not @is_held }

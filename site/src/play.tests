@@ -78,3 +78,27 @@ test "a climb's moves give it again as it stood after each, down to each speck" 
   expect stood.size == play.moves.size + 1
   for count, climb in stood { expect after_moves(play.start, play.moves[..count]) == climb }
 }
+
+test "taking back passes through the climb as it stood after each move, as far as the start" {
+  (climbed, stood) = play_at_random(start_of(each(Pane.all)), 4)
+  var play = Play(climbed.start)
+  play.jump_to(climbed.moves)
+  for climb in reverse stood {
+    expect play.climb == climb
+
+    // A lift that's taken back leaves none of its specks on the glass.
+    play.hold()
+    if not climb.is_over() { play.take_back() }
+    expect play.climb == climb and not play.is_sliding()
+    play.take_back()
+  }
+
+  expect play.climb == stood[0] and play.moves.is_empty() and play.is_practice
+}
+
+test "an ordinary climb can't be taken back" {
+  var (play, _) = play_at_random(start_of(:first_light), 4)
+  before = copy play
+  play.take_back()
+  expect play == before
+}
