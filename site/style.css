@@ -87,6 +87,10 @@ header.panel {
   header.panel { inset: 0 auto 0 var(--offset); }
   aside.panel { inset: 0 var(--offset) 0 auto; }
   .practice-tag { position: fixed; inset: 0.6rem auto auto 50%; translate: -50%; }
+
+  /* The result says so too, and by then the gecko may be just there. */
+  main:has(.outcome) .practice-tag { display: none; }
+
   .panel h1 { max-width: 6em; font-size: clamp(1.3rem, min(6.2vh, 3.6vw), 3rem); }
   .panel h2 { font: clamp(1rem, 3vh, 1.45rem) var(--font-heading); }
   .panel hgroup p { display: block; margin: 0.3rem 0 0; font-size: 0.88rem; color: var(--dim); }

@@ -32,14 +32,32 @@ fn is_within(inner: BoundingBox, outer: BoundingBox) -> Bool {
     and outer.y <= inner.y <= outer.y + outer.height - inner.height
 }
 
-// The sizes at which a part of the page is cut off, spills out of its box or covers another.
+// Wherever a toe can be while the camera is following. A pad trails the body by 114 at most, and
+// leads it by 146, and toes are 28 long.
+fn room_for_feet(window: BoundingBox) -> BoundingBox {
+  near = camera.following(point(window.width, window.height), 0.0)
+  corner = near.to_window(point(-240.0, 174.0))
+  BoundingBox { x: corner.x, y: corner.y, width: 480.0 * near.zoom, height: 316.0 * near.zoom }
+}
+
+// The sizes at which a part of the page is cut off, spills out of its box or covers another, or at
+// which what a replay or a practice adds could cover a foot.
 fn cramped_sizes(tab: BrowserTab) -> Text {
-  parts = css("h1, hgroup, .tally, nav, .gauge, aside section, .outcome")
+  parts = css("h1, hgroup, .tally, nav, .gauge, aside section, .outcome, .replay, .practice-tag")
+  added = css(".replay, .gauge:has(button), .practice-tag")
+  controls = css(".replay > *, button")
   sizes_unless(tab, window => {
-    boxes = tab.bounding_boxes(parts)
-    boxes.all(box => is_within(box, window) and boxes.count(other => other.overlaps(box)) == 1)
+    are_apart_in(window, tab.bounding_boxes(parts))
+      and are_apart_in(window, tab.bounding_boxes(controls))
       and not tab.overflows_horizontally(parts)
+      and not tab.overflows_horizontally(css(".replay > *, .gauge > *, .outcome button"))
+      and (not tab.is_visible(added)
+        or not tab.bounding_boxes(added).any(box => box.overlaps(room_for_feet(window))))
   })
+}
+
+fn are_apart_in(window: BoundingBox, boxes: [BoundingBox]) -> Bool {
+  boxes.all(box => is_within(box, window) and boxes.count(other => other.overlaps(box)) == 1)
 }
 
 // Whether the print's middle is clear of the other prints, and of the gecko.
@@ -157,11 +175,40 @@ test "in a window of any shape, all of the page shows after a fall" {
   expect cramped_sizes(tab) == ""
 }
 
-test "in a window of any shape, the instructions and the question show without scrolling" {
+test "in a window of any shape, a replay and a practice show, clear of the gecko's feet" {
+  set_time_limit(400s)
+  tab = helpers.open_small_game()
+  helpers.stride_to_fall(tab, :long_way_up)
+  tab.set_frame_rate(10)
+
+  // The last move and the first have the longest line and the longest advice.
+  tab.click("Replay")
+  tab.press_in("Move", "end")
+  expect helpers.line(tab).contains("slipped") and cramped_sizes(tab) == ""
+  tab.type("Move", "0")
+  tab.click("Practice from here")
+  expect helpers.is_practice(tab) and cramped_sizes(tab) == ""
+}
+
+test "in a window of any shape, all of a practice's result shows" {
   set_time_limit(300s)
-  button = each("How to play", "Start over")
+  tab = helpers.open_small_game()
+  helpers.practice_from(tab, 28)
+  step(tab, 1300ms)
+  wait(3s)
+  expect tab.count(css(".outcome button")) == 5 and cramped_sizes(tab) == ""
+}
+
+test "in a window of any shape, the instructions and the questions show without scrolling" {
+  set_time_limit(300s)
+  button = each("How to play", "Start over", "Practice from here")
   tab = helpers.open_small_game()
   for _ in 0..8 { tab.press("space") }
+  if button == "Practice from here" {
+    helpers.keep_a_climb(tab)
+    helpers.watch_kept(tab)
+  }
+
   tab.click(button)
   wait(500ms)
   words = css("dialog h2, dialog p, dialog button, .help li")
@@ -179,6 +226,7 @@ test "random presses never break the page" {
   set_time_limit(300s)
   tab = open_game()
   tab.set_frame_rate(4)
+  if each(false, true) { helpers.practice_from(tab, 9) }
   tab.run_random_steps(40)
   expect tab.count(css("canvas")) == 1
 }

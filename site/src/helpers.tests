@@ -66,11 +66,11 @@ pub fn fall(tab: BrowserTab) {
 }
 
 // Strides until the gecko has fallen, and waits for the result. A stride needs 20 frames a second.
-pub fn stride_to_fall(tab: BrowserTab, pane: Pane, strides: Int) {
+pub fn stride_to_fall(tab: BrowserTab, pane: Pane) {
   choose(tab, pane)
   tab.set_frame_rate(20)
   wait(200ms)
-  for _ in 0..strides {
+  while tab.count(css(".gauge")) == 1 {
     slips = text_of(tab, ".tally div:last-child b")
     stride(tab, 1)
     if text_of(tab, ".tally div:last-child b") != slips { wait(700ms) }
@@ -78,8 +78,6 @@ pub fn stride_to_fall(tab: BrowserTab, pane: Pane, strides: Int) {
 
   wait(2s)
 }
-
-pub fn fall_off_sandbars(tab: BrowserTab) { stride_to_fall(tab, :sandbars, 17) }
 
 // Takes a step in the page and on a copy of its climb, and waits out any slide.
 pub fn step_both(tab: BrowserTab, edit climb: Climb, held_ms: Int) {

@@ -1,7 +1,7 @@
 import test_tabs { css, wait }
 import ./helpers {
-  choose, fall, fall_off_sandbars, glass, is_foot_up, is_practice, line, open_game, open_small_game,
-  practice_from, step, steps, stride, stride_to_fall, text_of,
+  choose, fall, glass, is_foot_up, is_practice, line, open_game, open_small_game, practice_from,
+  step, steps, stride, stride_to_fall, text_of,
 }
 
 with test_tabs
@@ -69,7 +69,7 @@ const tally = ".tally dd b"
 test "a practice can take back a slip and try again, and Start over ends it" {
   set_time_limit(300s)
   tab = open_small_game()
-  fall_off_sandbars(tab)
+  stride_to_fall(tab, :sandbars)
   tab.click("Replay")
   tab.type("Move", "6")
   tab.double_click("Practice from here")
@@ -95,7 +95,7 @@ test "a practice can take back a slip and try again, and Start over ends it" {
 test "with a foot up, Backspace undoes just that lift, and puts its specks back" {
   set_time_limit(300s)
   tab = open_small_game()
-  stride_to_fall(tab, :first_light, 33)
+  stride_to_fall(tab, :first_light)
   expect text_of(tab, ".outcome h2") == "Down in the moss" and steps(tab) == "32"
   tab.click("Replay")
   tab.type("Move", "9")

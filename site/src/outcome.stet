@@ -13,7 +13,10 @@ fn wording(goal: Goal, par: Size) -> Text {
   }
 }
 
-fn replay() { game.watch(game.course, game.play.moves, is_of_practice: game.play.is_practice) }
+fn replay(click: PointerEvent) {
+  stage.note_closing(click)
+  game.watch(game.course, game.play.moves, is_of_practice: game.play.is_practice)
+}
 
 pub view Outcome() {
   live has_arrived = game.play.climb.stage == :arrived
@@ -40,7 +43,7 @@ pub view Outcome() {
         "Climb again"
       </button>
       if game.play.is_practice { <button on.click={game.take_back()}>"Take back"</button> }
-      <button on.click={replay()}>"Replay"</button>
+      <button on.click={replay(event)}>"Replay"</button>
       <button on.click={await postcard.download(game.course, game.play)}>"Save picture"</button>
     </footer>
   </section>

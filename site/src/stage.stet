@@ -80,7 +80,7 @@ pub fn note_closing(click: PointerEvent) {
 pub fn forget_closing() { @closing_click_ms = none }
 
 // This goes by the events' own times, since a slow phone may still be laying out the new pane.
-fn is_second_click(press: PointerEvent) -> Bool {
+pub fn is_second_click(press: PointerEvent) -> Bool {
   @closing_click_ms is some(first) and press.time_stamp - first < double_click_ms
 }
 

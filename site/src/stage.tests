@@ -1,7 +1,7 @@
 import test_tabs { BoundingBox, BrowserTab, css, role, wait }
 import ./helpers {
-  climb_carefully, fall, glass, is_foot_up, open_game, open_small_game, slip_twice, start_of, step,
-  steps, text_of,
+  climb_carefully, fall, glass, is_foot_up, open_game, open_small_game, slip_twice, keep_a_climb,
+  line, practice_from, watch_kept, start_of, step, steps, text_of,
 }
 
 with test_tabs
@@ -66,7 +66,16 @@ test "a Space that's still held when the result appears doesn't throw the trail 
   expect text_of(tab, ".tally dd") == "0 of 60 cm | 0 par 57 | 0 of 3"
 }
 
-type Screen = climbing | pane_list | help | question | result
+type Screen =
+  | climbing
+  | pane_list
+  | help
+  | question
+  | result
+  | replay
+  | practice_question
+  | practice
+  | practice_result
 
 test "on every screen, a Space that went down on the glass presses no button" {
   set_time_limit(300s)
@@ -74,18 +83,16 @@ test "on every screen, a Space that went down on the glass presses no button" {
   tab = open_game()
   tab.set_frame_rate(10)
   tab.resize(360, 600)
-  if screen == :result {
-    slip_twice(tab)
-    step(tab, 3500ms)
-  }
-
-  if screen == :question {
+  keep_a_climb(tab)
+  in_dialog = screen is :pane_list | :help | :question | :practice_question
+  if screen is :question | :practice_question {
     for _ in 0..8 { tab.press("space") }
+  } else if not in_dialog {
+    go_to(tab, screen)
   }
 
   // Each round tabs one button further. Pressing any of them would move the focus or save a file.
-  in_dialog = screen is :pane_list | :help | :question
-  focused = css("button:focus")
+  focused = css(":is(button, input):focus")
   var tried = Set<Text>()
   loop {
     tab.focus(glass)
@@ -97,11 +104,16 @@ test "on every screen, a Space that went down on the glass presses no button" {
     expect not tried.has(name)
     tried.add(name)
 
+    replay = line(tab)
     tab.key_repeat("space")
     tab.key_up("space")
     wait(200ms)
+    expect line(tab) == replay
     expect tab.count(focused) == 1 and tab.name_of(focused) == name and tab.downloads().is_empty()
-    if tried.size == tab.count(css(if in_dialog { "dialog button" } else { "button" })) { break }
+    if tried.size == tab.count(css(if in_dialog { "dialog button" } else { "button, input" })) {
+      break
+    }
+
     if in_dialog { tab.press("escape") }
   }
 }
@@ -283,7 +295,7 @@ fn press_twice(tab: BrowserTab, input: Input, button: BoundingBox) {
 }
 
 fn go_to(tab: BrowserTab, screen: Screen) {
-  if tab.count(css("dialog")) > 0 { tab.press("escape") }
+  if tab.count(css("dialog, .replay")) > 0 { tab.press("escape") }
   match screen {
     :climbing => {}
     :pane_list => tab.click("Panes")
@@ -295,9 +307,34 @@ fn go_to(tab: BrowserTab, screen: Screen) {
 
       tab.click(role(:button, "Start over"))
     }
-    :result => if tab.count(css(".outcome")) == 0 { fall(tab) }
+    :result => if tab.count(css(".outcome")) == 0 {
+      tab.set_frame_rate(10)
+      fall(tab)
+    }
+    :replay => {
+      watch_kept(tab)
+      tab.type("Move", "5")
+    }
+    :practice_question => {
+      if steps(tab) == "0" {
+        for _ in 0..8 { tab.press("space") }
+      }
+
+      watch_kept(tab)
+      tab.click("Practice from here")
+    }
+    :practice => practice_from(tab, 5)
+    :practice_result => if tab.count(css(".outcome strong")) == 0 {
+      if steps(tab) != "28" { practice_from(tab, 28) }
+      tab.set_frame_rate(10)
+      wait(600ms)
+      step(tab, 1300ms)
+      wait(1700ms)
+    }
   }
 
+  // Nothing has to move from here on, and frames are most of a test's time.
+  tab.set_frame_rate(2)
   wait(600ms)
 }
 
@@ -305,16 +342,38 @@ fn buttons_on(tab: BrowserTab) -> List<BoundingBox> {
   tab.bounding_boxes(css(if tab.count(css("dialog")) > 0 { "dialog button" } else { "button" }))
 }
 
+// These screens' buttons move between climbs and moves, so each has its own answer.
+fn steps_after_each_button(screen: Screen) -> List<Text> {
+  match screen {
+    // Back, Play, Forward, Practice from here and Close, which goes back to that practice.
+    :replay => ["3", "5", "7", "5", "5"]
+    :practice_question => ["8", "0"]
+    // The header's four, and Take back.
+    :practice => ["5", "0", "5", "5", "3"]
+    // The header's four, Next pane, Climb again, Take back, Replay and Save picture.
+    else => ["29", "0", "29", "29", "0", "0", "28", "0", "29"]
+  }
+}
+
 test "on every screen, a double click or a double tap on a button takes no step" {
   set_time_limit(300s)
   (screen, input) = (each(Screen.all), each(Input.mouse, Input.finger))
   tab = open_small_game()
+  keep_a_climb(tab)
+
+  // A row with Watch is taller, and all of the list has to show.
+  if screen == :pane_list { tab.resize(360, 660) }
   go_to(tab, screen)
   for index in 0..buttons_on(tab).size {
     if index > 0 { go_to(tab, screen) }
     before = steps(tab)
     press_twice(tab, input, buttons_on(tab)[index])
-    expect [before, "0"].has(steps(tab)) and not is_foot_up(tab)
+    expect not is_foot_up(tab)
+    if screen is :replay | :practice_question | :practice | :practice_result {
+      expect steps(tab) == steps_after_each_button(screen)[index]
+    } else {
+      expect [before, "0"].has(steps(tab))
+    }
   }
 }
 
@@ -391,4 +450,65 @@ test "the glass works at once after a click that closed nothing" {
     tab.click(glass)
     expect steps(tab) == "1"
   }
+}
+
+test "closing a replay holds the glass off if it's by a click, and not for a key" {
+  set_time_limit(120s)
+  tab = open_small_game()
+  keep_a_climb(tab)
+  for (button, key) in [
+    ("Close", none), ("Close", some("enter")), ("Close", some("escape")),
+    ("Practice from here", none), ("Practice from here", some("space")),
+  ] {
+    watch_kept(tab)
+    if key is some(name) {
+      tab.press_in(button, name)
+    } else {
+      wait(600ms)
+      tab.click(button)
+    }
+
+    tab.click(glass)
+    expect steps(tab) == if key is none { "0" } else { "1" }
+    tab.click("Start over")
+  }
+}
+
+// Which control comes under the pointer depends on the window.
+test "a double click that opens or closes a replay presses nothing that takes its button's place" {
+  set_time_limit(300s)
+  input = each(Input.mouse, Input.finger)
+  tab = open_small_game()
+  go_to(tab, :result)
+  var met = Set<Text>()
+  for (width, height) in [(320, 480), (390, 800), (480, 280), (600, 700)] {
+    tab.resize(width, height)
+    for (name, next) in [("Replay", ".replay"), ("Close", ".outcome")] {
+      wait(600ms)
+      button = tab.bounding_box(role(:button, name))
+      if input == :mouse {
+        tab.double_click(role(:button, name))
+      } else {
+        press_twice(tab, input, button)
+      }
+
+      expect tab.count(css(next)) == 1 and tab.downloads().is_empty()
+      if name == "Replay" {
+        expect line(tab) == "Move 0 of 3: The start." and tab.value("Move") == "0"
+        expect tab.is_visible("Play")
+      }
+
+      (x, y) = (button.x + button.width / 2.0, button.y + button.height / 2.0)
+      pointer = BoundingBox { x, y, width: 0.1, height: 0.1 }
+      for kind in ["input", "button"] {
+        controls = css("{next} {kind}")
+        if tab.count(controls) > 0
+            and tab.bounding_boxes(controls).any(box => box.overlaps(pointer)) {
+          met.add("{next} {kind}")
+        }
+      }
+    }
+  }
+
+  expect met == Set.of([".replay input", ".replay button", ".outcome button"])
 }

@@ -29,6 +29,8 @@ pub fn key_down(event: KeyEvent) {
 }
 
 pub view Controls(replay: Replay) {
+  var is_stray_press = false
+
   <section class="replay" aria-label="Replay">
     <p role="status">{replay.line()}</p>
     <button class="icon back" aria-label="Back" on.click={move_by(-1)}>
@@ -51,7 +53,10 @@ pub view Controls(replay: Replay) {
       min="0"
       max={replay.moves.size}
       value={replay.move}
-      on.input={game.go_to_move(value)}
+      // A slider moves as it's pressed, even by the rest of a double click that opened the replay.
+      on.pointerdown={@is_stray_press = stage.is_second_click(event)}
+      on.keydown={@is_stray_press = false}
+      on.input={if not @is_stray_press { game.go_to_move(value) }}
     />
     // A button that's really disabled would swallow the arrows, if it had the focus.
     <button class="practice" aria-disabled={replay.is_at_end()} on.click={menus.practice(event)}>

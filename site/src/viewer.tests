@@ -1,7 +1,7 @@
 import test_tabs { BrowserTab, css, wait }
 import ./camera
 import ./helpers {
-  color_on_glass, fall, fall_off_sandbars, choose, glass, is_foot_up, is_practice, keep_a_climb,
+  color_on_glass, fall, stride_to_fall, choose, glass, is_foot_up, is_practice, keep_a_climb,
   watch_kept, line, open_small_game, start_of, step, steps, text_of, window_size,
 }
 import ./rules/moves { after_moves }
@@ -14,7 +14,7 @@ const figures = ".tally dd, .feet li"
 test "a replay shows each move of a fall as it stood, and Escape brings the result back" {
   set_time_limit(300s)
   tab = open_small_game()
-  fall_off_sandbars(tab)
+  stride_to_fall(tab, :sandbars)
   tab.resize(1280, 800)
   result = text_of(tab, "main")
   tab.click("Replay")
@@ -50,7 +50,7 @@ test "a replay shows each move of a fall as it stood, and Escape brings the resu
 test "a replay draws the gecko close up, with only the prints that it had left by then" {
   set_time_limit(300s)
   tab = open_small_game()
-  fall_off_sandbars(tab)
+  stride_to_fall(tab, :sandbars)
   tab.click("Replay")
   tab.resize(1280, 800)
   wait(200ms)
@@ -218,4 +218,21 @@ test "nothing that's pressed in a replay changes the climb that's waiting" {
 
   tab.press("space")
   expect steps(tab) == "9"
+}
+
+test "no single click or tap in a replay loses the long climb that's waiting" {
+  set_time_limit(120s)
+  tab = open_small_game()
+  waiting = leave_a_foot_up(tab)
+  tab.set_frame_rate(2)
+  for is_tap in [false, true] {
+    for name in ["Back", "Play", "Forward", "Move", "Practice from here", "Close"] {
+      watch_kept(tab)
+      wait(600ms)
+      if is_tap { tab.tap(name) } else { tab.click(name) }
+      if name == "Move" { expect ["14", "15"].has(steps(tab)) }
+      tab.press("escape")
+      expect text_of(tab, "main") == waiting
+    }
+  }
 }
