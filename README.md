@@ -33,7 +33,7 @@ A one-button game. You see a gecko from beneath, through the glass of its terrar
 - A move is one lift, with its plant or slip. Move 0 is the start, and a fall is one move more than its steps.
 - Every result has Replay. A replay opens at move 0, stopped, as close as in play. Back, Forward, the left and right arrows and the slider choose a move, and never go past either end.
 - The page shows the climb exactly as it stood after that move, down to each speck, and a line says what the move was. A slip gives the first load that was too much, and the other three's grip. At a fall the gecko stays where it lost its hold, so that it can be seen.
-- Play shows about a move a second, in silence, and waits out a slide. It stops at the last move, or when a move is chosen, and from the last it begins again. Pause goes back to the move that the line gives. A foot that was let go on its way back sweeps straight to where it was planted.
+- Play shows about a move a second, in silence, and waits out a slide. It stops at the last move, or when a move is chosen, and from the last it begins again. Pause goes back to the move that the line gives. A foot that was let go on its way back sweeps out and back once, however many rounds it was held for.
 - Watching never changes the climb that's waiting. Nothing lifts a foot, and the header's buttons are put away. Close or Escape brings back that climb or its result, with a held foot paused.
 
 ### The best climb

@@ -164,7 +164,7 @@ pub fn play_at_random(start: Climb, seed: Int) -> (Play, List<Climb>) {
     for _ in 0..2 {
       play.pause()
       play.hold()
-      play.advance(rng.float() * 1000.0)
+      play.advance(rng.float() * 1400.0)
       if not play.is_lifted() { break }
     }
 

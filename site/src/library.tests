@@ -78,7 +78,7 @@ test "an old record gets Watch from the next climb, and damage to one climb hide
 
   whole = text_for(dawdling(in_29))
   cut_short = text_for(dawdling(in_29)[..40])
-  for damaged in [whole[..20], whole.replace("[0,", "[101,"), "null", cut_short] {
+  for damaged in [whole[..20], whole.replace("[0,", "[200,"), "null", cut_short] {
     tab.store(:local, "climb/first_light", damaged)
     tab.reload()
     expect listed(tab, :first_light) == "3 stars, 28 steps, no moves"

@@ -3,7 +3,6 @@ import ./camera { floor }
 import ./pose { Pose, ease }
 import ./rules/climb { Climb }
 import ./rules/feet { Foot }
-import ./rules/grip { Reach }
 import ./rules/moves { Move, after_moves }
 import ./rules/point { Point }
 import ./rules/stance { body_between }
@@ -66,6 +65,11 @@ pub fn Play.take_back(edit self) {
 
 pub fn Play.is_sliding(self) -> Bool { @slide is not none }
 pub fn Play.is_lifted(self) -> Bool { @climb.stage is :lifted(_) }
+
+fn Play.swing(self) -> Move {
+  if @climb.stage is :lifted(swing) { swing } else { 0 }
+}
+
 pub fn Play.is_paused(self) -> Bool { @is_lifted() and not @is_held }
 
 // Lifts the next foot, or goes on with a sweep that was paused.
@@ -89,7 +93,12 @@ pub fn Play.hold(edit self) {
   @until_notch_ms = peel_ms
   (pads, slips) = (@pads(), @climb.slips)
   @climb.lift()
-  if @climb.slips > slips { @begin_slide(pads, 0) } else { @is_held = true }
+  if @climb.slips > slips {
+    @moves.push(0)
+    @begin_slide(pads)
+  } else {
+    @is_held = true
+  }
 }
 
 pub fn Play.release(edit self) {
@@ -106,7 +115,7 @@ pub fn Play.release(edit self) {
   }
 
   if not @is_held { return }
-  @moves.push(@climb.reach())
+  @moves.push(@swing())
   @climb.plant()
   @is_held = false
 }
@@ -152,18 +161,19 @@ fn Play.sweep_for(edit self, ms: F64) {
   }
 }
 
-// Holds the next foot until it has got this far out or has slipped, however little time that takes.
-pub fn Play.sweep_to(edit self, reach: Reach) {
+// Holds the next foot until it has swept this far or has slipped, however little time that takes.
+pub fn Play.sweep_to(edit self, swing: Move) {
   @hold()
-  while @is_held and @climb.reach() < reach { @sweep_one_notch() }
+  while @is_held and @swing() < swing { @sweep_one_notch() }
 }
 
 fn Play.sweep_one_notch(edit self) {
-  (pads, slips, reach) = (@pads(), @climb.slips, @climb.reach())
+  (pads, slips, swing) = (@pads(), @climb.slips, @swing())
   @climb.sweep()
   if @climb.slips > slips {
     @is_held = false
-    @begin_slide(pads, reach + 1)
+    @moves.push(swing + 1)
+    @begin_slide(pads)
   }
 }
 
@@ -179,10 +189,9 @@ spec fn only_sweeps(before: Play, after: Play) -> Bool {
   }
 }
 
-fn Play.begin_slide(edit self, take from: List<Point>, slip: Move) {
+fn Play.begin_slide(edit self, take from: List<Point>) {
   proved require not @is_lifted()
 
-  @moves.push(slip)
   @has_just_slipped = true
   @slide = Slide { from }
 }

@@ -58,9 +58,9 @@ test "nothing can be lifted during a slide, and the hold that slipped plants not
   expect play.is_lifted()
 }
 
-test "a move is noted at the reach where its foot was planted or slipped, on the way out or back" {
+test "a move is noted where its foot was planted or slipped, on the way out or back, and on any round" {
   var play = bare()
-  for held_ms in [100.0, 750.0, 1950.0] {
+  for held_ms in [100.0, 750.0, 1950.0, 3150.0] {
     play.hold()
     play.advance(held_ms)
     play.release()
@@ -69,7 +69,7 @@ test "a move is noted at the reach where its foot was planted or slipped, on the
   var heavy = bare(weight: 64)
   heavy.hold()
   heavy.advance(1350.0)
-  expect play.moves == [0, 51, 49] and heavy.moves == [90]
+  expect play.moves == [0, 51, 151, 51] and heavy.moves == [90]
 }
 
 test "a climb's moves give it again as it stood after each, down to each speck" {

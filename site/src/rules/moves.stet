@@ -1,11 +1,11 @@
 // A climb written down as its moves. Nothing in the rules is left to chance, so the same moves from
 // the same start give the same climb again.
-import ./climb { Climb }
+import ./climb { Climb, Swing }
 import ./feet { Foot }
-import ./grip { Reach, load }
+import ./grip { load }
 
-// One lift, given by the reach at which its foot was planted or slipped.
-pub type Move = Reach
+// One lift, given by how far through its sweep the foot was when it was planted or slipped.
+pub type Move = Swing
 
 // A slip cuts this short, since only a lifted foot can be swept or planted.
 fn make_move(edit climb: Climb, move: Move) {
