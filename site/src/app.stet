@@ -4,8 +4,12 @@ import ./hud
 import ./legend { Legend }
 import ./menus
 import ./outcome { Outcome }
+import ./sound
 import ./stage { Stage }
 import ./viewer
+
+// A record or a kept climb changes only in `save`, which is never given a practice.
+claim never uses Storage.set except [game.save, sound.toggle]
 
 view Page() {
   <main

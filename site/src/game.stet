@@ -109,12 +109,13 @@ pub fn let_go(by: Holder) {
   sound.plant(foot, @play.climb.hold(foot).surface, strength(@play.climb.grip(foot)))
   if @play.climb.stage == :arrived {
     sound.arrive()
-    save(@course, @play, @today)
+    if not @play.is_practice { save(@course, @play, @today) }
   }
 }
 
-fn save(climbed: Course, finished: Play, day: Date) {
-  if finished.is_practice { return }
+pub fn save(climbed: Course, finished: Play, day: Date) {
+  proved require not finished.is_practice
+
   @saved.change(it => it.add_climb(climbed, finished.climb))
   library.keep_if_best(climbed, Kept { moves: finished.moves })
   library.drop_days_before(day)

@@ -40,7 +40,11 @@ pub fn step(tab: BrowserTab, held_for: Duration) {
 pub fn text_of(tab: BrowserTab, selector: Str) -> Text { tab.texts(css(selector)).join(" | ") }
 pub fn steps(tab: BrowserTab) -> Text { text_of(tab, "#steps") }
 pub fn line(tab: BrowserTab) -> Text { text_of(tab, ".replay p") }
-pub fn is_practice(tab: BrowserTab) -> Bool { tab.is_visible(css("header strong", text: "Practice")) }
+
+pub fn is_practice(tab: BrowserTab) -> Bool {
+  tab.is_visible(css("header strong", text: "Practice"))
+}
+
 pub fn is_foot_up(tab: BrowserTab) -> Bool { tab.count(css(".feet .up")) > 0 }
 
 // This is long enough for a foot to get to the tip of its arc, and no longer.

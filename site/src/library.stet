@@ -9,6 +9,8 @@ import ./rules/score { record_key }
 pub fn key_of(pane: Pane, day: Date) -> Text { "climb/{record_key(pane, day)}" }
 
 pub fn keep_if_best(course: Course, climb: Kept) {
+  claim before Storage.set { Kept.beats returned true }
+
   key = key_of(course.pane, course.day)
   older = json.try_decode<Kept>(Storage.get(:local, key) else "") else Kept {}
   if climb.beats(older, course) { _ = Storage.set(:local, key, json.encode(climb)) }

@@ -3,7 +3,7 @@ import ./camera { floor }
 import ./pose { Pose, ease }
 import ./rules/climb { Climb }
 import ./rules/feet { Foot }
-import ./rules/moves { Move, after_moves }
+import ./rules/moves { Move, after_moves, leads_to, slip_is_a_move }
 import ./rules/point { Point }
 import ./rules/stance { body_between }
 
@@ -44,12 +44,21 @@ pub type Play {
   // Only a foot that's in the air is held, and none is in the air during a slide.
   claim if @is_held { @climb.stage is :lifted(_) }
   claim if @slide is not none { @climb.stage is not :lifted(_) }
+  // However a climb was played, its moves give it again, down to each speck.
+  claim @start.stage is not :lifted(_) and leads_to(@start, @moves, @climb)
 
-pub fn Play.new(take climb: Climb) -> Play { Play { start: climb, climb } }
+pub fn Play.new(take climb: Climb) -> Play {
+  require climb.stage is not :lifted(_)
+  claim result.stands_after(climb, []) and identical(result.climb, climb) and not result.is_practice
+
+  Play { start: climb, climb }
+}
 
 // Puts the gecko where these moves from the start would leave it, with no foot in the air. It
 // hasn't been played from the bottom, so from then on it's only practice.
 pub fn Play.jump_to(edit self, take moves: List<Move>) {
+  claim @stands_after(old @start, moves) and @is_practice
+
   climb = after_moves(@start, moves)
   lag = (@watched_height - climb.body().y).clamp(-longest_glide, longest_glide)
   watched_height = climb.body().y + lag
@@ -58,6 +67,15 @@ pub fn Play.jump_to(edit self, take moves: List<Move>) {
 
 // Undoes the lift of a foot that's in the air, or else the latest move.
 pub fn Play.take_back(edit self) {
+  spec before = old self
+  claim if not before.is_practice {
+    identical(self, before)
+  } else if before.is_lifted() or before.moves.is_empty() {
+    @stands_after(before.start, before.moves) and @is_practice
+  } else {
+    @stands_after(before.start, before.moves[..before.moves.size - 1]) and @is_practice
+  }
+
   if not @is_practice { return }
   count = if @is_lifted() { @moves.size } else { max(@moves.size - 1, 0) }
   @jump_to(@moves[..count])
@@ -86,7 +104,7 @@ pub fn Play.hold(edit self) {
     @climb.reach() == 0 and @climb.steps() == before.climb.steps()
   }
 
-  claim not @is_paused()
+  claim not @is_paused() and goes_on_from(before, self)
 
   if @is_held or @is_sliding() or @climb.is_over() { return }
   @has_just_slipped = false
@@ -108,6 +126,8 @@ pub fn Play.release(edit self) {
     identical(self, old self)
   }
 
+  claim goes_on_from(old self, self)
+
   // The foot lands on the very place that the page was given to draw it at.
   spec foot = (old @climb).turn()
   claim if old @is_held {
@@ -123,13 +143,13 @@ pub fn Play.release(edit self) {
 // The foot waits in the air, since planting it somewhere that the player didn't choose could cost
 // them the climb.
 pub fn Play.pause(edit self) {
-  claim identical(@climb, old @climb) and not @is_held
+  claim identical(@climb, old @climb) and not @is_held and goes_on_from(old self, self)
 
   @is_held = false
 }
 
 pub fn Play.advance(edit self, ms: F64) {
-  claim only_sweeps(old self, self)
+  claim only_sweeps(old self, self) and goes_on_from(old self, self)
 
   @seconds += ms / 1000.0
   if @climb.is_over() { @since_end_ms += ms }
@@ -152,7 +172,7 @@ pub fn Play.advance(edit self, ms: F64) {
 // The climb hears of every notch, so a slow frame can't carry a foot past a load that it can't
 // bear.
 fn Play.sweep_for(edit self, ms: F64) {
-  claim only_sweeps(old self, self)
+  claim only_sweeps(old self, self) and goes_on_from(old self, self)
 
   @until_notch_ms -= ms
   while @is_held and @until_notch_ms <= 0.0 {
@@ -163,15 +183,22 @@ fn Play.sweep_for(edit self, ms: F64) {
 
 // Holds the next foot until it has swept this far or has slipped, however little time that takes.
 pub fn Play.sweep_to(edit self, swing: Move) {
+  claim identical(@start, old @start)
+
   @hold()
   while @is_held and @swing() < swing { @sweep_one_notch() }
 }
 
 fn Play.sweep_one_notch(edit self) {
+  proved require @is_held
+  claim only_sweeps(old self, self) and goes_on_from(old self, self)
+
   (pads, slips, swing) = (@pads(), @climb.slips, @swing())
+  spec before = @climb
   @climb.sweep()
   if @climb.slips > slips {
     @is_held = false
+    proof slip_is_a_move(@start, @moves, before, swing, @climb)
     @moves.push(swing + 1)
     @begin_slide(pads)
   }
@@ -187,6 +214,21 @@ spec fn only_sweeps(before: Play, after: Play) -> Bool {
   } else {
     after.climb.slips == before.climb.slips + 1 and after.is_sliding()
   }
+}
+
+// Playing on never rewrites a move, or turns a practice into an ordinary climb. There's one more
+// move exactly when a foot has been planted or has slipped.
+spec fn goes_on_from(before: Play, after: Play) -> Bool {
+  has_moved = after.climb.steps() > before.climb.steps() or after.climb.slips > before.climb.slips
+  identical(after.start, before.start)
+    and after.is_practice == before.is_practice
+    and after.moves.size == before.moves.size + (if has_moved { 1 } else { 0 })
+    and after.moves[..before.moves.size] == before.moves
+}
+
+// With the type's claim, this settles everything about the climb.
+pub spec fn Play.stands_after(self, start: Climb, moves: [Move]) -> Bool {
+  identical(@start, start) and @moves == moves and not @is_lifted()
 }
 
 fn Play.begin_slide(edit self, take from: List<Point>) {

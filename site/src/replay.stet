@@ -18,12 +18,18 @@ pub type Replay {
   endings: List<Ending>,
   into_move_ms: F64 = 0.0,
 }
+  claim @move <= @moves.size and identical(@shown.start, @course.start)
+  claim if @is_playing { @move < @moves.size }
+  // Wherever it has stopped on the way, it shows the climb exactly as it stood after that move.
+  claim @is_playing or @move == @moves.size or @shown.stands_after(@course.start, @moves[..@move])
 
 pub fn Replay.new(
   take course: Course,
   take moves: List<Move>,
   is_of_practice: Bool = false,
 ) -> Replay {
+  claim result.moves == moves and result.move == 0 and not result.is_playing
+
   Replay {
     shown: Play(course.start),
     endings: endings(course.start, moves),
@@ -37,6 +43,9 @@ pub fn Replay.is_at_end(self) -> Bool { @move == @moves.size }
 
 // Stops at this move, or at the end that it's beyond.
 pub fn Replay.go_to(edit self, move: Int) {
+  claim @move == (if move < 0 { 0 } else { min(move, @moves.size) }) and not @is_playing
+  claim @moves == old @moves and @shown.stands_after(old @course.start, @moves[..@move])
+
   @move = move.clamp(0, @moves.size)
   @shown.jump_to(@moves[..@move])
   @is_playing = false
@@ -46,10 +55,13 @@ pub fn Replay.go_to(edit self, move: Int) {
 pub fn Replay.play_or_pause(edit self) {
   if @is_playing { return @go_to(@move) }
   if @is_at_end() { @go_to(0) }
-  @is_playing = true
+  @is_playing = not @is_at_end()
 }
 
 pub fn Replay.advance(edit self, ms: F64) {
+  claim @moves == old @moves
+  claim old @is_playing or (@move == old @move and not @is_playing)
+
   @shown.advance(ms)
   @shown.linger()
   if not @is_playing { return }
@@ -66,10 +78,16 @@ pub fn Replay.advance(edit self, ms: F64) {
   if @shown.is_lifted() { return }
   @move += 1
   @into_move_ms = 0.0
-  @is_playing = not @is_at_end()
+  @is_playing = @move < @moves.size
 }
 
 pub fn Replay.practice(self) -> Play? {
+  claim if result is some(play) {
+    @move < @moves.size and play.is_practice and play.stands_after(@course.start, @moves[..@move])
+  } else {
+    @move == @moves.size
+  }
+
   if @is_at_end() { return none }
   var play = copy @shown
   play.jump_to(@moves[..@move])

@@ -385,6 +385,10 @@ fn Climb.end_of_slide(self) -> Point {
 
 // The rest is only for the claims, and is never built.
 
+pub spec fn differs_only_in_stage(before: Climb, after: Climb) -> Bool {
+  identical(after, Climb { ..before, stage: after.stage })
+}
+
 spec fn is_same_pane(before: Climb, after: Climb) -> Bool {
   identical(after.glass, before.glass)
     and after.weight == before.weight
