@@ -29,7 +29,6 @@ pub fn after_moves(start: Climb, moves: [Move]) -> Climb {
   var climb = copy start
   for count, move in moves {
     invariant identical(retraced(start, moves[..count]), some(climb))
-    invariant start.stage is :lifted(_) or climb.stage is not :lifted(_)
 
     make_move(edit climb, move)
   }
@@ -112,7 +111,5 @@ pub proof fn slip_is_a_move(start: Climb, moves: [Move], before: Climb, swing: I
   require swing < 100 and identical(swept(before), some(after)) and after.stage is not :lifted(_)
   claim leads_to(start, moves + [swing + 1], after)
 
-  prove (moves + [swing + 1])[..moves.size] == moves
   prove retraced(start, moves) is some(stood) and identical(swung(stood, swing + 1), some(after))
-  prove identical(planted(after), some(after))
 }
