@@ -4,7 +4,8 @@
 import assert from "node:assert/strict"
 import { spawn } from "node:child_process"
 import { once } from "node:events"
-import { existsSync, mkdtempSync, readFileSync, rmSync } from "node:fs"
+import { existsSync, mkdtempSync, readFileSync } from "node:fs"
+import { rm } from "node:fs/promises"
 import { createServer } from "node:http"
 import { tmpdir } from "node:os"
 import { extname, join } from "node:path"
@@ -157,5 +158,6 @@ try {
   chromium.kill()
   await closed
   server.close()
-  rmSync(profile, { recursive: true, force: true, maxRetries: 5 })
+  // Chromium's helpers may still be writing, and only this form of rm looks again for new files.
+  await rm(profile, { recursive: true, force: true, maxRetries: 5 })
 }
