@@ -53,7 +53,7 @@ A one-button game. You see a gecko from beneath, through the glass of its terrar
 
 ## What's proved
 
-These hold for every pane and every sequence of lifts, sweeps and plants. The claims are in site/src/rules/, play.stet and coach.stet.
+These hold for every pane and every sequence of lifts, sweeps and plants. The claims are in site/src/rules/, and in play.stet, replay.stet, coach.stet, library.stet, game.stet and app.stet.
 
 - **The order.** The trail has the feet in the order above from end to end. Unless there's a slip, moving a foot leaves the other three's holds and dust as they were. That only one foot is up needs no proof, since the state has no way to hold two.
 - **The figures.** Grip, wear, the room on the toes and the load of a reach are the numbers above.
@@ -65,12 +65,16 @@ These hold for every pane and every sequence of lifts, sweeps and plants. The cl
 - **Fair warning.** The safe reach that the arc and the advice are given is exactly the last that holds, and the load that the gauge is given is the one that decides a slip. A planted foot gets the grip that was forecast for it, and the next lift gets the support that was forecast. The cross is called for exactly when planting there would leave a lift to make that can't hold. Unless it's telling of a slip or a pause, the advice is urgent exactly when some reach would slip. Less dust never grips worse, and a shorter reach never pulls harder.
 - **Holding.** A foot lifts at the start of its arc. Time does nothing to a climb unless a foot is held, and ends a hold only by a slip. Pausing changes nothing in the climb, and letting go of a paused foot doesn't plant it.
 - **Records.** Only a climb to the top earns stars, and it earns just those above. Once it's added, its pane's record has exactly the most stars and the fewest steps of the climbs added so far, and no other pane's or day's record has changed.
+- **Moves.** However a climb was played, its moves give it again exactly, down to each speck. Playing on adds one move for each plant or slip, and never changes an earlier one.
+- **Replay, practice and take-back.** Choosing a move, or pausing, gives the climb as it stood after that move, and never one past either end. Practice starts from just that climb, at every move but the last. A take-back gives the climb before its lift or its latest move, and does nothing to an ordinary climb. What Play shows on its way is only tested.
+- **Practice saves nothing.** A climb that has been put at some move is a practice, and playing on never makes it ordinary. The one function that saves records and kept climbs is never given a practice, and the page's only other save is the sound's setting.
+- **The best climb.** Kept moves count exactly when they end at the top with a step for each, and they have that climb's own stars and steps. One climb beats another exactly as the rule above says, and is only stored if it has beaten the one that it was compared with. Reading that one from the right key, and dropping old days, are only tested.
 
 The proofs stop in three places.
 
 - **Geometry.** They take as given which surface and which specks are under a pad, the shape of an arc, and where the body hangs between the feet.
-- **The page.** No claim says that it draws the values that it's given, pauses at the right moments, or hands the right day and climb to the records. Its one claim is that when it waits for the player to leave, it waits for both a lost focus and a hidden tab.
-- **Storage.** They're about the records as a value. The browser may refuse to keep it, and saved text that can't be read counts as no records.
+- **The page.** No claim says that it draws the values that it's given, pauses at the right moments, or hands the right day and climb to the records and to a replay. Nor does one say that watching leaves the waiting climb alone, or that a practice's result hides its stars. Its only other claim is that when it waits for the player to leave, it waits for both a lost focus and a hidden tab.
+- **Storage.** They're about the records and the kept climbs as values. The browser may refuse to keep them, and saved text that can't be read counts as none.
 
 ## What's only tested
 
@@ -81,7 +85,11 @@ The proofs stop in three places.
 - Each pane's weight and par, and that each fixed pane and a month of daily ones can be climbed within par without a slip.
 - The player's own day, in zones on both sides of UTC and across midnight, that the heading and an open list turn with it, and what's saved after a three-star climb, a one-star daily climb and a fall.
 - That a dialog, a canceled touch, a hidden tab and a lost focus each pause a held foot.
-- That a double click or tap on any button takes no step, and that a single one on the page, in the list or in the help loses no long climb. Also the half second, for each way of closing a dialog.
+- That a double click or tap on any button takes no step, and that a single one on the page, in the list, in the help or in a replay loses no long climb. Also the half second, for each way of closing a dialog or a replay.
+- That Play passes through each move's climb, how fast it goes, and the line for each move.
+- That nothing pressed in a replay changes the climb that's waiting, and that a second finger can press Take back.
+- Which climb is kept after a run of them, beside an old record, a damaged climb or another tab's, and across midnight.
+- That a replay's controls and a practice's stay clear of the gecko's feet once the camera has caught up.
 - That a climb is the same with the sound off, on or refused. test/refused_sound.mjs makes each of the game's Web Audio calls throw in turn.
 - Everything else on the page: keys, mouse and touch, a held Space on every button, timing, the figures, about a hundred window sizes, and pixels of the canvas at the marks, the lifted foot, the red arc, the cross and the prints.
 
@@ -91,6 +99,6 @@ No test hears the sound, or checks more of the saved picture than its format, it
 
 ## The code
 
-In site/src/, rules/ is the game, with no clock and no page. play.stet puts a climb in time, game.stet has the page's state, and stage.stet has the canvas and its input. pose.stet and draw/ paint it, and the other files are the views around it.
+In site/src/, rules/ is the game, with no clock and no page. play.stet puts a climb in time and notes its moves, replay.stet goes through them again, library.stet stores the best, game.stet has the page's state, and stage.stet has the canvas and its input. pose.stet and draw/ paint it, and the other files are the views around it.
 
-The page uses Stet's look, icons, dialog and tooltips. It draws its one question in an AlertDialog and not by `dialog.confirm`, whose dialog takes no handlers for a held Space or a closing click. It leaves widgets/shortcuts, which runs a command on a press, because its one key has to be held and let go. It leaves extra/data_table, because the four feet are tiles that are laid out as the gecko is, with nothing to sort. It leaves extra/zoomable, because the camera moves by itself and a press on the glass is a step.
+The page uses Stet's look, icons, dialog and tooltips. It draws its questions in an AlertDialog and not by `dialog.confirm`, whose dialog takes no handlers for a held Space or a closing click. It leaves widgets/shortcuts, which runs a command on a press, because its main key has to be held and let go, and its few others need no palette. It leaves extra/undo, which keeps a copy of each step, because the moves already give every earlier climb. It leaves extra/data_table, because the four feet are tiles that are laid out as the gecko is, with nothing to sort. It leaves extra/zoomable, because the camera moves by itself and a press on the glass is a step.

@@ -71,8 +71,8 @@ pub fn ignore_held_space(event: KeyEvent) {
   if event.key == " " and event.repeat { event.prevent_default() }
 }
 
-// Call this with the click that closed one of those. A key that presses a button sends a
-// click too, whose count is 0.
+// Call this with the click that closed a dialog, a replay or the result. A key that presses a
+// button sends a click too, whose count is 0.
 pub fn note_closing(click: PointerEvent) {
   @closing_click_ms = if click.click_count > 0 { click.time_stamp } else { none }
 }
