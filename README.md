@@ -24,7 +24,6 @@ A one-button game. You see a gecko from beneath, through the glass of its terrar
 - No single click or tap throws away an unfinished climb of 8 steps or more, other than choosing a different pane or day in the list. Start over and Practice from here ask first, and Escape means Keep climbing. With fewer steps, or once the climb is over, they act at once. Choosing the list's current pane only closes the list, unless its climb is over.
 - Sound never changes a climb. If the browser refuses it, the game goes on in silence.
 - There are six fixed panes, and one for each day by your own calendar. A climb to the top earns a star, with one more for no slips and one for par. Par is an eighth more steps than a simple built-in player takes. Each pane's most stars and fewest steps are kept in the browser. A daily climb counts for the day of its pane, even if it ends after midnight. From then on that pane is headed by its date, and starting over keeps it.
-- A reload ends a climb in progress, without asking. Only the records and each pane's best climb are kept.
 - One unreadable record hides the rest, with no message, and the next save starts afresh and moves the old text to the key `records.unread`. The game never writes such a record.
 - The page fits any window from 320 by 480, or 480 by 280 on its side. Smaller layouts leave out the blurb, the legend and the feet's tiles. How to play shows its goal and its steps at every size, and scrolls to its legend.
 
@@ -50,6 +49,17 @@ A one-button game. You see a gecko from beneath, through the glass of its terrar
 - Only in practice, Take back or Backspace undoes the latest move, as far as move 0, and also from the result. With a foot up, held or paused, it undoes just that lift, and letting go then plants nothing. Space goes straight to the gecko afterward.
 - A practice's replay runs from the bottom, without what was taken back.
 - Start over and Climb again begin an ordinary climb at the bottom. An unfinished practice of 8 steps or more is asked about as any climb is.
+
+### After a reload
+
+- The browser keeps one unfinished climb, from its first lift on. The page opens on it without asking, with the view at the gecko and no dialog or replay. The gecko is exactly where it stood, down to each speck, and a reload never undoes a step or a slip.
+- From there it's played, replayed and scored like any other climb. A daily climb comes back on the pane of its own day.
+- A foot that was in the air comes back paused, at the start of its arc. A slide that was under way has ended.
+- A practice is kept too, as its take-backs have left it, and comes back as a practice. One that stands at move 0 with no foot up has nothing to keep.
+- Getting to the top, falling, starting over or choosing another pane leaves nothing to come back to, until the next lift. The page then opens at the bottom of the first pane that has no record, or else of today's. So it does if what was kept is unreadable, or isn't an unfinished climb.
+- Each open tab goes on with its own climb, and the next visit goes by the one that was played last. Lifting, resuming, planting, slipping, taking back, starting over and choosing a pane or a practice all count as playing. Opening, leaving or closing a tab doesn't, and nor does a dialog or a replay.
+- If the browser refuses to keep a climb, the game goes on with no message, and what was kept earlier is dropped, since it would undo steps.
+- Keeping a climb, or finding it damaged, never costs or hides a record or a best climb. It has the key `unfinished` to itself, and gives up its room before they're saved.
 
 ## What's proved
 
