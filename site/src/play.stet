@@ -54,6 +54,23 @@ pub fn Play.new(take climb: Climb) -> Play {
   Play { start: climb, climb }
 }
 
+// Takes a climb up again after these moves, with any lifted foot paused at the start of its arc.
+// It's none unless that's a climb to go on with.
+pub fn Play.resumed(
+  take start: Climb,
+  take moves: List<Move>,
+  is_lifted: Bool,
+  is_practice: Bool,
+) -> Play? {
+  require start.stage is not :lifted(_)
+
+  var climb = after_moves(start, moves)
+  if is_lifted { climb.lift() }
+  if is_lifted and climb.stage is not :lifted(_) { return none }
+  play = Play { watched_height: climb.body().y, climb, start, moves, is_practice }
+  if play.is_under_way() { play } else { none }
+}
+
 // Puts the gecko where these moves from the start would leave it, with no foot in the air. It
 // hasn't been played from the bottom, so from then on it's only practice.
 pub fn Play.jump_to(edit self, take moves: List<Move>) {
@@ -89,6 +106,11 @@ fn Play.swing(self) -> Move {
 }
 
 pub fn Play.is_paused(self) -> Bool { @is_lifted() and not @is_held }
+
+// It has had its first lift, and isn't over.
+pub fn Play.is_under_way(self) -> Bool {
+  (@is_lifted() or not @moves.is_empty()) and not @climb.is_over()
+}
 
 // Lifts the next foot, or goes on with a sweep that was paused.
 pub fn Play.hold(edit self) {

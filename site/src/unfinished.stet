@@ -1,0 +1,29 @@
+// The one unfinished climb that the browser keeps, so that the page can open where it was left.
+import json { Json }
+import time { Date }
+import ./play { Play }
+import ./rules/moves { Move }
+import ./rules/panes { Course, Pane }
+
+// No field has a default, so that a practice that has lost its mark can't pass for a real climb.
+data Unfinished { pane: Pane, day: Date, moves: List<Move>, is_lifted: Bool, is_practice: Bool }
+Unfinished is Json { is_saved = true }
+
+// It's none if there's nothing to come back to.
+fn write(course: Course, play: Play) -> Text? {
+  if not play.is_under_way() { return none }
+  json.encode(Unfinished {
+    pane: course.pane,
+    day: course.day,
+    moves: play.moves,
+    is_lifted: play.is_lifted(),
+    is_practice: play.is_practice,
+  })
+}
+
+fn read(text: Str) -> (Course, Play)? {
+  kept = try json.try_decode<Unfinished>(text)
+  course = kept.pane.course(kept.day)
+  play = try Play.resumed(course.start, kept.moves, kept.is_lifted, kept.is_practice)
+  (course, play)
+}
