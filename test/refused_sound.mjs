@@ -14,6 +14,8 @@ import { isDeepStrictEqual } from "node:util"
 // This runs in the page before the game does. It notes each use of Web Audio, makes the one named
 // `refused` throw, and takes over the frames so that a hold is exactly as long as it's meant to be.
 function prepare(refused, isMuted) {
+  // The runs share a profile, and each would open on the climb that the last one left.
+  localStorage.clear()
   localStorage.setItem("muted", isMuted)
   window.used = new Set()
   const watched = (name, original) => {

@@ -6,10 +6,11 @@ import ./menus
 import ./outcome { Outcome }
 import ./sound
 import ./stage { Stage }
+import ./unfinished
 import ./viewer
 
-// A record or a kept climb changes only in `save`, which is never given a practice.
-claim never uses Storage.set except [game.save, sound.toggle]
+// A record or a best climb changes only in `save`, which is never given a practice.
+claim never uses Storage.set except [game.save, unfinished.keep, sound.toggle]
 
 view Page() {
   <main

@@ -11,6 +11,7 @@ import ./rules/moves { Move }
 import ./rules/panes { Course, Pane }
 import ./rules/score { Records }
 import ./sound
+import ./unfinished
 
 // Only the key, the mouse or the finger that lifted a foot can plant it.
 pub type Holder = key | mouse | pointer(Int)
@@ -19,8 +20,9 @@ live saved = storage.slot("records", Records {})
 pub live records = @saved.value
 
 pub var today = read_calendar()
-pub var course = @records.first_unclimbed(@today).course(@today)
-pub var play = Play(@course.start)
+var opening = unfinished.find() else first_unclimbed()
+pub var course = @opening.0
+pub var play = @opening.1
 var holder: Holder? = none
 
 // While there's a replay, the page shows that, and `play` waits.
@@ -33,6 +35,15 @@ pub live shows_practice = @replay?.is_of_practice else @play.is_practice
 pub fn is_outdated(of: Course) -> Bool { of.pane == :daily and of.day != @today }
 
 pub fn is_current(pane: Pane) -> Bool { pane == @course.pane and not is_outdated(@course) }
+
+fn first_unclimbed() -> (Course, Play) {
+  first = @records.first_unclimbed(@today).course(@today)
+  (first, Play(first.start))
+}
+
+// Call this when the climb has been played, and at no other time. Otherwise a tab that was only
+// opened or left would take the place of the one that was played last.
+fn remember() { unfinished.keep(@course, @play) }
 
 fn read_calendar() -> Date { locale.local_date(Clock.now()) else time.date(Clock.now()) }
 
@@ -54,6 +65,7 @@ pub fn choose(pane: Pane) {
 
 pub fn restart() {
   @play = Play(@course.start)
+  remember()
   @holder = none
   Window.focus("glass")
 }
@@ -78,6 +90,7 @@ pub fn practice() {
   watched = copy @replay else return
   @play = watched.practice() else return
   @course = watched.course
+  remember()
   @replay = none
   Window.focus("glass")
 }
@@ -87,6 +100,7 @@ pub fn is_held_by_touch() -> Bool { @holder is some(:pointer(_)) }
 pub fn take_back() {
   if not @play.is_practice or @replay is not none { return }
   @play.take_back()
+  remember()
   @holder = none
   Window.focus("glass")
 }
@@ -96,7 +110,10 @@ pub fn press(by: Holder) {
   @holder = by
   slips = @play.climb.slips
   @play.hold()
-  if @play.climb.slips > slips { sound.slip() } else if @play.is_lifted() { sound.peel() }
+  if @play.climb.slips == slips and not @play.is_lifted() { return }
+
+  remember()
+  if @play.is_lifted() { sound.peel() } else { sound.slip() }
 }
 
 pub fn let_go(by: Holder) {
@@ -106,6 +123,8 @@ pub fn let_go(by: Holder) {
   @play.release()
   if @play.climb.steps() == steps { return }
 
+  // At the top this drops what was kept, and has to come first to leave the record its room.
+  remember()
   sound.plant(foot, @play.climb.hold(foot).surface, strength(@play.climb.grip(foot)))
   if @play.climb.stage == :arrived {
     sound.arrive()
@@ -134,7 +153,10 @@ pub fn advance(ms: F64) {
   if edit @replay is some(replay) { return replay.advance(ms) }
   slips = @play.climb.slips
   @play.advance(ms)
-  if @play.climb.slips > slips { sound.slip() }
+  if @play.climb.slips == slips { return }
+
+  remember()
+  sound.slip()
 }
 
 // A key that's let go in another window is never reported.

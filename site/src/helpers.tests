@@ -185,6 +185,22 @@ pub fn choose(tab: BrowserTab, pane: Pane) {
   tab.click(css(".panes button", showing: pane.title))
 }
 
+// What the list shows of a pane, such as "3 stars, 29 steps, 29 moves".
+pub fn listed(tab: BrowserTab, pane: Pane) -> Text {
+  row = ".panes li:nth-child({Int(pane) + 1})"
+  tab.click("Panes")
+  record = "{tab.count(css("{row} .earned"))} stars, {text_of(tab, "{row} .best")}"
+  var moves = "no"
+  if tab.count(css("{row} button", text: "Watch")) == 1 {
+    tab.click("Watch {pane.title}")
+    expect text_of(tab, ".panel h2") == pane.title and tab.is_focused("Play")
+    moves = line(tab).replace("Move 0 of ", "").replace(": The start.", "")
+  }
+
+  tab.press("escape")
+  "{record}, {moves} moves"
+}
+
 pub fn color_on_glass(tab: BrowserTab, shown: Camera, place: Point) -> TestColor {
   pixel = shown.to_window(place)
   tab.color_at(glass, pixel.x, pixel.y)

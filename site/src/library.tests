@@ -1,26 +1,10 @@
-import test_tabs { BrowserTab, css, wait }
+import test_tabs { css }
 import ./helpers {
-  choose, climb_carefully, dawdling, in_28, in_29, in_35, is_practice, line, moves_of,
+  choose, climb_carefully, dawdling, in_28, in_29, in_35, is_practice, line, listed, moves_of,
   open_small_game, start_of, text_of, top_first_light,
 }
 
 with test_tabs
-
-// What the list shows of a pane, such as "3 stars, 29 steps, 29 moves".
-fn listed(tab: BrowserTab, pane: Pane) -> Text {
-  row = ".panes li:nth-child({Int(pane) + 1})"
-  tab.click("Panes")
-  record = "{tab.count(css("{row} .earned"))} stars, {text_of(tab, "{row} .best")}"
-  var moves = "no"
-  if tab.count(css("{row} button", text: "Watch")) == 1 {
-    tab.click("Watch {pane.title}")
-    expect text_of(tab, ".panel h2") == pane.title and tab.is_focused("Play")
-    moves = line(tab).replace("Move 0 of ", "").replace(": The start.", "")
-  }
-
-  tab.press("escape")
-  "{record}, {moves} moves"
-}
 
 fn text_for(holds: [Int]) -> Text { json.encode(Kept { moves: moves_of(holds) }) }
 

@@ -5,9 +5,21 @@ import ./play { Play }
 import ./rules/moves { Move }
 import ./rules/panes { Course, Pane }
 
+const key = "unfinished"
+
 // No field has a default, so that a practice that has lost its mark can't pass for a real climb.
 data Unfinished { pane: Pane, day: Date, moves: List<Move>, is_lifted: Bool, is_practice: Bool }
 Unfinished is Json { is_saved = true }
+
+// This takes the place of whatever was kept, by any tab.
+pub fn keep(course: Course, play: Play) {
+  claim before Storage.set(_, written, _) { written == "unfinished" }
+
+  // If the browser refuses, what it has from earlier would undo the steps since.
+  if not Storage.set(:local, key, write(course, play)) { _ = Storage.set(:local, key, none) }
+}
+
+pub fn find() -> (Course, Play)? { read(try Storage.get(:local, key)) }
 
 // It's none if there's nothing to come back to.
 fn write(course: Course, play: Play) -> Text? {
