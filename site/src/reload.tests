@@ -1,10 +1,15 @@
 // What the page opens on, after a reload or on a later visit.
-import test_tabs { BrowserTab, becomes_true, css, wait }
+import json
+import test_tabs { BrowserTab, becomes_true, css, role, wait }
+import ./camera
 import ./helpers {
-  choose, in_29, is_foot_up, line, listed, open_small_game, start_of, step, step_both, steps,
-  stride, text_of, top_first_light, watch_kept,
+  choose, color_on_glass, fall, glass, in_29, is_foot_up, is_practice, keep_a_climb, line, listed,
+  moves_of, open_game, open_small_game, practice_from, start_of, step, step_both, steps, stride,
+  text_of, top_first_light, watch_kept, window_size,
 }
+import ./rules/kept { Kept }
 import ./rules/panes { Pane }
+import ./rules/point { point }
 
 with test_tabs
 
@@ -151,4 +156,176 @@ test "a daily climb comes back on the pane of its own day" {
   expect standing(tab) == "Today’s Pane | 0 | 0 | 0"
   tab.press("space")
   expect tab.stored(:local, "unfinished")?.contains("2027-03-02") == true
+}
+
+test "damage to the unfinished climb hides nothing else, and the next climb is kept again" {
+  set_time_limit(300s)
+  tab = open_small_game()
+  top_first_light(tab, in_29)
+  tab.set_frame_rate(20)
+  choose(tab, :sandbars)
+  wait(200ms)
+  stride(tab, 6)
+  whole = tab.stored(:local, "unfinished") else panic("nothing was kept")
+  fallen = whole.replace("[", "[" + "99,".repeat(11))
+  for damaged in [whole[..50], whole.replace("[", "[200,"), "null", fallen] {
+    tab.store(:local, "unfinished", damaged)
+    reload(tab)
+    expect standing(tab) == "Just Misted | 0 | 0 | 0"
+    expect listed(tab, :first_light) == "3 stars, 29 steps, 29 moves"
+    tab.press("space")
+    reload(tab)
+    expect standing(tab) == "Just Misted | 0 | 1 | 0"
+  }
+}
+
+test "two tabs each go on with their own climb, and a reload gives the one that was played last" {
+  set_time_limit(200s)
+  (first, second) = (open_on(:sandbars), open_on(:first_light))
+  stride(first, 6)
+  stride(second, 9)
+  expect standing(first) == "Sandbars | 7 | 6 | 0"
+  reload(first)
+  expect text_of(first, ".panel h2, #steps") == "First Light | 9"
+
+  // Now they're on the same climb, and both have a foot up at once.
+  first.key_down("space")
+  second.press("space")
+  second.press("space")
+  first.key_up("space")
+  expect steps(first) == "10" and steps(second) == "11"
+  reload(second)
+  expect steps(second) == "10"
+}
+
+test "a tab that's only looked at, left or closed doesn't count as played" {
+  set_time_limit(200s)
+  state = each("paused", "sliding", "fallen")
+  idle = open_on(:after_dinner)
+  keep_a_climb(idle)
+  match state {
+    "paused" => idle.key_down("space")
+    "sliding" => step(idle, 1250ms)
+    else => fall(idle)
+  }
+
+  idle.hide()
+  played = open_on(:downpour)
+  played.press("space")
+  idle.show()
+  if state == "paused" { idle.key_up("space") } else { idle.tap(glass) }
+  wait(1s)
+  watch_kept(idle)
+  idle.click("Play")
+  wait(1500ms)
+  idle.press("escape")
+  idle.click("Sound")
+  if state != "fallen" { choose(idle, :after_dinner) }
+  idle.hide()
+  idle.close()
+  reload(played)
+  expect standing(played) == "Downpour | 0 | 1 | 0"
+}
+
+test "resuming a foot, starting over or choosing a pane in a tab makes it the one played last" {
+  set_time_limit(120s)
+  way = each("resume", "start over", "choose")
+  last = open_on(:sandbars)
+  last.key_down("space")
+  last.hide()
+  open_on(:downpour).press("space")
+  last.show()
+  last.key_up("space")
+  match way {
+    "resume" => last.key_down("space")
+    "start over" => last.click("Start over")
+    else => choose(last, :misted)
+  }
+
+  reload(last)
+  expect standing(last) == "{if way == "resume" { "Sandbars" } else { "First Light" }} | 0 | 0 | 0"
+  expect last.is_visible("Paused in mid-step. Hold again to go on.") == (way == "resume")
+}
+
+test "a practice comes back as its take-backs left it, and still earns nothing" {
+  set_time_limit(200s)
+  tab = open_on(:downpour)
+  tab.press("space")
+  practice_from(tab, 28)
+  reload(tab)
+  expect text_of(tab, ".panel h2, #steps") == "First Light | 28" and is_practice(tab)
+  tab.click("Take back")
+  reload(tab)
+  expect steps(tab) == "27" and is_practice(tab)
+
+  for _ in 0..2 { step(tab, 1300ms) }
+  wait(2s)
+  expect text_of(tab, ".outcome h2, .outcome strong") == "The moth is yours | Practice"
+  expect tab.stored_keys(:local) == ["climb/first_light"]
+  tab.click("Take back")
+  reload(tab)
+  expect steps(tab) == "28" and is_practice(tab)
+
+  watch_kept(tab)
+  tab.click("Practice from here")
+  tab.click("Start practice")
+  reload(tab)
+  expect standing(tab) == "First Light | 0 | 0 | 0" and not is_practice(tab)
+}
+
+test "if the browser refuses a climb, nothing is said, and no earlier state of it comes back" {
+  set_time_limit(120s)
+  tab = open_on(:sandbars)
+  tab.press("space")
+  page = tab.screen()
+  tab.set_storage_full(true)
+  tab.press("space")
+  expect steps(tab) == "2" and tab.count(role(:alert)) == 0
+  expect tab.screen().lines().size == page.lines().size
+  reload(tab)
+  expect standing(tab) == "First Light | 0 | 0 | 0"
+
+  tab.press("space")
+  tab.set_storage_full(false)
+  tab.press("space")
+  reload(tab)
+  expect steps(tab) == "2"
+}
+
+test "an unfinished climb gives up its room to the record and the best climb" {
+  set_time_limit(300s)
+  tab = open_small_game()
+  record = `{"bests":{"first_light":{"stars":3,"steps":29}}}`
+  best = json.encode(Kept { moves: moves_of(in_29) })
+
+  // Chromium lets a site keep 5 MB of characters, counting the keys. This leaves room for those
+  // two and for Stet's own note of about 110, but not for the unfinished climb's 180 as well.
+  room = "records{record}climb/first_light{best}".size + 160
+  tab.store(:local, "filler", "x".repeat(5 * 1024 * 1024 - "filler".size - room))
+  var climb = start_of(:first_light)
+  for tenths in in_29[..28] { step_both(tab, edit climb, 100 * tenths) }
+  expect tab.stored_keys(:local) == ["filler", "unfinished"]
+  step(tab, 1300ms)
+  expect listed(tab, :first_light) == "3 stars, 29 steps, 29 moves"
+
+  // It really is full.
+  choose(tab, :misted)
+  tab.press("space")
+  expect steps(tab) == "1" and tab.stored(:local, "unfinished") is none
+}
+
+test "the view starts at the gecko, with its prints behind it" {
+  set_time_limit(120s)
+  tab = open_game()
+  tab.resize(360, 600)
+  var climb = start_of(:first_light)
+  for tenths in in_29[..20] { step_both(tab, edit climb, 100 * tenths) }
+  tab.resize(1280, 800)
+  wait(3s)
+  shown = camera.following(window_size, climb.body().y)
+  places = [climb.hold(:front_left).place + point(3.0, 0.0), climb.prints[12].hold.place]
+  before = places.map(place => color_on_glass(tab, shown, place))
+  tab.reload()
+  wait(100ms)
+  expect before[0].r > 190 and places.map(place => color_on_glass(tab, shown, place)) == before
 }
