@@ -1,7 +1,7 @@
 // A climb as it happens in time: how fast a held foot sweeps, and how things move between steps.
 import ./camera { floor }
 import ./pose { Pose, ease }
-import ./rules/climb { Climb }
+import ./rules/climb { Climb, differs_only_in_stage }
 import ./rules/feet { Foot }
 import ./rules/moves { Move, after_moves, leads_to, slip_is_a_move }
 import ./rules/point { Point }
@@ -63,6 +63,16 @@ pub fn Play.resumed(
   is_practice: Bool,
 ) -> Play? {
   require start.stage is not :lifted(_)
+  claim if result is some(play) {
+    identical(play.start, start)
+      and play.moves == moves
+      and play.is_practice == is_practice
+      and play.climb.stage == (if is_lifted { :lifted(0) } else { :standing })
+      and (is_lifted or not moves.is_empty())
+      and not play.is_held
+      and not play.is_sliding()
+      and identical(play.watched_height, play.climb.body().y)
+  }
 
   var climb = after_moves(start, moves)
   if is_lifted { climb.lift() }
@@ -251,6 +261,14 @@ spec fn goes_on_from(before: Play, after: Play) -> Bool {
 // With the type's claim, this settles everything about the climb.
 pub spec fn Play.stands_after(self, start: Climb, moves: [Move]) -> Bool {
   identical(@start, start) and @moves == moves and not @is_lifted()
+}
+
+// Any climb that's under way can be taken up again. Only a lifted foot's place in its sweep is
+// lost.
+pub proof fn resumes(play: Play) {
+  require play.is_under_way()
+  claim Play.resumed(play.start, play.moves, play.is_lifted(), play.is_practice) is some(back)
+    and differs_only_in_stage(play.climb, back.climb)
 }
 
 fn Play.begin_slide(edit self, take from: List<Point>) {
