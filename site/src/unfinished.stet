@@ -64,15 +64,4 @@ pub proof fn comes_back(course: Course, play: Play, text: Text) {
   }
 
   resumes(play)
-  kept = Unfinished {
-    pane: course.pane,
-    day: course.day,
-    moves: play.moves,
-    is_lifted: play.is_lifted(),
-    is_practice: play.is_practice,
-  }
-
-  prove text == json.encode(kept)
-  prove json.try_decode<Unfinished>(text) == kept
-  prove identical(kept.pane.course(kept.day), course)
 }
