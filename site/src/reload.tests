@@ -82,6 +82,21 @@ test "a reload ends a slide and keeps its slip, and a fall leaves nothing to com
   expect standing(tab) == "First Light | 0 | 0 | 0"
 }
 
+test "a slip that comes with the lift itself is kept too" {
+  set_time_limit(120s)
+  tab = open_small_game()
+  tab.store(
+    :local,
+    "unfinished",
+    `{"pane":"misted","day":"2027-03-01","moves":[0,12,124,21,88,29,91,167,94,108,56,110,37,36],"is_lifted":false,"is_practice":false}`,
+  )
+  reload(tab)
+  expect text_of(tab, ".gauge p") == "The other three can’t take the weight. This lift will slip."
+  tab.key_down("space")
+  reload(tab)
+  expect text_of(tab, "#steps, .tally div:last-child b") == "15 | 1"
+}
+
 test "a foot that was in the air comes back paused, at the start of its arc" {
   set_time_limit(120s)
   tab = open_on(:first_light)
