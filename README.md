@@ -2,7 +2,7 @@
 
 A one-button game. You see a gecko from beneath, through the glass of its terrarium, and climb it to the moth under the lamp. It's written in Stet, whose pages are experimental, and has only been tried in Chromium.
 
-**Hold** Space, the mouse or a finger to peel the next foot, which sweeps out along an arc and back. **Let go** to plant it. The other three carry the load meanwhile, and the arc turns red where they would slip. Shorter, wider steps on one side steer that way. At the end the view pulls back to show your trail of prints, which you can save as a picture. Any finished climb can be replayed, and practiced from any move but its last.
+**Hold** Space, the mouse or a finger to peel the next foot, which sweeps out along an arc and back. **Let go** to plant it. The other three carry the load meanwhile, and the arc turns red where they would slip. Shorter, wider steps on one side steer that way. At the end the view pulls back to show your trail of prints, which you can save as a picture. Any finished climb can be replayed, and practiced from any move but its last. An unfinished one is still there after a reload.
 
     stet run --watch    # serves it at http://127.0.0.1:8080 (needs Node 22.15 or later)
     stet test --scripts # the page's tests need Chromium
@@ -57,13 +57,13 @@ A one-button game. You see a gecko from beneath, through the glass of its terrar
 - A foot that was in the air comes back paused, at the start of its arc. A slide that was under way has ended.
 - A practice is kept too, as its take-backs have left it, and comes back as a practice. One that stands at move 0 with no foot up has nothing to keep.
 - Getting to the top, falling, starting over or choosing another pane leaves nothing to come back to, until the next lift. The page then opens at the bottom of the first pane that has no record, or else of today's. So it does if what was kept is unreadable, or isn't an unfinished climb.
-- Each open tab goes on with its own climb, and the next visit goes by the one that was played last. Lifting, resuming, planting, slipping, taking back, starting over and choosing a pane or a practice all count as playing. Opening, leaving or closing a tab doesn't, and nor does a dialog or a replay.
+- Each open tab goes on with its own climb, and the next visit goes by the one that was played last. Lifting, resuming, planting, slipping, taking back, starting over and choosing a pane or a practice all count as playing. Opening, leaving or closing a tab doesn't, and nor does a dialog or a replay. A tab asks only about its own climb, so playing in it replaces another tab's kept climb with no question.
 - If the browser refuses to keep a climb, the game goes on with no message, and what was kept earlier is dropped, since it would undo steps.
 - Keeping a climb, or finding it damaged, never costs or hides a record or a best climb. It has the key `unfinished` to itself, and gives up its room before they're saved.
 
 ## What's proved
 
-These hold for every pane and every sequence of lifts, sweeps and plants. The claims are in site/src/rules/, and in play.stet, replay.stet, coach.stet, library.stet, game.stet and app.stet.
+These hold for every pane and every sequence of lifts, sweeps and plants. The claims are in site/src/rules/, and in play.stet, replay.stet, coach.stet, library.stet, unfinished.stet, game.stet and app.stet.
 
 - **The order.** The trail has the feet in the order above from end to end. Unless there's a slip, moving a foot leaves the other three's holds and dust as they were. That only one foot is up needs no proof, since the state has no way to hold two.
 - **The figures.** Grip, wear, the room on the toes and the load of a reach are the numbers above.
@@ -77,14 +77,15 @@ These hold for every pane and every sequence of lifts, sweeps and plants. The cl
 - **Records.** Only a climb to the top earns stars, and it earns just those above. Once it's added, its pane's record has exactly the most stars and the fewest steps of the climbs added so far, and no other pane's or day's record has changed.
 - **Moves.** However a climb was played, its moves give it again exactly, down to each speck. Playing on adds one move for each plant or slip, and never changes an earlier one.
 - **Replay, practice and take-back.** Choosing a move, or pausing, gives the climb as it stood after that move, and never one past either end. Practice starts from just that climb, at every move but the last. A take-back gives the climb before its lift or its latest move, and does nothing to an ordinary climb. What Play shows on its way is only tested.
-- **Practice saves nothing.** A climb that has been put at some move is a practice, and playing on never makes it ordinary. The one function that saves records and kept climbs is never given a practice, and the page's only other save is the sound's setting.
+- **Practice earns nothing.** A climb that a replay or a take-back has put at some move is a practice, and playing on never makes it ordinary. The one function that saves records and best climbs is never given a practice. The page's only other saves are the sound's setting and the unfinished climb.
 - **The best climb.** Kept moves count exactly when they end at the top with a step for each, and they have that climb's own stars and steps. One climb beats another exactly as the rule above says, and is only stored if it has beaten the one that it was compared with. Reading that one from the right key, and dropping old days, are only tested.
+- **An unfinished climb.** There's text to keep exactly when a climb has had a lift and isn't over. That text reads back as the same pane and day, the same moves and the same climb, down to each speck, and as a practice exactly if it was one. Only a lifted foot differs, by waiting at the start of its arc. No moves are taken up again as a climb that's over or sliding. Keeping one writes to no key but `unfinished`. That the page keeps it after every move is only tested.
 
 The proofs stop in three places.
 
 - **Geometry.** They take as given which surface and which specks are under a pad, the shape of an arc, and where the body hangs between the feet.
-- **The page.** No claim says that it draws the values that it's given, pauses at the right moments, or hands the right day and climb to the records and to a replay. Nor does one say that watching leaves the waiting climb alone, or that a practice's result hides its stars. Its only other claim is that when it waits for the player to leave, it waits for both a lost focus and a hidden tab.
-- **Storage.** They're about the records and the kept climbs as values. The browser may refuse to keep them, and saved text that can't be read counts as none.
+- **The page.** No claim says that it draws the values that it's given, pauses at the right moments, or hands the right day and climb to the records, to a replay and to storage. Nor does one say that watching leaves the waiting climb alone, or that a practice's result hides its stars. Its only other claim is that when it waits for the player to leave, it waits for both a lost focus and a hidden tab.
+- **Storage.** They're about the records and the kept climbs as values. The browser may refuse to keep them, or lose its last minute of saves if it's killed outright, and saved text that can't be read counts as none.
 
 ## What's only tested
 
@@ -99,6 +100,7 @@ The proofs stop in three places.
 - That Play passes through each move's climb, how fast it goes, and the line for each move.
 - That nothing pressed in a replay changes the climb that's waiting, and that a second finger can press Take back.
 - Which climb is kept after a run of them, beside an old record, a damaged climb or another tab's, and across midnight.
+- What the page opens on after each way of playing, ending or leaving a climb, with two tabs, on a later day, and with storage damaged or refused. Also that the view starts at the gecko, and that nearly full storage still takes the record and the best climb.
 - That a replay's controls and a practice's stay clear of the gecko's feet once the camera has caught up.
 - That a climb is the same with the sound off, on or refused. test/refused_sound.mjs makes each of the game's Web Audio calls throw in turn.
 - Everything else on the page: keys, mouse and touch, a held Space on every button, timing, the figures, about a hundred window sizes, and pixels of the canvas at the marks, the lifted foot, the red arc, the cross and the prints.
@@ -109,6 +111,6 @@ No test hears the sound, or checks more of the saved picture than its format, it
 
 ## The code
 
-In site/src/, rules/ is the game, with no clock and no page. play.stet puts a climb in time and notes its moves, replay.stet goes through them again, library.stet stores the best, game.stet has the page's state, and stage.stet has the canvas and its input. pose.stet and draw/ paint it, and the other files are the views around it.
+In site/src/, rules/ is the game, with no clock and no page. play.stet puts a climb in time and notes its moves, replay.stet goes through them again, library.stet stores the best, unfinished.stet stores the one to come back to, game.stet has the page's state, and stage.stet has the canvas and its input. pose.stet and draw/ paint it, and the other files are the views around it.
 
 The page uses Stet's look, icons, dialog and tooltips. It draws its questions in an AlertDialog and not by `dialog.confirm`, whose dialog takes no handlers for a held Space or a closing click. It leaves widgets/shortcuts, which runs a command on a press, because its main key has to be held and let go, and its few others need no palette. It leaves extra/undo, which keeps a copy of each step, because the moves already give every earlier climb. It leaves extra/data_table, because the four feet are tiles that are laid out as the gecko is, with nothing to sort. It leaves extra/zoomable, because the camera moves by itself and a press on the glass is a step.
