@@ -79,7 +79,7 @@ These hold for every pane and every sequence of lifts, sweeps and plants. The cl
 - **Replay, practice and take-back.** Choosing a move, or pausing, gives the climb as it stood after that move, and never one past either end. Practice starts from just that climb, at every move but the last. A take-back gives the climb before its lift or its latest move, and does nothing to an ordinary climb. What Play shows on its way is only tested.
 - **Practice earns nothing.** A climb that a replay or a take-back has put at some move is a practice, and playing on never makes it ordinary. The one function that saves records and best climbs is never given a practice. The page's only other saves are the sound's setting and the unfinished climb.
 - **The best climb.** Kept moves count exactly when they end at the top with a step for each, and they have that climb's own stars and steps. One climb beats another exactly as the rule above says, and is only stored if it has beaten the one that it was compared with. Reading that one from the right key, and dropping old days, are only tested.
-- **An unfinished climb.** There's text to keep exactly when a climb has had a lift and isn't over. That text reads back as the same pane and day, the same moves and the same climb, down to each speck, and as a practice exactly if it was one. Only a lifted foot differs, by waiting at the start of its arc. No moves are taken up again as a climb that's over or sliding. Keeping one writes to no key but `unfinished`. That the page keeps it after every move is only tested.
+- **An unfinished climb.** There's text to keep exactly when a climb has a move or a foot up, and isn't over. That text reads back as the same pane and day, the same moves and the same climb, down to each speck, and as a practice exactly if it was one. Only a lifted foot differs, by waiting at the start of its arc. No moves are taken up again as a climb that's over or sliding. Keeping one writes to no key but `unfinished`. That the page keeps it after every move is only tested.
 
 The proofs stop in three places.
 
