@@ -72,20 +72,20 @@ These hold for every pane and every sequence of lifts, sweeps and plants. The cl
 - **What a slip does.** Every speck on every toe comes off where its foot was holding on, and a foot then carries only what it finds where it catches hold. Unless it's a fall, the slip uses up that foot's turn, and the gecko ends up at the bottom, or else at least 5 cm lower with enough grip for the next lift.
 - **Where a slide stops.** Unless it's a fall, the feet catch hold exactly where the rule above says, no sooner and no further, going by the glass as the scrubbed toes have left it.
 - **Dust.** The specks on the glass and on the toes always add up to the number that the pane began with. A planted foot takes the specks under it, up to 10, and leaves those elsewhere alone. A peeling foot leaves its specks in a fixed pattern around where its pad was.
-- **Fair warning.** The safe reach that the arc and the advice are given is exactly the last that holds, and the load that the gauge is given is the one that decides a slip. A planted foot gets the grip that was forecast for it, and the next lift gets the support that was forecast. The cross is called for exactly when planting there would leave a lift to make that can't hold. Unless it's telling of a slip or a pause, the advice is urgent exactly when some reach would slip. Less dust never grips worse, and a shorter reach never pulls harder.
+- **Fair warning.** The arc and the advice go by the very last reach that holds, and the gauge by the load that decides a slip. A planted foot gets the grip that was forecast for it, and the next lift gets the support that was forecast. A place gets the cross exactly when planting there would leave a next lift that's sure to slip. Unless it's telling of a slip or a pause, the advice is urgent exactly when some reach would slip. Less dust never grips worse, and a shorter reach never pulls harder.
 - **Holding.** A foot lifts at the start of its arc. Time does nothing to a climb unless a foot is held, and ends a hold only by a slip. Pausing changes nothing in the climb, and letting go of a paused foot doesn't plant it.
 - **Records.** Only a climb to the top earns stars, and it earns just those above. Once it's added, its pane's record has exactly the most stars and the fewest steps of the climbs added so far, and no other pane's or day's record has changed.
 - **Moves.** However a climb was played, its moves give it again exactly, down to each speck. Playing on adds one move for each plant or slip, and never changes an earlier one.
-- **Replay, practice and take-back.** Choosing a move, or pausing, gives the climb as it stood after that move, and never one past either end. Practice starts from just that climb, at every move but the last. A take-back gives the climb before its lift or its latest move, and does nothing to an ordinary climb. What Play shows on its way is only tested.
+- **Replay, practice and take-back.** Choosing a move gives the climb as it stood after that move, and never one past either end. Practice starts from just that climb, at every move but the last. A take-back gives the climb before its lift or its latest move, and does nothing to an ordinary climb. What Play shows on its way, and which move Pause stops at, are only tested.
 - **Practice earns nothing.** A climb that a replay or a take-back has put at some move is a practice, and playing on never makes it ordinary. The one function that saves records and best climbs is never given a practice. The page's only other saves are the sound's setting and the unfinished climb.
-- **The best climb.** Kept moves count exactly when they end at the top with a step for each, and they have that climb's own stars and steps. One climb beats another exactly as the rule above says, and is only stored if it has beaten the one that it was compared with. Reading that one from the right key, and dropping old days, are only tested.
-- **An unfinished climb.** There's text to keep exactly when a climb has a move or a foot up, and isn't over. That text reads back as the same pane and day, the same moves and the same climb, down to each speck, and as a practice exactly if it was one. Only a lifted foot differs, by waiting at the start of its arc. No moves are taken up again as a climb that's over or sliding. Keeping one writes to no key but `unfinished`. That the page keeps it after every move is only tested.
+- **The best climb.** A kept climb counts exactly when its last move is the one that gets to the top, and it has the stars and steps that its moves earn. Of two climbs, the better is picked exactly as the rule above says. That the browser ends up keeping the better one, and drops earlier days', is only tested.
+- **An unfinished climb.** A climb can be written down from its first lift until it's over. What's written reads back as the same climb on the same pane and day, down to each speck, step and slip, and as a practice exactly if it was one. Only a lifted foot differs, by waiting at the start of its arc. A climb never comes back over or in mid-slide, and keeping one writes only to its own key, `unfinished`. That the page saves it after every move, opens on it, and clears it at the end is only tested.
 
 The proofs stop in three places.
 
 - **Geometry.** They take as given which surface and which specks are under a pad, the shape of an arc, and where the body hangs between the feet.
-- **The page.** No claim says that it draws the values that it's given, pauses at the right moments, or hands the right day and climb to the records, to a replay and to storage. Nor does one say that watching leaves the waiting climb alone, or that a practice's result hides its stars. Its only other claim is that when it waits for the player to leave, it waits for both a lost focus and a hidden tab.
-- **Storage.** They're about the records and the kept climbs as values. The browser may refuse to keep them, or lose its last minute of saves if it's killed outright, and saved text that can't be read counts as none.
+- **The page.** No claim says that it draws the values that it's given, pauses at the right moments, or hands the right day and climb to the records, to a replay and to storage. Nor does one say that watching leaves the waiting climb alone, or that a practice's result hides its stars. Of pausing when the player leaves, it's only proved that the page listens for both a lost focus and a hidden tab.
+- **Storage.** No claim says that a record or a climb reaches the browser's storage, or is found there again. The browser may refuse it, or lose its last minute of saves if it's killed outright, and saved text that can't be read counts as none.
 
 ## What's only tested
 
