@@ -38,3 +38,62 @@ README.md names each of these gaps, so none counts as a bug. Each can cost a pla
 - Daily climbs in four time zones and languages, and the saved picture, by eye.
 
 I didn't try another browser, a real phone, or the sound.
+
+## 9 January 2027, a second review, of 5da9b9b
+
+I looked where the review above didn't, again in Chromium, and found two bugs and two small ones. The code hasn't changed, so the bug above is still open too.
+
+### Bug: a finger that's on the glass when the result appears presses its button, and the trail is lost
+
+**Input.** Use a touch screen of 390 by 664, with nothing saved. Make every press at (80, 615), low on the glass, where a thumb would be.
+
+1. Choose After Dinner, and hold three times until the gecko slips, which is a fall.
+2. 1.4 seconds after the fall, press the glass once more, for 400 ms. The result hasn't appeared yet when the finger goes down.
+
+**Right answer.** The result stays, as it does for the same press by the mouse. The spec has a climb finish with its trail, and README.md says that every result has Replay, and that a Space that went down on the glass never presses a button. This finger went down on the glass too.
+
+**What it did.** As the finger came up, it pressed Climb again, and the page was back at 0 steps. A fall isn't kept, so its trail, replay, picture and Practice from here were gone for good. At the top of First Light, the same press chose Next pane. That kept the record, but lost a finished practice.
+
+Presses of 300, 900 and 1350 ms did it too, and so did just leaving down the finger that had slipped, for 2 seconds more. These were emulated touches on the real clock. A real phone may take the longer ones for a long press, and send no click.
+
+### Bug: once the browser has reset its graphics, the glass is washed out and smeared
+
+**Input.** Take 2 steps on First Light. Make the browser lose and restore its canvases, as it may when a graphics driver restarts or a phone takes memory back. I did that by DevTools' `Browser.crashGpuProcess`, and the canvas got `contextlost` and then `contextrestored`. Take 6 more steps.
+
+**Right answer.** The glass looks as it did before, with each speck drawn once, where it is. The player aims by it, and the spec says that dust never multiplies.
+
+**What it did.** The plants were gone, and the dark glass turned pale blue. Whatever moved left copies behind: specks became streaks, clean patches had tails, and earlier arcs and badges lingered. So dust showed where there was none. It stayed that way after a wait, Start over and a resize, until a reload or another pane. The climb's figures went on as usual. It was the same with the canvas accelerated and not.
+
+### Small bug: in a low, squarish window, the result covers the trail
+
+**Input.** Top First Light in 29 steps, and view the result at 480 by 330.
+
+**Right answer.** The whole trail shows, as it does at 480 by 320. README.md says that the view pulls back to show it, and that the page fits any window from 480 by 280.
+
+**What it did.** The card covered 16 of the 29 prints. It covered 5 at 520 by 360, and none at 600 by 410.
+
+### Small bug: in a light high-contrast theme, the list hides the current pane's name
+
+**Input.** Turn on forced colors with a light scheme, which I emulated, and open Panes on First Light.
+
+**Right answer.** Its row says First Light, as every other row gives its name.
+
+**What it did.** The name couldn't be seen at all, and the blurb and the record were pale green on white. In that theme the legend's pictures of a clean patch and a droplet were missing too.
+
+### For the owner to decide
+
+- **Large text crowds the game out on a phone.** With the browser's font at 24 px, at 360 by 640, the header takes 40% of the window and covers the glass that the front feet are reaching for. The header and the result then hide nearly all of the trail. Should the page fit at larger fonts too?
+- **A held Backspace repeats.** One second took back all 13 moves of a practice, with no question and no way forward again. Start over asks from 8 steps.
+- **A daily par can be very easy.** Over the ten years from 2027, the middle one is 57, but 11 days have 100 or more, up to 126 on 20 July 2032.
+
+### What else I tried, and found right
+
+- The dust that's drawn. Over 677 random moves on all seven panes, the specks on the glass and the toes kept their total, with a foot up or down, and there was a print for each step.
+- 21,000 random climbs by the rules alone, many steering hard to one side, with 41,711 slides. None forced the next slip, lost a speck or put a foot off the pane. Each of 3,653 days has a pane.
+- The sound, by measuring its output: steps, a slip and the top are heard, by key and by touch, a replay and Sound off are silent, and it comes back after the browser suspends it.
+- The keyboard alone through a result, a replay, a practice and the dialogs, with Enter held. Also a pen, dragging the slider during Play, and letting go of the mouse over a dialog.
+- Double clicks and taps on Close and on Practice from here, just where Take back takes their place.
+- The layout with a touch screen's larger buttons, in 23 sizes. Only 480 by 280 cut anything off, by 4 px at most.
+- Storage that's full at the top, where the page says that it couldn't save. Also reduced motion, and memory over 300 steps and ten simulated minutes.
+
+I didn't try another browser, a real phone or a screen reader.
