@@ -67,3 +67,73 @@ test "a finger that's on the glass when the result at the top appears leaves it 
   tab.tap("Replay")
   expect line(tab) == "Move 0 of 29: The start."
 }
+
+// Each of these can come up under a pointer, in place of bare glass.
+type Arrival = result | replay | practice | pane_list | help | question
+
+// These two use only keys, so that they leave the pointer alone.
+fn bring_up(tab: BrowserTab, arrival: Arrival) {
+  match arrival {
+    :result => tab.press("escape")
+    :replay => tab.press_in("Replay", "enter")
+    :practice => tab.press_in(glass, "backspace")
+    :pane_list => tab.press_in("Panes", "enter")
+    :help => tab.press_in("How to play", "enter")
+    :question => tab.press_in("Start over", "enter")
+  }
+
+  wait(600ms)
+}
+
+fn put_away(tab: BrowserTab, arrival: Arrival) {
+  match arrival {
+    :result => tab.press_in("Replay", "enter")
+    :practice => top_out(tab)
+    else => tab.press("escape")
+  }
+}
+
+// Takes the last step of a practice, and waits for the result.
+fn top_out(tab: BrowserTab) {
+  tab.set_frame_rate(10)
+  wait(500ms)
+  step(tab, 1300ms)
+  wait(1700ms)
+  tab.set_frame_rate(2)
+}
+
+test "whatever control comes up under a pointer that's on the glass, letting go does nothing" {
+  set_time_limit(300s)
+  (arrival, is_finger) = (each(Arrival.all), each(true, false))
+  tab = open_on_phone()
+  practice_from(tab, 28)
+  if arrival is :result | :replay | :practice { top_out(tab) } else { tab.set_frame_rate(2) }
+
+  // In a window of this shape, no screen's controls are where another's were.
+  tab.resize(900, 560)
+  if arrival != :result { bring_up(tab, arrival) }
+  controls = tab.bounding_boxes(css(match arrival {
+    :result => "button"
+    :replay => ".replay :is(button, input)"
+    :practice => ".gauge button"
+    else => "dialog button"
+  }))
+
+  // A tall dialog scrolls.
+  for box in controls.filter(control => control.y + control.height < 560.0) {
+    put_away(tab, arrival)
+    (x, y) = (box.x + box.width / 2.0, box.y + box.height / 2.0)
+    if is_finger {
+      tab.finger_down(glass, x, y)
+    } else {
+      tab.point_at(glass, x, y)
+      tab.pointer_down()
+    }
+
+    bring_up(tab, arrival)
+    before = tab.screen()
+    if is_finger { tab.finger_up() } else { tab.pointer_up() }
+    wait(600ms)
+    expect tab.screen() == before and tab.downloads().is_empty()
+  }
+}

@@ -77,9 +77,9 @@ type Screen =
   | practice
   | practice_result
 
-test "on every screen, a Space that went down on the glass presses no button" {
+test "on every screen, a key that went down on the glass presses no button" {
   set_time_limit(300s)
-  screen = each(Screen.all)
+  (screen, key) = (each(Screen.all), each("space", "enter"))
   tab = open_game()
   tab.set_frame_rate(10)
   tab.resize(360, 600)
@@ -96,7 +96,7 @@ test "on every screen, a Space that went down on the glass presses no button" {
   var tried = Set<Text>()
   loop {
     tab.focus(glass)
-    tab.key_down("space")
+    tab.key_down(key)
     if in_dialog { go_to(tab, screen) }
 
     for _ in 0..tried.size + (if in_dialog { 0 } else { 1 }) { tab.press("tab") }
@@ -105,8 +105,8 @@ test "on every screen, a Space that went down on the glass presses no button" {
     tried.add(name)
 
     replay = line(tab)
-    tab.key_repeat("space")
-    tab.key_up("space")
+    tab.key_repeat(key)
+    tab.key_up(key)
     wait(200ms)
     expect line(tab) == replay
     expect tab.count(focused) == 1 and tab.name_of(focused) == name and tab.downloads().is_empty()
