@@ -89,13 +89,8 @@ fn holder_of(event: PointerEvent) -> game.Holder {
 }
 
 fn pointer_down(event: PointerEvent) {
-  // A tap would otherwise end with a mouseup, and plant a foot that the mouse is holding.
-  // Preventing that also stops it from moving the focus.
-  if event.touch {
-    event.prevent_default()
-    Window.focus("glass")
-  }
-
+  // The glass prevents a touch's default, so the browser won't move the focus.
+  if event.touch or event.pen { Window.focus("glass") }
   if event.button == 0 and not is_second_click(event) { game.press(holder_of(event)) }
 }
 
@@ -108,6 +103,9 @@ pub view Stage() {
     aria-label="A gecko on the glass. Hold Space to lift a foot, and let go to plant it."
     on.mount={await animate(element)}
     on.keydown={key_down(event)}
+    // A touch would otherwise end with a click on whatever is under it by then, and with a mouseup,
+    // which would plant a foot that the mouse is holding.
+    on.touchstart.prevent={}
     on.pointerdown={pointer_down(event)}
     // With this handler, the canvas hears of a release that happens outside it.
     on.pointermove={}
