@@ -1,0 +1,138 @@
+// Plays the built site in a Chromium of its own, for what a page test can't make a browser do. The
+// scripts beside this file share it.
+import assert from "node:assert/strict"
+import { spawn } from "node:child_process"
+import { once } from "node:events"
+import { existsSync, mkdtempSync, readFileSync } from "node:fs"
+import { rm } from "node:fs/promises"
+import { createServer } from "node:http"
+import { tmpdir } from "node:os"
+import { extname, join } from "node:path"
+
+// This runs in the page before the game does. It takes over the frames, so that a hold is exactly as
+// long as it's meant to be, and adds what a script plays the game with.
+function addControls() {
+  let now = 0, waiting = []
+  window.requestAnimationFrame = callback => waiting.push(callback)
+  window.pass = async ms => {
+    for (const end = now + ms; now < end; ) {
+      now = Math.min(now + 100, end)
+      for (const callback of waiting.splice(0)) callback(now)
+      await new Promise(resolve => setTimeout(resolve))
+    }
+  }
+
+  window.one = selector => document.querySelector(selector)
+  window.all = selector => [...document.querySelectorAll(selector)]
+  window.textOf = selector => all(selector).map(element => element.textContent).join(" | ")
+  window.click = async selector => {
+    one(selector).click()
+    await pass(1)
+  }
+
+  window.choose = async row => {
+    await click("nav button")
+    await click(`.panes li:nth-child(${row}) button`)
+  }
+
+  window.space = type => one("#glass").dispatchEvent(new KeyboardEvent(type, { key: " ", bubbles: true }))
+  window.step = async ms => {
+    space("keydown")
+    await pass(ms)
+    space("keyup")
+    await pass(1)
+  }
+}
+
+// Painting takes most of the time, so a script that never looks at the glass runs this first.
+export function skipPainting() {
+  for (const method of ["fill", "fillRect", "stroke", "drawImage"]) {
+    CanvasRenderingContext2D.prototype[method] = () => {}
+  }
+}
+
+async function serveSite() {
+  const types = { ".html": "text/html", ".js": "text/javascript", ".css": "text/css" }
+  const server = createServer((request, response) => {
+    const file = join(process.env.SITE, request.url === "/" ? "index.html" : request.url)
+    if (!existsSync(file)) return response.writeHead(404).end()
+    response.writeHead(200, { "content-type": types[extname(file)] ?? "" }).end(readFileSync(file))
+  }).listen(0, "127.0.0.1")
+  await once(server, "listening")
+  return server
+}
+
+// Returns a function that sends Chromium a command. Its messages are JSON, and each ends with a
+// zero byte.
+function connect(chromium, closed) {
+  const waiting = new Map()
+  let unread = "", lastId = 0
+  chromium.stdio[4].setEncoding("utf8").on("data", text => {
+    const messages = (unread + text).split("\0")
+    unread = messages.pop()
+    for (const message of messages.map(line => JSON.parse(line))) waiting.get(message.id)?.(message)
+  })
+
+  return async (method, params = {}, sessionId) => {
+    chromium.stdio[3].write(JSON.stringify({ id: ++lastId, method, params, sessionId }) + "\0")
+    const reply = new Promise(resolve => waiting.set(lastId, resolve))
+    const { result, error } = await Promise.race([reply, closed.then(() => ({ error: "closed" }))])
+    assert.equal(error ?? result.exceptionDetails, undefined)
+    return result
+  }
+}
+
+const sourceOf = (action, ...args) => `(${action})(...${JSON.stringify(args)})`
+
+async function openTab(send, site, width, height) {
+  const { targetId } = await send("Target.createTarget", { url: "about:blank" })
+  const { sessionId } = await send("Target.attachToTarget", { targetId, flatten: true })
+  const tell = (method, params) => send(method, params, sessionId)
+  const tab = {
+    tell,
+    close: () => send("Target.closeTarget", { targetId }),
+
+    // These two run a function in the page, where it sees only its arguments and the window.
+    prepare: (...call) => tell("Page.addScriptToEvaluateOnNewDocument", { source: sourceOf(...call) }),
+    async run(...call) {
+      const expression = sourceOf(...call)
+      return (await tell("Runtime.evaluate", { expression, awaitPromise: true, returnByValue: true })).result.value
+    },
+
+    async openGame() {
+      await tell("Page.navigate", { url: site })
+      await tab.run(async () => {
+        while (!one("#glass")) await pass(1)
+        await pass(300)
+      })
+    },
+  }
+
+  await tell("Page.enable")
+  await tell("Emulation.setDeviceMetricsOverride", { width, height, deviceScaleFactor: 1, mobile: false })
+  await tab.prepare(addControls)
+  return tab
+}
+
+export async function withChromium(use) {
+  const server = await serveSite()
+  const profile = mkdtempSync(join(tmpdir(), "three-feet-"))
+  const sandbox = process.env.STET_NO_BROWSER_SANDBOX === "1" ? ["--no-sandbox"] : []
+  const chromium = spawn(
+    process.env.CHROME || process.env.CHROME_PATH || "chromium",
+    ["--headless", "--mute-audio", "--remote-debugging-pipe", `--user-data-dir=${profile}`, ...sandbox],
+    { stdio: ["ignore", "ignore", "ignore", "pipe", "pipe"], timeout: 300_000 },
+  )
+  const closed = once(chromium, "close")
+  const send = connect(chromium, closed)
+  const site = `http://127.0.0.1:${server.address().port}/`
+  try {
+    await use({ send, openTab: (width, height) => openTab(send, site, width, height) })
+  } finally {
+    chromium.kill()
+    await closed
+    server.close()
+    // Chromium's helpers may still be writing, and only this form of rm looks again for new files.
+    await rm(profile, { recursive: true, force: true, maxRetries: 5 })
+  }
+}
