@@ -22,6 +22,14 @@ function addControls() {
     }
   }
 
+  // This gives whether the browser had kept the page.
+  const awaitShowing = () => {
+    window.showing = new Promise(resolve => addEventListener("pageshow", event => resolve(event.persisted)))
+  }
+
+  awaitShowing()
+  addEventListener("pagehide", awaitShowing)
+
   window.one = selector => document.querySelector(selector)
   window.all = selector => [...document.querySelectorAll(selector)]
   window.textOf = selector => all(selector).map(element => element.textContent).join(" | ")
@@ -54,6 +62,7 @@ export function skipPainting() {
 async function serveSite() {
   const types = { ".html": "text/html", ".js": "text/javascript", ".css": "text/css" }
   const server = createServer((request, response) => {
+    if (request.url === "/elsewhere") return response.writeHead(200, { "content-type": "text/html" }).end("Elsewhere")
     const file = join(process.env.SITE, request.url === "/" ? "index.html" : request.url)
     if (!existsSync(file)) return response.writeHead(404).end()
     response.writeHead(200, { "content-type": types[extname(file)] ?? "" }).end(readFileSync(file))
@@ -62,29 +71,33 @@ async function serveSite() {
   return server
 }
 
-// Returns a function that sends Chromium a command. Its messages are JSON, and each ends with a
-// zero byte.
+// Chromium's messages are JSON, and each ends with a zero byte.
 function connect(chromium, closed) {
   const waiting = new Map()
+  const next = key =>
+    Promise.race([new Promise(resolve => waiting.set(key, resolve)), closed.then(() => ({ error: "closed" }))])
   let unread = "", lastId = 0
   chromium.stdio[4].setEncoding("utf8").on("data", text => {
     const messages = (unread + text).split("\0")
     unread = messages.pop()
-    for (const message of messages.map(line => JSON.parse(line))) waiting.get(message.id)?.(message)
+    for (const message of messages.map(line => JSON.parse(line))) {
+      waiting.get(message.id ?? message.method)?.(message)
+    }
   })
 
-  return async (method, params = {}, sessionId) => {
+  async function send(method, params = {}, sessionId) {
     chromium.stdio[3].write(JSON.stringify({ id: ++lastId, method, params, sessionId }) + "\0")
-    const reply = new Promise(resolve => waiting.set(lastId, resolve))
-    const { result, error } = await Promise.race([reply, closed.then(() => ({ error: "closed" }))])
+    const { result, error } = await next(lastId)
     assert.equal(error ?? result.exceptionDetails, undefined)
     return result
   }
+
+  return { send, next }
 }
 
 const sourceOf = (action, ...args) => `(${action})(...${JSON.stringify(args)})`
 
-async function openTab(send, site, width, height) {
+async function openTab({ send, next }, site, width, height) {
   const { targetId } = await send("Target.createTarget", { url: "about:blank" })
   const { sessionId } = await send("Target.attachToTarget", { targetId, flatten: true })
   const tell = (method, params) => send(method, params, sessionId)
@@ -99,13 +112,20 @@ async function openTab(send, site, width, height) {
       return (await tell("Runtime.evaluate", { expression, awaitPromise: true, returnByValue: true })).result.value
     },
 
-    async openGame() {
-      await tell("Page.navigate", { url: site })
-      await tab.run(async () => {
+    // A page that the browser has kept comes back with no frame passed. Returns whether it's the game.
+    async navigate(method, params) {
+      const [arrival] = await Promise.all([next("Page.frameNavigated"), tell(method, params)])
+      const isGame = arrival.params.frame.url === site
+      await tab.run(async isGame => {
+        if ((await showing) || !isGame) return
         while (!one("#glass")) await pass(1)
         await pass(300)
-      })
+      }, isGame)
+      return isGame
     },
+
+    openGame: () => tab.navigate("Page.navigate", { url: site }),
+    leave: () => tab.navigate("Page.navigate", { url: `${site}elsewhere` }),
   }
 
   await tell("Page.enable")
@@ -124,10 +144,10 @@ export async function withChromium(use) {
     { stdio: ["ignore", "ignore", "ignore", "pipe", "pipe"], timeout: 300_000 },
   )
   const closed = once(chromium, "close")
-  const send = connect(chromium, closed)
+  const browser = connect(chromium, closed)
   const site = `http://127.0.0.1:${server.address().port}/`
   try {
-    await use({ send, openTab: (width, height) => openTab(send, site, width, height) })
+    await use({ send: browser.send, openTab: (width, height) => openTab(browser, site, width, height) })
   } finally {
     chromium.kill()
     await closed

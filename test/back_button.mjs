@@ -1,0 +1,123 @@
+#!/usr/bin/env node
+// Returning by Back or Forward is a later visit, even if the browser has kept the page as it was.
+import assert from "node:assert/strict"
+import { skipPainting, withChromium } from "./chromium.mjs"
+
+const [firstLight, sandbars, afterDinner] = [1, 3, 5]
+
+// A way up First Light, as the tenths of a second that each foot is held for.
+const in29 = [13, 13, 13, 13, 13, 13, 13, 13, 13, 13, 13, 12, 10, 13, 11, 13, 13, 9, 13, 13, 10, 13, 13, 6, 10, 13, 11, 13, 13]
+
+const reload = tab => tab.navigate("Page.reload")
+
+// Goes one page back or forward. Returns whether that's the game, or null if there's no such page.
+async function go(tab, by) {
+  const { currentIndex, entries } = await tab.tell("Page.getNavigationHistory")
+  const entry = entries[currentIndex + by]
+  return entry ? tab.navigate("Page.navigateToHistoryEntry", { entryId: entry.id }) : null
+}
+
+async function visitAgain(tab) {
+  await tab.leave()
+  await tab.openGame()
+}
+
+async function goTwice(tab, by) {
+  await go(tab, by)
+  await go(tab, by)
+  assert.ok(await tab.run(() => showing), "the browser didn't keep the page")
+}
+
+const choose = (tab, row) => tab.run(row => choose(row), row)
+const hold = (tab, times) => tab.run(async times => { for (const ms of times) await step(ms) }, times)
+const take = (tab, count, ms) => hold(tab, Array(count).fill(ms))
+
+// The pane, the steps, the slips, and any result, dialog or replay.
+const shown = tab => tab.run(async () => {
+  await pass(1)
+  return textOf(".panel h2, #steps, .tally div:last-child b, .outcome h2, dialog h2, .replay p")
+})
+
+await withChromium(async browser => {
+  async function open() {
+    const tab = await browser.openTab(390, 664)
+    await tab.prepare(skipPainting)
+    await tab.openGame()
+    return tab
+  }
+
+  async function withNothingSaved(use) {
+    const tab = await open()
+    await use(tab)
+    await tab.openGame()
+    await tab.run(() => localStorage.clear())
+    await tab.close()
+  }
+
+  // Back gives the newer climb, even to a press that comes before the first frame.
+  for (const looksFirst of [true, false]) {
+    await withNothingSaved(async tab => {
+      await visitAgain(tab)
+      await choose(tab, sandbars)
+      await take(tab, 12, 400)
+      await goTwice(tab, -1)
+      if (looksFirst) assert.equal(await shown(tab), "Sandbars | 12 | 0")
+      await take(tab, 1, 0)
+      await reload(tab)
+      assert.equal(await shown(tab), "Sandbars | 13 | 0")
+    })
+  }
+
+  // Back undoes no slip, and Forward no fall.
+  await withNothingSaved(async tab => {
+    await choose(tab, afterDinner)
+    await take(tab, 1, 2000)
+    await visitAgain(tab)
+    await take(tab, 1, 2000)
+    await goTwice(tab, -1)
+    assert.equal(await shown(tab), "After Dinner | 2 | 2")
+    await take(tab, 1, 2000)
+    await goTwice(tab, 1)
+    assert.equal(await shown(tab), "First Light | 0 | 0")
+  })
+
+  // As after a reload, the page goes by the latest records, and has no dialog or replay open.
+  for (const isWatching of [false, true]) {
+    await withNothingSaved(async tab => {
+      await tab.run(moves => localStorage.setItem("climb/first_light", JSON.stringify({ moves })),
+        in29.map(tenths => Math.floor((100 * tenths - 138) / 12)))
+      await take(tab, 1, 1300)
+      await tab.run(() => click("nav button"))
+      if (isWatching) await tab.run(() => click(".watch"))
+      await visitAgain(tab)
+      await hold(tab, in29.slice(1).map(tenths => 100 * tenths))
+      await goTwice(tab, -1)
+      assert.equal(await shown(tab), "Just Misted | 0 | 0")
+      assert.equal(await tab.run(() => document.activeElement.id), "glass")
+    })
+  }
+
+  // If nothing has changed since the page was left, it's as it was, whatever another tab did before.
+  await withNothingSaved(async tab => {
+    await choose(tab, afterDinner)
+    await hold(tab, [2000, 2000, 3500])
+    await tab.leave()
+    await go(tab, -1)
+    assert.equal(await shown(tab), "After Dinner | 2 | 3 | Down in the moss")
+
+    await choose(tab, sandbars)
+    await take(tab, 6, 400)
+    const second = await open()
+    await choose(second, firstLight)
+    await take(second, 9, 400)
+    await tab.tell("Page.bringToFront")
+    assert.equal(await shown(tab), "Sandbars | 6 | 0")
+    await second.close()
+
+    await tab.leave()
+    await go(tab, -1)
+    assert.equal(await shown(tab), "Sandbars | 6 | 0")
+    await reload(tab)
+    assert.equal(await shown(tab), "First Light | 9 | 0")
+  })
+})
