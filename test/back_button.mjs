@@ -10,16 +10,16 @@ const in29 = [13, 13, 13, 13, 13, 13, 13, 13, 13, 13, 13, 12, 10, 13, 11, 13, 13
 
 const reload = tab => tab.navigate("Page.reload")
 
-// Goes one page back or forward. Returns whether that's the game, or null if there's no such page.
+// Goes this many pages back or forward. Returns whether there's a page there, and it's the game.
 async function go(tab, by) {
   const { currentIndex, entries } = await tab.tell("Page.getNavigationHistory")
   const entry = entries[currentIndex + by]
-  return entry ? tab.navigate("Page.navigateToHistoryEntry", { entryId: entry.id }) : null
+  return entry !== undefined && tab.navigate("Page.navigateToHistoryEntry", { entryId: entry.id })
 }
 
 async function visitAgain(tab) {
   await tab.leave()
-  await tab.openGame()
+  return tab.openGame()
 }
 
 async function goTwice(tab, by) {
@@ -38,6 +38,49 @@ const shown = tab => tab.run(async () => {
   return textOf(".panel h2, #steps, .tally div:last-child b, .outcome h2, dialog h2, .replay p")
 })
 
+// The climb on the page, or null if that's over or hasn't begun.
+const underWay = tab => tab.run(async () => {
+  await pass(1)
+  const hasBegun = one("#steps").textContent !== "0" || one(".feet .up")
+  return hasBegun && one(".gauge") ? textOf(".panel h2, .tally b, .feet li") : null
+})
+
+const storage = tab => tab.run(() => JSON.stringify(Object.entries(localStorage).sort()))
+
+// Plays, leaves and returns at random. Every return has to show the climb that was played last, and
+// save nothing. Gives how many of the returns were to a page that the browser had kept.
+async function wander(tab, seed) {
+  const pick = choices => choices[(seed = (seed * 48271) % 2147483647) % choices.length]
+  const plays = [
+    () => take(tab, 1, 400),
+    () => take(tab, 1, 2000),
+    () => take(tab, 2, 2000),
+    () => tab.run(async () => { space("keydown"); await pass(300) }),
+    () => choose(tab, pick([sandbars, afterDinner])),
+  ]
+
+  // Every other page in the history is the game.
+  const ways = [
+    () => visitAgain(tab),
+    () => reload(tab),
+    () => tab.leave().then(() => go(tab, -1)),
+    ...[-4, -2, -2, 2, 2, 4].map(by => () => go(tab, by)),
+  ]
+
+  let keptPages = 0
+  await choose(tab, afterDinner)
+  for (let round = 0; round < 25; round++) {
+    for (let count = pick([0, 1, 1, 2]); count > 0; count--) await pick(plays)()
+    const [latest, saved] = [await underWay(tab), await storage(tab)]
+    while (!(await pick(ways)()));
+    assert.equal(await underWay(tab), latest)
+    assert.equal(await storage(tab), saved)
+    if (await tab.run(() => showing)) keptPages++
+  }
+
+  return keptPages
+}
+
 await withChromium(async browser => {
   async function open() {
     const tab = await browser.openTab(390, 664)
@@ -52,6 +95,10 @@ await withChromium(async browser => {
     await tab.openGame()
     await tab.run(() => localStorage.clear())
     await tab.close()
+  }
+
+  for (const seed of [1, 2, 3, 4]) {
+    await withNothingSaved(async tab => assert.ok((await wander(tab, seed)) >= 5, "too few pages were kept"))
   }
 
   // Back gives the newer climb, even to a press that comes before the first frame.
