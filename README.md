@@ -18,7 +18,7 @@ A one-button game. You see a gecko from beneath, through the glass of its terrar
 - A slip uses up that foot's turn, scrubs all the toes onto the glass, and slides the gecko down. The third slip is a fall, and ends the climb.
 - A slide stops at the first place, trying 5.5 cm down and then every half centimeter, where any three feet can carry a quarter of a full reach, or else at the bottom.
 - A red cross on the lifted foot means that the next lift would slip. A step that gets to the top has none.
-- Only the key, mouse button or finger that lifted a foot can plant it. A Space that went down on the glass never presses a button.
+- Only the key, mouse button or finger that lifted a foot can plant it. A press that went down on the glass never presses a button, however long it's held and whatever appears under it.
 - A double click or double tap on a button never takes a step. For half a second after a click or a tap closes a dialog, a replay or the result, a mouse or finger that goes down on the glass lifts nothing and resumes nothing, however long it's held. Space always works at once, and so does the glass when a key did the closing.
 - If a hold is interrupted, by a dialog, a canceled touch or leaving the window, the foot waits in the air for the next one.
 - No single click or tap throws away an unfinished climb of 8 steps or more, other than choosing a different pane or day in the list. Start over and Practice from here ask first, and Escape means Keep climbing. With fewer steps, or once the climb is over, they act at once. Choosing the list's current pane only closes the list, unless its climb is over.
@@ -58,6 +58,7 @@ A one-button game. You see a gecko from beneath, through the glass of its terrar
 - A practice is kept too, as its take-backs have left it, and comes back as a practice. One that stands at move 0 with no foot up has nothing to keep.
 - Getting to the top, falling, starting over or choosing another pane leaves nothing to come back to, until the next lift. The page then opens at the bottom of the first pane that has no record, or else of today's. So it does if what was kept is unreadable, or isn't an unfinished climb.
 - Each open tab goes on with its own climb, and the next visit goes by the one that was played last. Lifting, resuming, planting, slipping, taking back, starting over and choosing a pane or a practice all count as playing. Opening, leaving or closing a tab doesn't, and nor does a dialog or a replay. A tab asks only about its own climb, so playing in it replaces another tab's kept climb with no question.
+- Returning by Back or Forward is a later visit. If the kept climb has changed or gone since that page was left, it shows what a reload would, before any press can count. Otherwise a page that the browser has kept is as it was left. Returning doesn't count as playing.
 - If the browser refuses to keep a climb, the game goes on with no message, and what was kept earlier is dropped, since it would undo steps.
 - Keeping a climb, or finding it damaged, never costs or hides a record or a best climb. It has the key `unfinished` to itself, and gives up its room before they're saved.
 

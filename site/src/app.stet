@@ -8,6 +8,7 @@ import ./sound
 import ./stage { Stage }
 import ./unfinished
 import ./viewer
+import ./visits
 
 // A record or a best climb changes only in `save`, which is never given a practice.
 claim never uses Storage.set except [game.save, unfinished.keep, sound.toggle]
@@ -15,6 +16,7 @@ claim never uses Storage.set except [game.save, unfinished.keep, sound.toggle]
 view Page() {
   <main
     class="dark"
+    on.mount={visits.follow()}
     // Space also works when nothing has the focus, but a button that has it keeps the key.
     on.keydown={
       if event.target_is_self { stage.key_down(event) } else { stage.ignore_held_space(event) }

@@ -20,7 +20,7 @@ live saved = storage.slot("records", Records {})
 pub live records = @saved.value
 
 pub var today = read_calendar()
-var opening = unfinished.find() else first_unclimbed()
+var opening = climb_to_open()
 pub var course = @opening.0
 pub var play = @opening.1
 var holder: Holder? = none
@@ -36,9 +36,23 @@ pub fn is_outdated(of: Course) -> Bool { of.pane == :daily and of.day != @today 
 
 pub fn is_current(pane: Pane) -> Bool { pane == @course.pane and not is_outdated(@course) }
 
+fn climb_to_open() -> (Course, Play) { unfinished.find() else first_unclimbed() }
+
 fn first_unclimbed() -> (Course, Play) {
   first = @records.first_unclimbed(@today).course(@today)
   (first, Play(first.start))
+}
+
+// Gives what a reload would, in a page that has heard nothing since it was left.
+pub fn reopen() {
+  // Returning doesn't count as playing.
+  claim unfinished.keep never called
+
+  @today = read_calendar()
+  @saved.read_again()
+  (@course, @play) = climb_to_open()
+  @holder = none
+  @replay = none
 }
 
 // Call this when the climb has been played, and at no other time. Otherwise a tab that was only

@@ -27,7 +27,7 @@ fn show(menu: Menu) {
 }
 
 // If the focus went back to the dialog's button, the next Space would open it again.
-fn close() {
+pub fn close() {
   @open = none
   stage.forget_closing()
   Window.focus("glass")

@@ -21,7 +21,8 @@ pub fn keep(course: Course, play: Play) {
   if not Storage.set(:local, key, write(course, play)) { _ = Storage.set(:local, key, none) }
 }
 
-pub fn find() -> (Course, Play)? { read(try Storage.get(:local, key)) }
+pub fn kept_text() -> Text? { Storage.get(:local, key) }
+pub fn find() -> (Course, Play)? { read(try kept_text()) }
 
 // It's none if there's nothing to come back to.
 fn write(course: Course, play: Play) -> Text? {

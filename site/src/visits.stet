@@ -1,0 +1,20 @@
+// A browser may keep a page that has been left, and show it again for Back or Forward. That's a
+// later visit, and the player may have climbed on in between.
+import browser
+import ./game
+import ./menus
+import ./unfinished
+
+var kept_on_leaving: Text? = none
+
+// These are listeners and not a task, so that they've run before any press can come.
+pub fn follow() {
+  window.on_pagehide(_ => @kept_on_leaving = unfinished.kept_text())
+  window.on_pageshow(event => if event.persisted { come_back() })
+}
+
+fn come_back() {
+  if unfinished.kept_text() == @kept_on_leaving { return }
+  game.reopen()
+  menus.close()
+}
