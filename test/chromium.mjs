@@ -134,13 +134,13 @@ async function openTab({ send, next }, site, width, height) {
   return tab
 }
 
-export async function withChromium(use) {
+export async function withChromium(use, flags = []) {
   const server = await serveSite()
   const profile = mkdtempSync(join(tmpdir(), "three-feet-"))
   const sandbox = process.env.STET_NO_BROWSER_SANDBOX === "1" ? ["--no-sandbox"] : []
   const chromium = spawn(
     process.env.CHROME || process.env.CHROME_PATH || "chromium",
-    ["--headless", "--mute-audio", "--remote-debugging-pipe", `--user-data-dir=${profile}`, ...sandbox],
+    ["--headless", "--mute-audio", "--remote-debugging-pipe", `--user-data-dir=${profile}`, ...sandbox, ...flags],
     { stdio: ["ignore", "ignore", "ignore", "pipe", "pipe"], timeout: 300_000 },
   )
   const closed = once(chromium, "close")

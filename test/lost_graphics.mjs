@@ -15,6 +15,9 @@ async function look(tab) {
   return { tally, pixels: Buffer.from(pixels, "base64") }
 }
 
+// After a few crashes Chromium would otherwise change how it paints, and then quit.
+const flags = ["--disable-gpu-process-crash-limit"]
+
 await withChromium(async browser => {
   // Crashes the graphics, does `meanwhile` once they're lost, and waits until they're restored.
   async function reset(tab, meanwhile) {
@@ -57,11 +60,39 @@ await withChromium(async browser => {
     return runs[1].map(({ tally }) => tally)
   }
 
+  // These follow each other in one page, so there's one reset after another.
   const [tally] = await compare({
     "in mid-climb": {
       before: async () => { for (let count = 0; count < 2; count++) await step(1000) },
       after: async () => { for (let count = 0; count < 6; count++) await step(1000) },
     },
+    "with a foot held": {
+      before: async () => { space("keydown"); await pass(500) },
+      meanwhile: () => pass(200),
+    },
+    "on a pane that was chosen meanwhile": {
+      meanwhile: async () => { space("keyup"); await choose(5); await pass(100) },
+    },
+    "at a result": {
+      before: async () => { for (const ms of [2000, 2000, 4000]) await step(ms) },
+    },
+    "in a replay": {
+      before: async () => { await click(".outcome button:nth-child(2)"); await click(".forward") },
+    },
   })
   assert.match(tally, /^First Light \| \d+ \| 8 \| 0$/)
-})
+
+  // The plants' sheet may be restored after the glass. Even without it, a frame keeps nothing of the
+  // one before, so each speck shows once.
+  const tab = await browser.openTab(320, 480)
+  await tab.openGame()
+  await tab.run(() => {
+    const pen = one("#glass").getContext("2d")
+    pen.drawImage = () => {}
+    pen.fillStyle = "#f0f"
+    pen.fillRect(0, 0, 320, 480)
+  })
+  const { pixels } = await look(tab)
+  const isStale = at => pixels[at] > pixels[at + 1] + 40 && pixels[at + 2] > pixels[at + 1] + 40
+  assert.equal(pixels.filter((_, at) => at % 4 === 0 && isStale(at)).length, 0)
+}, flags)
