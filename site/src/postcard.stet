@@ -24,7 +24,9 @@ pub fn download(course: Course, play: Play) {
   sheet = blank_sheet(width, height)
   size = point(F64(width), F64(height))
   whole = camera.whole_pane(size, play.climb.glass.height, 0.0, caption_height)
-  scene.paint(sheet, whole, plants.paint(course.pane), play.settled())
+  backdrop = plants.new_sheet()
+  plants.paint(backdrop, course.pane)
+  scene.paint(sheet, whole, backdrop.canvas, play.settled())
 
   sheet.text_align = :center
   sheet.fill_style = "#f3f2dc"

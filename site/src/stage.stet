@@ -4,6 +4,7 @@ import ./camera { Camera }
 import ./draw/plants
 import ./draw/scene
 import ./game
+import ./rules/panes { Pane }
 import ./rules/point { Point, point }
 
 // After a stall, the foot goes on from about where the player last saw it.
@@ -19,19 +20,27 @@ const double_click_ms = 500.0
 // since.
 var closing_click_ms: F64? = none
 
+// Whose plants are on the backdrop. It's none while that's blank.
+var painted: Pane? = none
+
 fn animate(canvas: HTMLCanvasElement) {
   pen = canvas.get_context("2d", alpha: false) else return
-  var painted = game.shown_course.pane, backdrop = plants.paint(game.shown_course.pane)
+  backdrop = plants.new_sheet()
+
+  // A canvas that the browser has lost comes back blank, and the two may come back at different
+  // times.
+  for surface in [canvas, backdrop.canvas] { surface.on_contextrestored(_ => @painted = none) }
+
   var last_frame = await Window.next_frame()
   loop {
-    if painted != game.shown_course.pane {
-      painted = game.shown_course.pane
-      backdrop = plants.paint(painted)
+    if @painted != game.shown_course.pane {
+      @painted = game.shown_course.pane
+      plants.paint(backdrop, game.shown_course.pane)
     }
 
     size = point(F64(max(canvas.client_width, 1)), F64(max(canvas.client_height, 1)))
     sharpen(canvas)
-    scene.paint(pen, camera_for(size), backdrop, game.shown)
+    scene.paint(pen, camera_for(size), backdrop.canvas, game.shown)
     now = await Window.next_frame()
     game.advance(min(now - last_frame, longest_frame_ms))
     last_frame = now

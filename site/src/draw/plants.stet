@@ -26,10 +26,10 @@ table foliage_hue(pane: Pane) -> F64 {
   :daily        => 152.0
 }
 
-pub fn paint(pane: Pane) -> HTMLCanvasElement {
+// This covers whatever was on the sheet.
+pub fn paint(sheet: Pen, pane: Pane) {
   var rng = random.new(Int(pane) + 1)
   hue = foliage_hue(pane)
-  sheet = new_sheet()
   paint_air(sheet, hue)
   for layer in Layer.all {
     sharp = new_sheet()
@@ -41,10 +41,9 @@ pub fn paint(pane: Pane) -> HTMLCanvasElement {
   }
 
   glow(sheet, point(sheet_size / 2.0, -60.0), 760.0, "255 196 104", 0.42)
-  sheet.canvas
 }
 
-fn new_sheet() -> Pen {
+pub fn new_sheet() -> Pen {
   blank_sheet(sheet_size.to_int_clamped(), sheet_size.to_int_clamped())
 }
 

@@ -15,6 +15,9 @@ import ./tank
 
 pub fn paint(pen: Pen, camera: Camera, backdrop: HTMLCanvasElement, play: Play) {
   climb = play.climb
+
+  // The backdrop covers everything, but it's blank while the browser has lost its graphics.
+  pen.clear_rect(0, 0, pen.canvas.width, pen.canvas.height)
   pen.save()
   density = F64(pen.canvas.width) / camera.size.x
   pen.scale(density, density)
