@@ -1,12 +1,9 @@
 #!/usr/bin/env node
 // Returning by Back or Forward is a later visit, even if the browser has kept the page as it was.
 import assert from "node:assert/strict"
-import { skipPainting, withChromium } from "./chromium.mjs"
+import { holdsIn29, movesIn29, skipPainting, withChromium } from "./chromium.mjs"
 
 const [firstLight, sandbars, afterDinner] = [1, 3, 5]
-
-// A way up First Light, as the tenths of a second that each foot is held for.
-const in29 = [13, 13, 13, 13, 13, 13, 13, 13, 13, 13, 13, 12, 10, 13, 11, 13, 13, 9, 13, 13, 10, 13, 13, 6, 10, 13, 11, 13, 13]
 
 const reload = tab => tab.navigate("Page.reload")
 
@@ -131,13 +128,12 @@ await withChromium(async browser => {
   // As after a reload, the page goes by the latest records, and has no dialog or replay open.
   for (const isWatching of [false, true]) {
     await withNothingSaved(async tab => {
-      await tab.run(moves => localStorage.setItem("climb/first_light", JSON.stringify({ moves })),
-        in29.map(tenths => Math.floor((100 * tenths - 138) / 12)))
+      await tab.run(moves => localStorage.setItem("climb/first_light", JSON.stringify({ moves })), movesIn29)
       await take(tab, 1, 1300)
       await tab.run(() => click("nav button"))
       if (isWatching) await tab.run(() => click(".watch"))
       await visitAgain(tab)
-      await hold(tab, in29.slice(1).map(tenths => 100 * tenths))
+      await hold(tab, holdsIn29.slice(1))
       await goTwice(tab, -1)
       assert.equal(await shown(tab), "Just Misted | 0 | 0")
       assert.equal(await tab.run(() => document.activeElement.id), "glass")

@@ -9,6 +9,12 @@ import { createServer } from "node:http"
 import { tmpdir } from "node:os"
 import { extname, join } from "node:path"
 
+// A way up First Light in 29 steps, as how long each foot is held for, and as the moves that are kept.
+export const holdsIn29 = [
+  13, 13, 13, 13, 13, 13, 13, 13, 13, 13, 13, 12, 10, 13, 11, 13, 13, 9, 13, 13, 10, 13, 13, 6, 10, 13, 11, 13, 13,
+].map(tenths => 100 * tenths)
+export const movesIn29 = holdsIn29.map(ms => Math.floor((ms - 138) / 12))
+
 // This runs in the page before the game does. It takes over the frames, so that a hold is exactly as
 // long as it's meant to be, and adds what a script plays the game with.
 function addControls() {
