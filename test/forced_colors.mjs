@@ -130,6 +130,37 @@ await withChromium(async browser => {
     assert.ok(distances.every((row, at) => row[at] < 0.04), `the legend has changed: ${distances}`)
   }
 
+  // These follow each other, and between them have every word and icon of the page.
+  const screens = {
+    "a climb": () => {},
+    "the question": () => click("[aria-label='Start over']"),
+    "a result": async () => { await click("dialog button"); await step(1300); await pass(2500) },
+    "the list": () => click("nav button"),
+    "a replay": () => click(".watch"),
+    "a replay's end": async () => { for (let move = 0; move < 41; move++) await click(".forward") },
+    "a practice": async () => { await click(".back"); await click(".replay .practice"); space("keydown"); await pass(100) },
+    "a practice's result": async () => { await pass(1200); space("keyup"); await pass(2500) },
+    "a slip": async () => { await choose(5); await step(2000) },
+    "a fall, with no sound": async () => { await step(2000); await step(4000); await click("[aria-label=Sound]") },
+    "the help": () => click("nav button:last-child"),
+  }
+
+  const unreadable = []
+  for (const scheme of ["light", "dark"]) {
+    for (const [width, height] of [[1100, 800], [390, 800], [568, 320]]) {
+      const tab = await open(scheme, width, height)
+      for (const [name, action] of Object.entries(screens)) {
+        await show(tab, action)
+        for (const part of await tab.run(faint)) unreadable.push(`${scheme}, ${width} wide, ${name}: ${part}`)
+      }
+
+      if (height === 800) await expectLegend(tab, "dialog")
+      await tab.close()
+    }
+  }
+
+  assert.deepEqual(unreadable, [])
+
   for (const scheme of ["light", "dark"]) {
     const tab = await open(scheme, 1100, 800)
     await show(tab, async () => { await step(1300); await pass(2500) })
@@ -143,7 +174,6 @@ await withChromium(async browser => {
     await expectLegend(tab, "aside")
 
     await show(tab, () => click("nav button"))
-    assert.deepEqual(await tab.run(faint), [])
     assert.deepEqual(await tab.run(marked, ".panes .plain"), ["First Light"])
     assert.equal(await tab.run(stars, ".panes"), "★★☆" + "☆☆☆".repeat(6))
     await tab.close()
