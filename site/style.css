@@ -110,3 +110,8 @@ header.panel {
   .panel h1 { font-size: 1.1rem; }
   .panel hgroup p { display: none; }
 }
+
+/* The browser then drops shadows and gradients, and picks most colors, but not an icon's. */
+@media (forced-colors: active) {
+  :root { --star: currentColor; --card-glass: Canvas; }
+}

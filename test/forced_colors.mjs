@@ -66,7 +66,7 @@ function stars(selector) {
 function marked(selector) {
   return all(selector).filter(element => {
     const { x, y, height } = boxOf(element)
-    const band = lights({ x: x + 1.5, y: y + height / 2, width: 2 })
+    const band = lights({ x: x + 2, y: y + height / 2, width: 2 })
     const inside = lights({ x: x + 9, y: y + height / 2 })
     return band.every(light => contrast(light, inside) >= 3)
   }).map(element => element.firstElementChild.textContent)
@@ -118,7 +118,7 @@ await withChromium(async browser => {
     await tab.run(png => see(png), (await tab.tell("Page.captureScreenshot")).data)
   }
 
-  const ordinary = await open(null, 1100, 800)
+  const ordinary = await open(null, 1280, 800)
   await show(ordinary, () => click("nav button:last-child"))
   const usualPictures = await ordinary.run(pictures, "dialog")
   await ordinary.close()
@@ -147,7 +147,7 @@ await withChromium(async browser => {
 
   const unreadable = []
   for (const scheme of ["light", "dark"]) {
-    for (const [width, height] of [[1100, 800], [390, 800], [568, 320]]) {
+    for (const [width, height] of [[1280, 800], [390, 800], [568, 320]]) {
       const tab = await open(scheme, width, height)
       for (const [name, action] of Object.entries(screens)) {
         await show(tab, action)
@@ -162,7 +162,7 @@ await withChromium(async browser => {
   assert.deepEqual(unreadable, [])
 
   for (const scheme of ["light", "dark"]) {
-    const tab = await open(scheme, 1100, 800)
+    const tab = await open(scheme, 1280, 800)
     await show(tab, async () => { await step(1300); await pass(2500) })
     assert.equal(await tab.run(stars, ".outcome li"), "★★☆")
 

@@ -95,3 +95,17 @@ b { font-weight: 600; font-variant-numeric: tabular-nums; color: var(--ink); }
 @media (min-aspect-ratio: 3 / 2) and (max-height: 379px) {
   .tally dt, .tally dd, .gauge p { font-size: 0.75rem; }
 }
+
+@media (forced-colors: active) {
+  .track { forced-color-adjust: none; background: Canvas; outline: 1px solid CanvasText; }
+  .share { background: Highlight; box-shadow: inset -2px 0 Canvas; }
+
+  /* The gaps on each side set the needle off from the bar. */
+  .needle {
+    border-color: CanvasText;
+    background: linear-gradient(Canvas 0 0) right / 2px 100% no-repeat;
+    box-shadow: 2px 0 Canvas;
+  }
+
+  .feet li[aria-current] { outline: 4px solid Highlight; outline-offset: -5px; }
+}

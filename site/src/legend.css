@@ -22,3 +22,10 @@ small { font-size: 0.78rem; color: var(--dim); }
     radial-gradient(#f3d29a 1px, #0000 1.7px) 5px 6px / 13px 8px,
     #ce965022;
 }
+
+/* The glass keeps its own colors, so these do too, each on a disc as dark as it is. */
+@media (forced-colors: active) {
+  .legend li::before { forced-color-adjust: none; background-color: #10211c; outline: 1px solid CanvasText; }
+  .legend .plain-mark::before { background-color: #1e322d; }
+  .legend .wet-mark::before { box-shadow: 0 0 0 5px #10211c; outline-offset: 5px; }
+}

@@ -58,3 +58,9 @@ nav button:hover { background: #1c332b; }
   nav button { gap: 0; width: 2.5rem; padding: 0; }
   nav span { font-size: 0; }
 }
+
+/* Stet's look leaves a current or pressed button its own colors, and those above are for a dark page. */
+@media (forced-colors: active) {
+  nav button, .panes .plain { forced-color-adjust: auto; }
+  .panes button[aria-current] { border: solid Highlight; border-width: 2px 2px 2px 6px; color: ButtonText; }
+}

@@ -54,3 +54,7 @@ button { min-height: var(--button); padding: 0 0.4rem; font-size: 0.8rem; }
   p { font-size: clamp(0.75rem, 3.2vh, 0.88rem); }
   .icon { width: auto; }
 }
+
+@media (forced-colors: active) {
+  .practice[aria-disabled="true"] { opacity: 1; color: GrayText; border-color: GrayText; }
+}
