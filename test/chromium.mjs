@@ -109,6 +109,8 @@ async function openTab({ send, next }, site, width, height) {
   const tell = (method, params) => send(method, params, sessionId)
   const tab = {
     tell,
+    resize: (width, height) =>
+      tell("Emulation.setDeviceMetricsOverride", { width, height, deviceScaleFactor: 1, mobile: false }),
     close: () => send("Target.closeTarget", { targetId }),
 
     // These two run a function in the page, where it sees only its arguments and the window.
@@ -131,11 +133,17 @@ async function openTab({ send, next }, site, width, height) {
     },
 
     openGame: () => tab.navigate("Page.navigate", { url: site }),
+    async openGameAt(pane, moves, isPractice = false) {
+      const climb = { pane, day: "2027-03-01", moves, is_lifted: false, is_practice: isPractice }
+      await tab.prepare(text => (localStorage.clear(), localStorage.setItem("unfinished", text)), JSON.stringify(climb))
+      await tab.openGame()
+    },
+
     leave: () => tab.navigate("Page.navigate", { url: `${site}elsewhere` }),
   }
 
   await tell("Page.enable")
-  await tell("Emulation.setDeviceMetricsOverride", { width, height, deviceScaleFactor: 1, mobile: false })
+  await tab.resize(width, height)
   await tab.prepare(addControls)
   return tab
 }

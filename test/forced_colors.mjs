@@ -103,12 +103,7 @@ await withChromium(async browser => {
     if (scheme) await tab.tell("Emulation.setEmulatedMedia", { features })
     await tab.prepare(skipPainting)
     await tab.prepare(addEyes)
-    await tab.prepare(moves => {
-      localStorage.clear()
-      const climb = { pane: "first_light", day: "2027-03-01", moves, is_lifted: false, is_practice: false }
-      localStorage.setItem("unfinished", JSON.stringify(climb))
-    }, [...Array(12).fill(0), ...movesIn29.slice(0, 28)])
-    await tab.openGame()
+    await tab.openGameAt("first_light", [...Array(12).fill(0), ...movesIn29.slice(0, 28)])
     return tab
   }
 
