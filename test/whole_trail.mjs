@@ -50,10 +50,14 @@ async function faults() {
   // Toes are 28 long. At 320 by 480, a pane with its soil and its lamp has always had 173 pixels.
   const hidden = prints.filter(({ x, y }) => !shows(x - 28, y - 28, x + 28, y + 28))
   const paneHeight = 20 * Number(textOf(".tally dd").match(/of (\d+) cm/)[1])
+
+  // No foot is ever more than 66 below the start, or 146 above the top.
+  const hasRoom = shows(-240, -66 - 28, 240, paneHeight + 146 + 28)
   const isWhole = button => holds(whole, boxOf(button)) && button.scrollWidth <= button.clientWidth
   return [
     prints.length !== Number(textOf("#steps")) && `${prints.length} prints are drawn`,
     hidden.length > 0 && `${hidden.length} prints are hidden`,
+    !hasRoom && "another trail could be hidden",
     toWindow.a * (paneHeight + 630) < 172.999 && "the pane is too small",
     !all("button").every(isWhole) && "a button is cut off",
     (!holds(whole, result) || overlap(header, result)) && "the result is cut off or meets the header",
@@ -64,16 +68,18 @@ await withChromium(async browser => {
   const found = []
 
   // Takes a climb up after these moves, strides to its end, and looks at that in each size.
-  async function look(pane, moves, ending, sizes, { isPractice = false } = {}) {
+  async function look(pane, moves, ending, sizes, { isPractice = false, hasTouch = false } = {}) {
     const tab = await browser.openTab(320, 480)
+    await tab.tell("Emulation.setTouchEmulationEnabled", { enabled: hasTouch })
     await tab.prepare(skipPainting)
     await tab.prepare(notePrints)
     await tab.openGameAt(pane, moves, isPractice)
     await tab.run(strideToTheEnd)
     assert.equal(await tab.run(() => textOf(".outcome h2")), ending)
+    const name = `${pane}${isPractice ? " in practice" : ""}${hasTouch ? " by touch" : ""}, ${ending}`
     for (const [width, height] of sizes) {
       await tab.resize(width, height)
-      for (const fault of await tab.run(faults)) found.push(`${pane}, ${ending}, ${width} by ${height}: ${fault}`)
+      for (const fault of await tab.run(faults)) found.push(`${name}, ${width} by ${height}: ${fault}`)
     }
 
     await tab.close()
@@ -85,5 +91,21 @@ await withChromium(async browser => {
   await look("sandbars", [100], fall, small)
   await look("long_way_up", upTheLongWay, top, small, { isPractice: true })
 
-  assert.deepEqual(found, [])
+  // These run from the smallest that README.md promises, and lie on both sides of each change of
+  // layout. A touch screen has larger buttons, and a long climb has a longer tally.
+  const sizes = [320, 360, 479, 480, 570, 640, 718, 840, 1280]
+    .flatMap(width => [280, 321, 379, 380, 427, 479, 480, 519, 520, 560, 800].map(height => [width, height]))
+    .filter(([width, height]) => Math.max(width, height) >= 480)
+  const dawdling = Array(100).fill(0)
+  for (const hasTouch of [false, true]) {
+    for (const isPractice of [false, true]) {
+      const [pane, moves] = isPractice === hasTouch ? ["long_way_up", upTheLongWay] : ["first_light", movesIn29.slice(0, 28)]
+      await look(pane, [...dawdling, ...moves], top, sizes, { isPractice, hasTouch })
+      await look("long_way_up", [...dawdling, 100], fall, sizes, { isPractice, hasTouch })
+    }
+  }
+
+  for (const pane of ["misted", "downpour", "after_dinner", "daily"]) await look(pane, [0], fall, small)
+
+  assert.equal(found.length, 0, found.join("\n"))
 })
