@@ -9,9 +9,19 @@ pub const headroom = 290.0
 // The most that any one mark sticks out from its middle.
 const widest_mark = 45.0
 
-// `size` is the window's, in pixels. `height` is what's at its middle, and `zoom` is in pixels for
-// each unit of the glass.
-pub data Camera { size: Point, height: F64, zoom: F64 }
+// The pixels that outcome.css may give the result, with its margin, under the pane or beside it.
+const result_height = 215.0
+const result_width = 316.0
+
+// A whole pane is never drawn lower than this. Its soil may then be behind the result.
+const least_room = 173.0
+
+// The lamp may be this far under the header, which fades out there.
+const under_header = 7.0
+
+// `size` is the window's, in pixels. `across` and `height` are the place at its middle, and `zoom`
+// is in pixels for each unit of the glass.
+pub data Camera { size: Point, across: F64 = 0.0, height: F64, zoom: F64 }
 
 // Keeps the gecko a little below the middle, since what matters is the glass ahead of it.
 pub fn following(size: Point, body_height: F64) -> Camera {
@@ -27,20 +37,37 @@ pub fn whole_pane(size: Point, pane_height: F64, above: F64, below: F64) -> Came
   Camera { size, height: top - (size.y / 2.0 - above) / zoom, zoom }
 }
 
+// Shows a whole pane, clear of the header and the result. The style sheets have the same tests.
+pub fn at_result(size: Point, pane_height: F64, header_height: F64) -> Camera {
+  // In a wide window, those two are on either side of it.
+  if size.x / size.y >= 1.5 { return whole_pane(size, pane_height, 0.0, 0.0) }
+
+  above = header_height - under_header
+  if size.y < 480.0 and size.x >= 480.0 {
+    centered = whole_pane(size, pane_height, above, 0.0)
+    return Camera { ..centered, across: result_width / 2.0 / centered.zoom }
+  }
+
+  whole_pane(size, pane_height, above, min(result_height, size.y - above - least_room))
+}
+
 // Mixing the spans, and not the zooms, keeps whatever both cameras show in view all the way.
 pub fn Camera.toward(self, other: Camera, fraction: F64) -> Camera {
   span = @span() + (other.span() - @span()) * fraction
   Camera {
     size: @size,
+    across: @across + (other.across - @across) * fraction,
     height: @height + (other.height - @height) * fraction,
     zoom: @size.y / span,
   }
 }
 
 pub fn Camera.span(self) -> F64 { @size.y / @zoom }
-pub fn Camera.half_span(self) -> F64 { @size.x / @zoom / 2.0 }
 pub fn Camera.top(self) -> F64 { @height + @span() / 2.0 }
 pub fn Camera.bottom(self) -> F64 { @height - @span() / 2.0 }
+
+// How far the window's further side is from the middle of the pane.
+pub fn Camera.reach(self) -> F64 { @size.x / @zoom / 2.0 + @across.abs() }
 
 pub fn Camera.shows(self, place: Point) -> Bool {
   @bottom() - widest_mark < place.y < @top() + widest_mark
@@ -48,7 +75,7 @@ pub fn Camera.shows(self, place: Point) -> Bool {
 
 // Where a place on the glass is in the window, in pixels from its top left corner.
 pub fn Camera.to_window(self, place: Point) -> Point {
-  @size / 2.0 + point(place.x, @height - place.y) * @zoom
+  @size / 2.0 + point(place.x - @across, @height - place.y) * @zoom
 }
 
 test "the whole width of the pane is in view, whatever the window's shape" (

@@ -33,6 +33,18 @@ footer button { flex: 1 1 auto; }
   footer button { padding: 0 0.3rem; font-size: clamp(0.75rem, 3.5vw, 0.88rem); line-height: 1.1; white-space: normal; }
 }
 
+/* In a low window, this is set tighter to leave the trail its room. */
+@media (aspect-ratio < 3 / 2) and (max-height: 519px) {
+  .outcome { gap: 0.4rem; padding: 0.6rem; }
+  h2 { font-size: 1.2rem; }
+}
+
+/* In a lower one, it goes beside the pane. camera.stet has the same test, of whole pixels. */
+@media (aspect-ratio < 3 / 2) and (height < 479.5px) and (width >= 479.5px) {
+  .outcome { inset: auto 0.75rem 0.75rem auto; width: 19rem; }
+  footer button { font-size: 0.75rem; }
+}
+
 @media (min-aspect-ratio: 3 / 2) {
   .outcome {
     inset: 50% auto auto calc(50% + 30dvh);

@@ -48,10 +48,9 @@ fn animate(canvas: HTMLCanvasElement) {
 }
 
 fn camera_for(size: Point) -> Camera {
-  // style.css has the same test. In a narrow window, the header and the result cover the glass.
-  is_wide = size.x / size.y >= 1.5
-  (above, below) = if is_wide { (0.0, 0.0) } else { (92.0, 215.0) }
-  whole = camera.whole_pane(size, game.shown.climb.glass.height, above, below)
+  // The header's height depends on whether its words wrap.
+  header_height = F64(document.element("header.panel").offset_height)
+  whole = camera.at_result(size, game.shown.climb.glass.height, header_height)
 
   overview = game.shown.overview()
   is_calm = Window.matches_media("(prefers-reduced-motion: reduce)")

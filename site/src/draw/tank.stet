@@ -33,7 +33,7 @@ pub fn frame(pen: Pen, camera: Camera, height: F64) {
   for side in [-1.0, 1.0] {
     // The neighboring panes are dimmed, so that the page's words can be read over them.
     pen.fill_style = "rgb(3 10 9 / 0.42)"
-    pen.fill_rect(side * half_width, camera.bottom(), side * camera.half_span(), camera.span())
+    pen.fill_rect(side * half_width, camera.bottom(), side * camera.reach(), camera.span())
     pen.fill_style = frame_color
     pen.fill_rect(side * half_width, floor, side * frame_width, top - floor)
     edge = [point(side * half_width, floor), point(side * half_width, top)]
@@ -57,7 +57,7 @@ fn ruler(pen: Pen, camera: Camera, height: F64) {
 }
 
 fn soil(pen: Pen, camera: Camera) {
-  reach = camera.half_span()
+  reach = camera.reach()
   pen.fill_style = "#17110c"
   pen.fill_rect(-reach, floor, reach * 2.0, min(camera.bottom() - floor, 0.0))
   clumps = (reach / 16.0).to_int_clamped(0, 200)
@@ -76,7 +76,7 @@ fn soil(pen: Pen, camera: Camera) {
 }
 
 fn lid(pen: Pen, camera: Camera, top: F64) {
-  reach = camera.half_span()
+  reach = camera.reach()
   glow(pen, point(0.0, top), 300.0, "255 200 110", 0.4)
   oval(pen, point(0.0, top), 64.0, 15.0, 0.0, "#fff1c9")
   pen.fill_style = frame_color
