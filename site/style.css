@@ -111,6 +111,15 @@ header.panel {
   .panel hgroup p { display: none; }
 }
 
+/* In these windows, the header and the result have no room for a touch screen's taller buttons. */
+@media (min-aspect-ratio: 3 / 2) and ((max-width: 529px) or ((380px <= height < 440px) and (max-width: 739px))) {
+  header.panel, .outcome { --control-height: 2rem; }
+}
+
+@media (max-height: 299px) and (max-width: 529px) {
+  header.panel { gap: 0.4rem; }
+}
+
 /* The browser then drops shadows and gradients, and picks most colors, but not an icon's. */
 @media (forced-colors: active) {
   :root { --star: currentColor; --card-glass: Canvas; }

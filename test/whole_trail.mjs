@@ -94,7 +94,7 @@ await withChromium(async browser => {
   // These run from the smallest that README.md promises, and lie on both sides of each change of
   // layout. A touch screen has larger buttons, and a long climb has a longer tally.
   const sizes = [320, 360, 479, 480, 570, 640, 718, 840, 1280]
-    .flatMap(width => [280, 321, 379, 380, 427, 479, 480, 519, 520, 560, 800].map(height => [width, height]))
+    .flatMap(width => [280, 320, 321, 379, 380, 427, 479, 480, 519, 520, 560, 800].map(height => [width, height]))
     .filter(([width, height]) => Math.max(width, height) >= 480)
   const dawdling = Array(100).fill(0)
   for (const hasTouch of [false, true]) {
