@@ -46,7 +46,7 @@ fn first_unclimbed() -> (Course, Play) {
 // Gives what a reload would, in a page that has heard nothing since it was left.
 pub fn reopen() {
   // Returning doesn't count as playing.
-  claim unfinished.keep never called
+  claim never uses Storage.set
 
   @today = read_calendar()
   @saved.read_again()
