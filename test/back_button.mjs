@@ -112,6 +112,16 @@ await withChromium(async browser => {
     })
   }
 
+  // An old result is gone before the first frame too, or its Climb again would lose the newer climb.
+  await withNothingSaved(async tab => {
+    await choose(tab, afterDinner)
+    await hold(tab, [2000, 2000, 3500])
+    await visitAgain(tab)
+    await take(tab, 3, 400)
+    await goTwice(tab, -1)
+    assert.equal(await tab.run(() => textOf(".panel h2, #steps, .outcome h2")), "First Light | 3")
+  })
+
   // Back undoes no slip, and Forward no fall.
   await withNothingSaved(async tab => {
     await choose(tab, afterDinner)

@@ -46,8 +46,9 @@ test "a finger that's on the glass when a fall's result appears leaves it there"
   }
 
   expect shown(tab) == "After Dinner | 2 | 3 | Down in the moss"
-  expect tab.bounding_box("Climb again").overlaps(thumb)
-  tab.tap("Climb again")
+  again = tab.bounding_box("Climb again")
+  tab.finger_down("Climb again", thumb.x - again.x, thumb.y - again.y)
+  tab.finger_up()
   expect shown(tab) == "After Dinner | 0 | 0"
 }
 
