@@ -25,7 +25,10 @@ A one-button game. You see a gecko from beneath, through the glass of its terrar
 - Sound never changes a climb. If the browser refuses it, the game goes on in silence.
 - There are six fixed panes, and one for each day by your own calendar. A climb to the top earns a star, with one more for no slips and one for par. Par is an eighth more steps than a simple built-in player takes. Each pane's most stars and fewest steps are kept in the browser. A daily climb counts for the day of its pane, even if it ends after midnight. From then on that pane is headed by its date, and starting over keeps it.
 - One unreadable record hides the rest, with no message, and the next save starts afresh and moves the old text to the key `records.unread`. The game never writes such a record.
-- The page fits any window from 320 by 480, or 480 by 280 on its side. Smaller layouts leave out the blurb, the legend and the feet's tiles. How to play shows its goal and its steps at every size, and scrolls to its legend.
+- The page fits any window from 320 by 480, or 480 by 280 on its side, at the browser's usual font size. A larger font may crowd the game out. Smaller layouts leave out the blurb, the legend and the feet's tiles. How to play shows its goal and its steps at every size, and scrolls to its legend.
+- In any of those windows, the whole trail ends up clear of the header and the result, and the pane is never smaller than at 320 by 480. In a window that's under 480 high and squarish, the result goes beside the pane.
+- If the browser loses its graphics and restores them, the page looks as it would have anyway, and the climb is unchanged.
+- With forced colors, the words, the stars and the gauge take the system's colors. An earned star is solid, and a band marks the current pane's row and the next foot's tile. The glass and the legend's pictures keep their own colors.
 
 ### Replay
 
@@ -46,7 +49,7 @@ A one-button game. You see a gecko from beneath, through the glass of its terrar
 
 - Practice from here takes over on the replay's pane at any move but the last, under the usual rules. If it asks first, Keep climbing closes the replay too.
 - Only an ordinary climb, played from the bottom, earns stars or changes a record or a kept climb. The page says Practice throughout, and in a practice's replay. The result and the saved picture say so in place of stars.
-- Only in practice, Take back or Backspace undoes the latest move, as far as move 0, and also from the result. With a foot up, held or paused, it undoes just that lift, and letting go then plants nothing. Space goes straight to the gecko afterward.
+- Only in practice, Take back or Backspace undoes the latest move, as far as move 0, and also from the result. With a foot up, held or paused, it undoes just that lift, and letting go then plants nothing. Space goes straight to the gecko afterward. A held Backspace may repeat.
 - A practice's replay runs from the bottom, without what was taken back.
 - Start over and Climb again begin an ordinary climb at the bottom. An unfinished practice of 8 steps or more is asked about as any climb is.
 
@@ -80,7 +83,7 @@ These hold for every pane and every sequence of lifts, sweeps and plants. The cl
 - **Replay, practice and take-back.** Choosing a move gives the climb as it stood after that move, and never one past either end. Practice starts from just that climb, at every move but the last. A take-back gives the climb before its lift or its latest move, and does nothing to an ordinary climb. What Play shows on its way, and which move Pause stops at, are only tested.
 - **Practice earns nothing.** A climb that a replay or a take-back has put at some move is a practice, and playing on never makes it ordinary. The one function that saves records and best climbs is never given a practice. The page's only other saves are the sound's setting and the unfinished climb.
 - **The best climb.** A kept climb counts exactly when its last move is the one that gets to the top, and it has the stars and steps that its moves earn. Of two climbs, the better is picked exactly as the rule above says. That the browser ends up keeping the better one, and drops earlier days', is only tested.
-- **An unfinished climb.** A climb can be written down from its first lift until it's over. What's written reads back as the same climb on the same pane and day, down to each speck, step and slip, and as a practice exactly if it was one. Only a lifted foot differs, by waiting at the start of its arc. A climb never comes back over or in mid-slide, and keeping one writes only to its own key, `unfinished`. That the page saves it after every move, opens on it, and clears it at the end is only tested.
+- **An unfinished climb.** A climb can be written down from its first lift until it's over. What's written reads back as the same climb on the same pane and day, down to each speck, step and slip, and as a practice exactly if it was one. Only a lifted foot differs, by waiting at the start of its arc. A climb never comes back over or in mid-slide, and keeping one writes only to its own key, `unfinished`. Starting afresh after Back or Forward saves nothing. That the page saves it after every move, opens on it, notices on a return that it has changed, and clears it at the end is only tested.
 
 The proofs stop in three places.
 
@@ -102,9 +105,14 @@ The proofs stop in three places.
 - That nothing pressed in a replay changes the climb that's waiting, and that a second finger can press Take back.
 - Which climb is kept after a run of them, beside an old record, a damaged climb or another tab's, and across midnight.
 - What the page opens on after each way of playing, ending or leaving a climb, with two tabs, on a later day, and with storage damaged or refused. Also that the view starts at the gecko, and that nearly full storage still takes the record and the best climb.
+- That Back and Forward give the climb that was played last, and save nothing. test/back_button.mjs also wanders through a tab's history at random.
+- That a finger, the mouse, Space or Enter that went down on the glass presses no control that comes up under it.
+- That the glass is the same, pixel for pixel, after each of five graphics resets, in test/lost_graphics.mjs.
+- The contrast of each screen's words and icons in forced colors, light and dark, and the stars, the marks, the gauge and the legend, in test/forced_colors.mjs.
+- That any trail has room and every button is whole at each kind of result, in about a hundred window sizes, with a mouse or a touch screen, in test/whole_trail.mjs.
 - That a replay's controls and a practice's stay clear of the gecko's feet once the camera has caught up.
 - That a climb is the same with the sound off, on or refused. test/refused_sound.mjs makes each of the game's Web Audio calls throw in turn.
-- Everything else on the page: keys, mouse and touch, a held Space on every button, timing, the figures, about a hundred window sizes, and pixels of the canvas at the marks, the lifted foot, the red arc, the cross and the prints.
+- Everything else on the page: keys, mouse and touch, timing, the figures, about a hundred window sizes, and pixels of the canvas at the marks, the lifted foot, the red arc, the cross and the prints.
 
 One rule is checked as the game runs. A pane is offered only once the built-in player has climbed it without a slip, and the page panics if 100 layouts in a row fail that.
 
@@ -112,6 +120,6 @@ No test hears the sound, or checks more of the saved picture than its format, it
 
 ## The code
 
-In site/src/, rules/ is the game, with no clock and no page. play.stet puts a climb in time and notes its moves, replay.stet goes through them again, library.stet stores the best, unfinished.stet stores the one to come back to, game.stet has the page's state, and stage.stet has the canvas and its input. pose.stet and draw/ paint it, and the other files are the views around it.
+In site/src/, rules/ is the game, with no clock and no page. play.stet puts a climb in time and notes its moves, replay.stet goes through them again, library.stet stores the best, unfinished.stet stores the one to come back to, visits.stet hears of Back and Forward, game.stet has the page's state, and stage.stet has the canvas and its input. pose.stet and draw/ paint it, and the other files are the views around it. The scripts in test/ do what a page test can't make a browser do, and share test/chromium.mjs.
 
 The page uses Stet's look, icons, dialog and tooltips. It draws its questions in an AlertDialog and not by `dialog.confirm`, whose dialog takes no handlers for a held Space or a closing click. It leaves widgets/shortcuts, which runs a command on a press, because its main key has to be held and let go, and its few others need no palette. It leaves extra/undo, which keeps a copy of each step, because the moves already give every earlier climb. It leaves extra/data_table, because the four feet are tiles that are laid out as the gecko is, with nothing to sort. It leaves extra/zoomable, because the camera moves by itself and a press on the glass is a step.
