@@ -67,7 +67,7 @@ A one-button game. You see a gecko from beneath, through the glass of its terrar
 
 ## What's proved
 
-These hold for every pane and every sequence of lifts, sweeps and plants. The claims are in site/src/rules/, and in play.stet, replay.stet, coach.stet, library.stet, unfinished.stet, game.stet and app.stet.
+These hold for every pane and every sequence of lifts, sweeps and plants. The claims are in site/src/rules/, and in play.stet, replay.stet, coach.stet, library.stet, unfinished.stet, visits.stet, game.stet and app.stet.
 
 - **The order.** The trail has the feet in the order above from end to end. Unless there's a slip, moving a foot leaves the other three's holds and dust as they were. That only one foot is up needs no proof, since the state has no way to hold two.
 - **The figures.** Grip, wear, the room on the toes and the load of a reach are the numbers above.
@@ -83,7 +83,7 @@ These hold for every pane and every sequence of lifts, sweeps and plants. The cl
 - **Replay, practice and take-back.** Choosing a move gives the climb as it stood after that move, and never one past either end. Practice starts from just that climb, at every move but the last. A take-back gives the climb before its lift or its latest move, and does nothing to an ordinary climb. What Play shows on its way, and which move Pause stops at, are only tested.
 - **Practice earns nothing.** A climb that a replay or a take-back has put at some move is a practice, and playing on never makes it ordinary. The one function that saves records and best climbs is never given a practice. The page's only other saves are the sound's setting and the unfinished climb.
 - **The best climb.** A kept climb counts exactly when its last move is the one that gets to the top, and it has the stars and steps that its moves earn. Of two climbs, the better is picked exactly as the rule above says. That the browser ends up keeping the better one, and drops earlier days', is only tested.
-- **An unfinished climb.** A climb can be written down from its first lift until it's over. What's written reads back as the same climb on the same pane and day, down to each speck, step and slip, and as a practice exactly if it was one. Only a lifted foot differs, by waiting at the start of its arc. A climb never comes back over or in mid-slide, and keeping one writes only to its own key, `unfinished`. Starting afresh after Back or Forward saves nothing. That the page saves it after every move, opens on it, notices on a return that it has changed, and clears it at the end is only tested.
+- **An unfinished climb.** A climb can be written down from its first lift until it's over. What's written reads back as the same climb on the same pane and day, down to each speck, step and slip, and as a practice exactly if it was one. Only a lifted foot differs, by waiting at the start of its arc. A climb never comes back over or in mid-slide, and keeping one writes only to its own key, `unfinished`. Returning by Back or Forward saves nothing. That the page saves it after every move, opens on it, notices on a return that it has changed, and clears it at the end is only tested.
 
 The proofs stop in three places.
 

@@ -13,7 +13,7 @@ const widest_mark = 45.0
 const result_height = 215.0
 const result_width = 316.0
 
-// A whole pane is never drawn lower than this. Its soil may then be behind the result.
+// A whole pane is never drawn in fewer pixels than this. Its soil may then be behind the result.
 const least_room = 173.0
 
 // The lamp may be this far under the header, which fades out there.

@@ -45,9 +45,6 @@ fn first_unclimbed() -> (Course, Play) {
 
 // Gives what a reload would, in a page that has heard nothing since it was left.
 pub fn reopen() {
-  // Returning doesn't count as playing.
-  claim never uses Storage.set
-
   @today = read_calendar()
   @saved.read_again()
   (@course, @play) = climb_to_open()

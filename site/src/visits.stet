@@ -14,6 +14,9 @@ pub fn follow() {
 }
 
 fn come_back() {
+  // Returning doesn't count as playing.
+  claim never uses Storage.set
+
   if unfinished.kept_text() == @kept_on_leaving { return }
   game.reopen()
   menus.close()
