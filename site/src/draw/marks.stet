@@ -6,7 +6,7 @@ import ../rules/glass { Spot }
 import ../rules/point { Point, point, polar }
 import ./pen { Pen, add_circle, disc, noise, oval, ring, stroke }
 
-pub const dust_color = "#e0a95e"
+const dust_color = "#e0a95e"
 
 pub fn clean_patches(pen: Pen, camera: Camera, patches: [Spot]) {
   for patch in patches {

@@ -51,7 +51,7 @@ pub fn stroke(pen: Pen, width: F64, color: Str) {
 }
 
 // Starts a path that's a closed, smooth outline, which passes near each of the points.
-pub fn trace_blob(pen: Pen, points: [Point]) {
+fn trace_blob(pen: Pen, points: [Point]) {
   last = points.last() else return
   start = last.toward(points[0], 0.5)
   pen.begin_path()

@@ -1,5 +1,5 @@
-// The plants behind the gecko. They're painted once for each pane, out of focus, on a square sheet
-// whose y points down.
+// The plants behind the gecko. They're painted out of focus, on a square sheet whose y points down.
+// That's slow, so stage.stet does it only when the pane changes or the browser has wiped the sheet.
 import browser
 import math { pi }
 import random { Rng }
@@ -7,7 +7,7 @@ import ../rules/panes { Pane }
 import ../rules/point { Point, point, polar }
 import ./pen { Pen, blank_sheet, blob, disc, glow, line }
 
-pub const sheet_size = 1400.0
+const sheet_size = 1400.0
 
 // The further back a layer is, the darker, bluer and softer it looks.
 table Layer | blur: Int | lightness: F64 | hue_shift: F64 | plants: Int {

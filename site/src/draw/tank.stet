@@ -2,9 +2,8 @@
 import browser
 import ../camera { Camera, floor, headroom }
 import ../rules/glass { half_width, units_per_cm, whole_cm }
-import ../rules/point { Point, point }
-
-import ./pen { Pen, blob, disc, glow, label, line, noise, oval }
+import ../rules/point { point }
+import ./pen { Pen, disc, glow, label, line, noise, oval }
 
 const frame_width = 12.0
 const frame_color = "#0b1210"

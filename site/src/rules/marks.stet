@@ -8,7 +8,7 @@ import ./grip { Weight }
 import ./point { Point, point, polar }
 
 // The gecko starts on bare glass below this height.
-pub const lowest_mark = 120.0
+const lowest_mark = 120.0
 
 // A drift is a round cloud of dust, and a band crosses the whole pane. A trickle is a line of
 // droplets.

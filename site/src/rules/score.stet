@@ -70,16 +70,9 @@ spec fn is_best_of(best: Best, earlier: Best?, climbed: Best) -> Bool {
 }
 
 fn Records.add(edit self, key: Str, climbed: Best) {
+  // No climb, however poor, costs the player anything that they had earned.
   claim @bests.get(key) is some(best) and is_best_of(best, (old @bests).get(key), climbed)
   claim every name: Text { name == key or @bests.get(name) == (old @bests).get(name) }
-  claim @bests.get(key) is some(best)
-    and best.stars >= climbed.stars
-    and best.steps <= climbed.steps
-
-  // No climb, however poor, costs the player anything that they had earned.
-  claim every name, before in old @bests {
-    @bests.get(name) is some(after) and after.stars >= before.stars and after.steps <= before.steps
-  }
 
   best = @bests.get(key) else climbed
   @bests[key] = Best {
