@@ -3,8 +3,6 @@
 import assert from "node:assert/strict"
 import { holdsIn29, movesIn29, skipPainting, withChromium } from "./chromium.mjs"
 
-const [firstLight, sandbars, afterDinner] = [1, 3, 5]
-
 const reload = tab => tab.navigate("Page.reload")
 
 // Goes this many pages back or forward. Returns whether there's a page there, and it's the game.
@@ -25,7 +23,7 @@ async function goTwice(tab, by) {
   assert.ok(await tab.run(() => showing), "the browser didn't keep the page")
 }
 
-const choose = (tab, row) => tab.run(row => choose(row), row)
+const choose = (tab, title) => tab.run(title => choose(title), title)
 const hold = (tab, times) => tab.run(async times => { for (const ms of times) await step(ms) }, times)
 const take = (tab, count, ms) => hold(tab, Array(count).fill(ms))
 
@@ -53,7 +51,7 @@ async function wander(tab, seed) {
     () => take(tab, 1, 2000),
     () => take(tab, 2, 2000),
     () => tab.run(async () => { space("keydown"); await pass(300) }),
-    () => choose(tab, pick([sandbars, afterDinner])),
+    () => choose(tab, pick(["Sandbars", "After Dinner"])),
   ]
 
   // Every other page in the history is the game.
@@ -65,7 +63,7 @@ async function wander(tab, seed) {
   ]
 
   let keptPages = 0
-  await choose(tab, afterDinner)
+  await choose(tab, "After Dinner")
   for (let round = 0; round < 25; round++) {
     for (let count = pick([0, 1, 1, 2]); count > 0; count--) await pick(plays)()
     const [latest, saved] = [await underWay(tab), await storage(tab)]
@@ -102,7 +100,7 @@ await withChromium(async browser => {
   for (const looksFirst of [true, false]) {
     await withNothingSaved(async tab => {
       await visitAgain(tab)
-      await choose(tab, sandbars)
+      await choose(tab, "Sandbars")
       await take(tab, 12, 400)
       await goTwice(tab, -1)
       if (looksFirst) assert.equal(await shown(tab), "Sandbars | 12 | 0")
@@ -114,7 +112,7 @@ await withChromium(async browser => {
 
   // An old result is gone before the first frame too, or its Climb again would lose the newer climb.
   await withNothingSaved(async tab => {
-    await choose(tab, afterDinner)
+    await choose(tab, "After Dinner")
     await hold(tab, [2000, 2000, 3500])
     await visitAgain(tab)
     await take(tab, 3, 400)
@@ -124,7 +122,7 @@ await withChromium(async browser => {
 
   // Back undoes no slip, and Forward no fall.
   await withNothingSaved(async tab => {
-    await choose(tab, afterDinner)
+    await choose(tab, "After Dinner")
     await take(tab, 1, 2000)
     await visitAgain(tab)
     await take(tab, 1, 2000)
@@ -140,8 +138,8 @@ await withChromium(async browser => {
     await withNothingSaved(async tab => {
       await tab.run(moves => localStorage.setItem("climb/first_light", JSON.stringify({ moves })), movesIn29)
       await take(tab, 1, 1300)
-      await tab.run(() => click("nav button"))
-      if (isWatching) await tab.run(() => click(".watch"))
+      await tab.run(() => click("Panes"))
+      if (isWatching) await tab.run(() => click("Watch First Light"))
       await visitAgain(tab)
       await hold(tab, holdsIn29.slice(1))
       await goTwice(tab, -1)
@@ -152,16 +150,16 @@ await withChromium(async browser => {
 
   // If nothing has changed since the page was left, it's as it was, whatever another tab did before.
   await withNothingSaved(async tab => {
-    await choose(tab, afterDinner)
+    await choose(tab, "After Dinner")
     await hold(tab, [2000, 2000, 3500])
     await tab.leave()
     await go(tab, -1)
     assert.equal(await shown(tab), "After Dinner | 2 | 3 | Down in the moss")
 
-    await choose(tab, sandbars)
+    await choose(tab, "Sandbars")
     await take(tab, 6, 400)
     const second = await open()
-    await choose(second, firstLight)
+    await choose(second, "First Light")
     await take(second, 9, 400)
     await tab.tell("Page.bringToFront")
     assert.equal(await shown(tab), "Sandbars | 6 | 0")

@@ -39,14 +39,19 @@ function addControls() {
   window.one = selector => document.querySelector(selector)
   window.all = selector => [...document.querySelectorAll(selector)]
   window.textOf = selector => all(selector).map(element => element.textContent).join(" | ")
-  window.click = async selector => {
-    one(selector).click()
+
+  // A button goes by its label, or its words. A pane's row in the list goes by its title.
+  const nameOf = button => button.ariaLabel ?? (button.querySelector("b") ?? button).textContent
+  window.click = async name => {
+    const found = all(one("dialog") ? "dialog button" : "button").filter(button => nameOf(button) === name)
+    if (found.length !== 1) throw new Error(`${found.length} buttons are named ${name}`)
+    found[0].click()
     await pass(1)
   }
 
-  window.choose = async row => {
-    await click("nav button")
-    await click(`.panes li:nth-child(${row}) button`)
+  window.choose = async title => {
+    await click("Panes")
+    await click(title)
   }
 
   window.space = type => one("#glass").dispatchEvent(new KeyboardEvent(type, { key: " ", bubbles: true }))

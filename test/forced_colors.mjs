@@ -114,7 +114,7 @@ await withChromium(async browser => {
   }
 
   const ordinary = await open(null, 1280, 800)
-  await show(ordinary, () => click("nav button:last-child"))
+  await show(ordinary, () => click("How to play"))
   const usualPictures = await ordinary.run(pictures, "dialog")
   await ordinary.close()
 
@@ -128,16 +128,16 @@ await withChromium(async browser => {
   // These follow each other, and between them have every word and icon of the page.
   const screens = {
     "a climb": () => {},
-    "the question": () => click("[aria-label='Start over']"),
-    "a result": async () => { await click("dialog button"); await step(1300); await pass(2500) },
-    "the list": () => click("nav button"),
-    "a replay": () => click(".watch"),
-    "a replay's end": async () => { for (let move = 0; move < 41; move++) await click(".forward") },
-    "a practice": async () => { await click(".back"); await click(".replay .practice"); space("keydown"); await pass(100) },
+    "the question": () => click("Start over"),
+    "a result": async () => { await click("Keep climbing"); await step(1300); await pass(2500) },
+    "the list": () => click("Panes"),
+    "a replay": () => click("Watch First Light"),
+    "a replay's end": async () => { for (let move = 0; move < 41; move++) await click("Forward") },
+    "a practice": async () => { await click("Back"); await click("Practice from here"); space("keydown"); await pass(100) },
     "a practice's result": async () => { await pass(1200); space("keyup"); await pass(2500) },
-    "a slip": async () => { await choose(5); await step(2000) },
-    "a fall, with no sound": async () => { await step(2000); await step(4000); await click("[aria-label=Sound]") },
-    "the help": () => click("nav button:last-child"),
+    "a slip": async () => { await choose("After Dinner"); await step(2000) },
+    "a fall, with no sound": async () => { await step(2000); await step(4000); await click("Sound") },
+    "the help": () => click("How to play"),
   }
 
   const unreadable = []
@@ -161,14 +161,14 @@ await withChromium(async browser => {
     await show(tab, async () => { await step(1300); await pass(2500) })
     assert.equal(await tab.run(stars, ".outcome li"), "★★☆")
 
-    await show(tab, () => click(".outcome button:nth-child(2)"))
+    await show(tab, () => click("Climb again"))
     const { grip, load, isSolid, crossesBar } = await tab.run(gauge)
     assert.ok(Math.abs(grip - 90) < 2 && Math.abs(load - 48) < 1, `the gauge shows ${load} against ${grip}`)
     assert.ok(isSolid && crossesBar)
     assert.deepEqual(await tab.run(marked, ".feet li"), ["Back left"])
     await expectLegend(tab, "aside")
 
-    await show(tab, () => click("nav button"))
+    await show(tab, () => click("Panes"))
     assert.deepEqual(await tab.run(marked, ".panes .plain"), ["First Light"])
     assert.equal(await tab.run(stars, ".panes"), "★★☆" + "☆☆☆".repeat(6))
     await tab.close()

@@ -71,13 +71,13 @@ await withChromium(async browser => {
       meanwhile: () => pass(200),
     },
     "on a pane that was chosen meanwhile": {
-      meanwhile: async () => { space("keyup"); await choose(5); await pass(100) },
+      meanwhile: async () => { space("keyup"); await choose("After Dinner"); await pass(100) },
     },
     "at a result": {
       before: async () => { for (const ms of [2000, 2000, 4000]) await step(ms) },
     },
     "in a replay": {
-      before: async () => { await click(".outcome button:nth-child(2)"); await click(".forward") },
+      before: async () => { await click("Replay"); await click("Forward") },
     },
   })
   assert.match(tally, /^First Light \| \d+ \| 8 \| 0$/)

@@ -39,7 +39,7 @@ async function play() {
   for (let count = 0; count < 4; count++) await step(1350)
   const strides = textOf(".tally dd")
 
-  await choose(5)
+  await choose("After Dinner")
   await step(2000)
   await step(400)
   const hasNotice = document.body.innerText.includes("Something went wrong")
