@@ -148,6 +148,22 @@ await withChromium(async browser => {
     })
   }
 
+  // A practice that was begun on the later visit comes back as one.
+  await withNothingSaved(async tab => {
+    await hold(tab, holdsIn29)
+    await tab.run(async () => { await pass(2500); await click("Climb again") })
+    await take(tab, 1, 400)
+    await visitAgain(tab)
+    await tab.run(async () => {
+      for (const name of ["Panes", "Watch First Light", ...Array(5).fill("Forward"), "Practice from here"]) await click(name)
+    })
+    await goTwice(tab, -1)
+    assert.equal(await shown(tab), "First Light | 5 | 0")
+    assert.equal(await tab.run(() => textOf(".practice-tag")), "Practice")
+    await tab.tell("Input.dispatchKeyEvent", { type: "keyDown", key: "Backspace" })
+    assert.equal(await shown(tab), "First Light | 4 | 0")
+  })
+
   // If nothing has changed since the page was left, it's as it was, whatever another tab did before.
   await withNothingSaved(async tab => {
     await choose(tab, "After Dinner")

@@ -20,12 +20,14 @@ export const movesIn29 = holdsIn29.map(ms => Math.floor((ms - 138) / 12))
 function addControls() {
   let now = 0, waiting = []
   window.requestAnimationFrame = callback => waiting.push(callback)
-  window.pass = async ms => {
-    for (const end = now + ms; now < end; ) {
-      now = Math.min(now + 100, end)
-      for (const callback of waiting.splice(0)) callback(now)
-      await new Promise(resolve => setTimeout(resolve))
-    }
+  window.frameAfter = async ms => {
+    now += ms
+    for (const callback of waiting.splice(0)) callback(now)
+    await new Promise(resolve => setTimeout(resolve))
+  }
+
+  window.pass = async (ms, frameMs = 100) => {
+    for (const end = now + ms; now < end; ) await frameAfter(Math.min(frameMs, end - now))
   }
 
   // This gives whether the browser had kept the page.

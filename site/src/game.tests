@@ -1,8 +1,6 @@
 import json
 import test_tabs { BrowserTab, css, open_blank_tab, wait }
-import ./helpers { climb_carefully, step_both, text_of }
-import ./rules/moves { after_moves }
-import ./rules/scout
+import ./helpers { climb_carefully, scouted_moves, step_both, text_of }
 
 with test_tabs
 
@@ -10,6 +8,8 @@ with test_tabs
 // 28 February and 23:00 on 1 March.
 const behind_utc = "Pacific/Pago_Pago"
 const ahead_of_utc = "Pacific/Kiritimati"
+
+const last_of_february = Pane.daily.course(Date.of(2027, 2, 28) else panic("not a date"))
 
 // A small window and few frames make a long climb quicker to paint.
 fn open_in(zone: Str) -> BrowserTab {
@@ -121,7 +121,7 @@ test "a shaky daily climb that crosses midnight is saved as it went, under the d
   tab = open_in(behind_utc)
   helpers.choose(tab, :daily)
   wait(200ms)
-  var climb = Pane.daily.course(Date.of(2027, 2, 28) else panic("not a date")).start
+  var climb = last_of_february.start
   while climb.slips == 0 { step_both(tab, edit climb, 1300) }
   go_away_past_midnight(tab)
   climb = climb_carefully(tab, climb, frame_ms: 100)
@@ -136,22 +136,12 @@ test "a shaky daily climb that crosses midnight is saved as it went, under the d
   expect tab.stored_keys(:local) == ["records"]
 }
 
-// The scout's way up the pane of 28 February, as the browser would keep it.
-fn kept_on_last_of_february() -> Text {
-  start = Pane.daily.course(Date.of(2027, 2, 28) else panic("not a date")).start
-  var moves = List<Move>()
-  loop {
-    climb = after_moves(start, moves)
-    if climb.is_over() { return json.encode(Kept { moves }) }
-    moves.push(scout.best_reach(climb))
-  }
-}
-
 test "Today's Pane offers a kept climb until midnight, and a replay that's open outlasts that" {
   set_time_limit(120s)
   is_watching = each(false, true)
   tab = open_in(behind_utc)
-  tab.store(:local, "climb/daily 2027-02-28", kept_on_last_of_february())
+  moves = scouted_moves(last_of_february.start)
+  tab.store(:local, "climb/daily 2027-02-28", json.encode(Kept { moves }))
   tab.click("Panes")
   expect tab.is_visible("Watch Today’s Pane")
   if is_watching { tab.click("Watch Today’s Pane") }

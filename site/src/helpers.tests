@@ -6,7 +6,7 @@ import ./camera { Camera }
 import ./play { Play }
 import ./rules/climb { Climb }
 import ./rules/kept { Kept }
-import ./rules/moves { Move }
+import ./rules/moves { Move, after_moves }
 import ./rules/panes { Course, Pane }
 import ./rules/point { Point }
 import ./rules/scout
@@ -102,6 +102,16 @@ pub fn climb_carefully(tab: BrowserTab, take climb: Climb, frame_ms: Int = 50) -
   }
 
   climb
+}
+
+// The scout's way to the top.
+pub fn scouted_moves(start: Climb) -> List<Move> {
+  var moves = List<Move>()
+  loop {
+    climb = after_moves(start, moves)
+    if climb.is_over() { return moves }
+    moves.push(scout.best_reach(climb))
+  }
 }
 
 // Ways up First Light, as the tenths of a second that each foot is held for. The last has a slip.

@@ -512,3 +512,15 @@ test "a double click that opens or closes a replay presses nothing that takes it
 
   expect met == Set.of([".replay input", ".replay button", ".outcome button"])
 }
+
+test "the glass has as many pixels as the screen, up to a density of 2" {
+  set_time_limit(120s)
+  tab = open_small_game()
+  for (density, pixels) in [
+    (1.0, "390 by 664"), (1.5, "585 by 996"), (3.0, "780 by 1328"), (2.0, "780 by 1328"),
+  ] {
+    tab.resize(390, 664, pixel_ratio: density)
+    wait(100ms)
+    expect ["width", "height"].filter_map(side => tab.attribute(glass, side)).join(" by ") == pixels
+  }
+}

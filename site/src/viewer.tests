@@ -2,7 +2,8 @@ import test_tabs { BrowserTab, css, wait }
 import ./camera
 import ./helpers {
   color_on_glass, fall, stride_to_fall, choose, glass, is_foot_up, is_practice, keep_a_climb,
-  watch_kept, line, open_small_game, start_of, step, steps, text_of, window_size,
+  watch_kept, line, open_small_game, start_of, step, steps, text_of, window_size, in_29,
+  top_first_light,
 }
 import ./rules/moves { after_moves }
 import ./rules/point { point }
@@ -133,6 +134,20 @@ test "an arrow moves by one wherever the focus is, and Space plays" {
 
   tab.press_in("Play", "space")
   expect tab.is_focused("Pause")
+}
+
+test "an arrow is left to the browser while Alt, Ctrl or Meta is held" {
+  set_time_limit(120s)
+  tab = open_small_game()
+  top_first_light(tab, in_29)
+  tab.click("Replay")
+  for modifier in ["alt", "ctrl", "meta"] {
+    tab.press("{modifier}+right")
+    expect line(tab) == "Move 0 of 29: The start."
+  }
+
+  tab.press("right")
+  expect line(tab) == "Move 1 of 29: Back left planted, grip 30."
 }
 
 // Leaves a climb of 8 steps on Just Misted with its ninth foot up, and returns the page's words.
