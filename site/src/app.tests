@@ -8,9 +8,6 @@ import ./rules/point { point }
 
 with test_tabs
 
-// A whole climb is hundreds of frames, and a small window is quicker to paint.
-fn shrink(tab: BrowserTab) { tab.resize(360, 600) }
-
 // The window sizes at which `fits` is false. These run from the smallest that README.md promises,
 // and lie on both sides of each change of layout.
 fn sizes_unless(tab: BrowserTab, fits: fn(BoundingBox) -> Bool) -> Text {
@@ -68,11 +65,10 @@ fn is_alone(print: Print, climb: Climb) -> Bool {
 
 test "a careful climb ends with a lit print wherever a foot was planted" {
   set_time_limit(300s)
-  tab = open_game()
+  tab = open_game(on: :small, frame_rate: 20)
 
   // Another tab saves a record meanwhile, which this one never hears of and mustn't erase.
   tab.store(:local, "records", `{"bests":{"sandbars":{"stars":1,"steps":70}}}`, is_heard: false)
-  shrink(tab)
   climb = climb_carefully(tab, start_of(:first_light))
   tab.resize(1280, 800)
   expect text_of(tab, ".tally dd") == "35 of 35 cm | {climb.steps()} par 30 | 0 of 3"
@@ -108,8 +104,7 @@ test "a careful climb ends with a lit print wherever a foot was planted" {
 
 test "careless strides end in a fall, which earns nothing and can be tried again" {
   set_time_limit(300s)
-  tab = open_game()
-  shrink(tab)
+  tab = open_game(on: :small, frame_rate: 20)
   var advice = List<Text>()
   while tab.count(css(".gauge")) == 1 {
     advice.push(text_of(tab, ".gauge p"))
@@ -152,16 +147,13 @@ test "the page fits a phone, upright or on its side, with its controls clear of 
 
 test "in a window of any shape, all of the page shows during a climb" {
   set_time_limit(300s)
-  tab = open_game()
-  helpers.choose(tab, :long_way_up)
+  tab = open_game(pane: :long_way_up)
   expect cramped_sizes(tab) == ""
 }
 
 test "in a window of any shape, all of the page shows at the top" {
   set_time_limit(300s)
-  tab = open_game()
-  tab.set_frame_rate(10)
-  shrink(tab)
+  tab = open_game(on: :small)
   _ = climb_carefully(tab, start_of(:first_light), frame_ms: 100)
   wait(3s)
   expect tab.count(css(".outcome button")) == 4
@@ -170,14 +162,14 @@ test "in a window of any shape, all of the page shows at the top" {
 
 test "in a window of any shape, all of the page shows after a fall" {
   set_time_limit(300s)
-  tab = helpers.open_small_game()
+  tab = open_game(on: :small)
   helpers.fall(tab)
   expect cramped_sizes(tab) == ""
 }
 
 test "in a window of any shape, a replay and a practice show, clear of the gecko's feet" {
   set_time_limit(400s)
-  tab = helpers.open_small_game()
+  tab = open_game(on: :small)
   helpers.stride_to_fall(tab, :long_way_up)
   tab.set_frame_rate(10)
 
@@ -192,7 +184,7 @@ test "in a window of any shape, a replay and a practice show, clear of the gecko
 
 test "in a window of any shape, all of a practice's result shows" {
   set_time_limit(300s)
-  tab = helpers.open_small_game()
+  tab = open_game(on: :small)
   helpers.practice_from(tab, 28)
   step(tab, 1300ms)
   wait(3s)
@@ -202,7 +194,7 @@ test "in a window of any shape, all of a practice's result shows" {
 test "in a window of any shape, the instructions and the questions show without scrolling" {
   set_time_limit(300s)
   button = each("How to play", "Start over", "Practice from here")
-  tab = helpers.open_small_game()
+  tab = open_game(on: :small)
   for _ in 0..8 { tab.press("space") }
   if button == "Practice from here" {
     helpers.keep_a_climb(tab)
@@ -224,8 +216,7 @@ test "in a window of any shape, the instructions and the questions show without 
 
 test "random presses never break the page" {
   set_time_limit(300s)
-  tab = open_game()
-  tab.set_frame_rate(4)
+  tab = open_game(frame_rate: 4)
   if each(false, true) { helpers.practice_from(tab, 9) }
   tab.run_random_steps(40)
   expect tab.count(css("canvas")) == 1

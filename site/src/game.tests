@@ -1,6 +1,6 @@
 import json
-import test_tabs { BrowserTab, css, open_blank_tab, wait }
-import ./helpers { climb_carefully, scouted_moves, step_both, text_of }
+import test_tabs { BrowserTab, css, wait }
+import ./helpers { open_game, climb_carefully, scouted_moves, step_both, text_of }
 
 with test_tabs
 
@@ -10,17 +10,6 @@ const behind_utc = "Pacific/Pago_Pago"
 const ahead_of_utc = "Pacific/Kiritimati"
 
 const last_of_february = Pane.daily.course(Date.of(2027, 2, 28) else panic("not a date"))
-
-// A small window and few frames make a long climb quicker to paint.
-fn open_in(zone: Str) -> BrowserTab {
-  tab = open_blank_tab()
-  tab.set_time_zone(zone)
-  tab.set_frame_rate(10)
-  tab.resize(320, 400)
-  tab.visit("/")
-  wait(200ms)
-  tab
-}
 
 // A hidden tab has no frames, so the hours cost nothing.
 fn go_away_past_midnight(tab: BrowserTab) {
@@ -40,7 +29,7 @@ fn listed_daily_record(tab: BrowserTab) -> Text {
 test "the list shows the record of the player's own day, which ends at their own midnight" {
   set_time_limit(120s)
   (zone, evening, morning) = each((behind_utc, 51, 52), (ahead_of_utc, 52, 53))
-  tab = open_in(zone)
+  tab = open_game(on: :small, zone: zone)
   tab.store(
     :local,
     "records",
@@ -55,8 +44,7 @@ test "after midnight, starting over keeps the pane, and choosing it again gets t
   set_time_limit(120s)
 
   // The pane of 28 February has a par of 54, and that of 1 March has 58.
-  tab = open_in(behind_utc)
-  helpers.choose(tab, :daily)
+  tab = open_game(on: :small, zone: behind_utc, pane: :daily)
   expect text_of(tab, ".tally div:nth-child(2) dd") == "0 par 54"
   go_away_past_midnight(tab)
   tab.click("Start over")
@@ -67,8 +55,7 @@ test "after midnight, starting over keeps the pane, and choosing it again gets t
 
 test "a daily pane that was left open overnight isn't called today's" {
   set_time_limit(120s)
-  tab = open_in(behind_utc)
-  helpers.choose(tab, :daily)
+  tab = open_game(on: :small, zone: behind_utc, pane: :daily)
   expect text_of(tab, ".panel h2") == "Today’s Pane"
   go_away_past_midnight(tab)
   tab.click("Start over")
@@ -78,7 +65,7 @@ test "a daily pane that was left open overnight isn't called today's" {
 test "all that the page says of today turns at midnight, whether or not anyone is looking" {
   set_time_limit(120s)
   (pane, is_watched) = each((Pane.daily, false), (Pane.daily, true), (Pane.misted, false))
-  tab = open_in(behind_utc)
+  tab = open_game(on: :small, zone: behind_utc)
   tab.store(
     :local,
     "records",
@@ -108,19 +95,15 @@ test "all that the page says of today turns at midnight, whether or not anyone i
 
 test "once every fixed pane is climbed, the page opens at the pane of the player's own day" {
   set_time_limit(120s)
-  tab = open_in(behind_utc)
   bests = Pane.all[..6].map(pane => "\"{pane.name}\":" + `{"stars":1,"steps":99}`)
-  tab.store(:local, "records", `{"bests":{` + bests.join(",") + "}}")
-  tab.reload()
+  tab = open_game(on: :small, zone: behind_utc, records: `{"bests":{` + bests.join(",") + "}}")
   expect text_of(tab, ".panel h2") == "Today’s Pane"
   expect text_of(tab, ".tally div:nth-child(2) dd") == "0 par 54"
 }
 
 test "a shaky daily climb that crosses midnight is saved as it went, under the day of its pane" {
   set_time_limit(300s)
-  tab = open_in(behind_utc)
-  helpers.choose(tab, :daily)
-  wait(200ms)
+  tab = open_game(on: :small, zone: behind_utc, pane: :daily)
   var climb = last_of_february.start
   while climb.slips == 0 { step_both(tab, edit climb, 1300) }
   go_away_past_midnight(tab)
@@ -139,7 +122,7 @@ test "a shaky daily climb that crosses midnight is saved as it went, under the d
 test "Today's Pane offers a kept climb until midnight, and a replay that's open outlasts that" {
   set_time_limit(120s)
   is_watching = each(false, true)
-  tab = open_in(behind_utc)
+  tab = open_game(on: :small, zone: behind_utc)
   moves = scouted_moves(last_of_february.start)
   tab.store(:local, "climb/daily 2027-02-28", json.encode(Kept { moves }))
   tab.click("Panes")
@@ -153,8 +136,7 @@ test "Today's Pane offers a kept climb until midnight, and a replay that's open 
 
 test "a long climb on yesterday's pane gives way to today's, with no question" {
   set_time_limit(120s)
-  tab = open_in(behind_utc)
-  helpers.choose(tab, :daily)
+  tab = open_game(on: :small, zone: behind_utc, pane: :daily)
   for _ in 0..8 { tab.press("space") }
   helpers.choose(tab, :daily)
   expect text_of(tab, ".tally div:nth-child(2) dd") == "8 par 54"

@@ -14,20 +14,31 @@ import ./rules/scout
 pub const glass = css("#glass")
 pub const window_size = Point { x: 1280.0, y: 800.0 }
 
-// At 20 frames a second, a hold that's a multiple of 50 ms is a whole number of frames.
-pub fn open_game() -> BrowserTab {
-  tab = open_blank_tab()
-  tab.set_frame_rate(20)
-  tab.visit("/")
-  wait(200ms)
-  tab
+// A small window and few frames are quicker to paint, and with fewer than 10 a second the game
+// slows down. A hold has to be a whole number of frames, so a stride needs 20.
+pub table Device | width: Int | height: Int | frame_rate: Int | has_touch_screen: Bool {
+  large          | 1280       | 800         | 20              | false
+  small          | 360        | 600         | 10              | false
+  phone          | 390        | 664         | 10              | true
 }
 
-// A small window and few frames are quicker to paint. With any fewer, the game would slow down.
-pub fn open_small_game() -> BrowserTab {
-  tab = open_game()
-  tab.set_frame_rate(10)
-  tab.resize(360, 600)
+// `records` is saved before the page opens, and `pane` is chosen afterward.
+pub fn open_game(
+  on: Device = :large,
+  frame_rate: Int? = none,
+  zone: Str? = none,
+  records: Str? = none,
+  pane: Pane? = none,
+) -> BrowserTab {
+  tab = open_blank_tab()
+  if on.has_touch_screen { tab.add_touch_screen() }
+  if zone is some(name) { tab.set_time_zone(name) }
+  if records is some(text) { tab.store(:local, "records", text) }
+  tab.set_frame_rate(frame_rate else on.frame_rate)
+  tab.resize(on.width, on.height)
+  tab.visit("/")
+  if pane is some(chosen) { choose(tab, chosen) }
+  wait(200ms)
   tab
 }
 

@@ -1,7 +1,7 @@
 import test_tabs { css, wait }
 import ./helpers {
-  choose, fall, glass, is_foot_up, is_practice, line, open_game, open_small_game, practice_from,
-  step, steps, stride, stride_to_fall, text_of,
+  choose, fall, glass, is_foot_up, is_practice, line, open_game, practice_from, step, steps, stride,
+  stride_to_fall, text_of,
 }
 
 with test_tabs
@@ -68,7 +68,7 @@ const tally = ".tally dd b"
 
 test "a practice can take back a slip and try again, and Start over ends it" {
   set_time_limit(300s)
-  tab = open_small_game()
+  tab = open_game(on: :small)
   stride_to_fall(tab, :sandbars)
   tab.click("Replay")
   tab.type("Move", "6")
@@ -94,7 +94,7 @@ test "a practice can take back a slip and try again, and Start over ends it" {
 
 test "with a foot up, Backspace undoes just that lift, and puts its specks back" {
   set_time_limit(300s)
-  tab = open_small_game()
+  tab = open_game(on: :small)
   stride_to_fall(tab, :first_light)
   expect text_of(tab, ".outcome h2") == "Down in the moss" and steps(tab) == "32"
   tab.click("Replay")
@@ -113,7 +113,7 @@ test "with a foot up, Backspace undoes just that lift, and puts its specks back"
 }
 
 test "a second finger can take back the lift that the first is holding, and only that" {
-  tab = open_small_game()
+  tab = open_game(on: :small)
   practice_from(tab, 5)
   tab.finger_down(glass, 180.0, 300.0)
   wait(300ms)
@@ -128,7 +128,7 @@ test "a second finger can take back the lift that the first is holding, and only
 
 test "each way of taking back undoes a held or paused lift once, and leaves Space to the gecko" {
   set_time_limit(120s)
-  tab = open_small_game()
+  tab = open_game(on: :small)
   practice_from(tab, 5)
   for way in ["click", "tap", "enter", "space", "backspace"] {
     for is_paused in [false, true] {
@@ -158,7 +158,7 @@ test "each way of taking back undoes a held or paused lift once, and leaves Spac
 test "a fall can be taken back from its result, and the replay leaves out what was taken back" {
   set_time_limit(120s)
   is_by_key = each(false, true)
-  tab = open_small_game()
+  tab = open_game(on: :small)
   fall(tab)
   tab.click("Replay")
   tab.type("Move", "2")

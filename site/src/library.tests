@@ -1,7 +1,7 @@
 import test_tabs { css }
 import ./helpers {
   choose, climb_carefully, dawdling, in_28, in_29, in_35, is_practice, line, listed, moves_of,
-  open_small_game, start_of, text_of, top_first_light,
+  open_game, start_of, text_of, top_first_light,
 }
 
 with test_tabs
@@ -10,7 +10,7 @@ fn text_for(holds: [Int]) -> Text { json.encode(Kept { moves: moves_of(holds) })
 
 test "a practice earns nothing, even one that's played from the bottom and beats the record" {
   set_time_limit(400s)
-  tab = open_small_game()
+  tab = open_game(on: :small)
   top_first_light(tab, in_29)
   tab.reload()
   tab.click("Panes")
@@ -34,7 +34,7 @@ test "a practice earns nothing, even one that's played from the bottom and beats
 
 test "the kept climb has the most stars and then the fewest steps, and on a tie is the older" {
   set_time_limit(400s)
-  tab = open_small_game()
+  tab = open_game(on: :small)
   expect listed(tab, :first_light) == "0 stars, , no moves"
   for holds in [dawdling(in_29), in_35, dawdling(in_29, after: 4)] {
     top_first_light(tab, holds)
@@ -50,9 +50,7 @@ test "the kept climb has the most stars and then the fewest steps, and on a tie 
 
 test "an old record gets Watch from the next climb, and damage to one climb hides nothing else" {
   set_time_limit(400s)
-  tab = open_small_game()
-  tab.store(:local, "records", `{"bests":{"first_light":{"stars":3,"steps":28}}}`)
-  tab.reload()
+  tab = open_game(on: :small, records: `{"bests":{"first_light":{"stars":3,"steps":28}}}`)
   expect listed(tab, :first_light) == "3 stars, 28 steps, no moves"
   choose(tab, :first_light)
   top_first_light(tab, dawdling(in_29))
@@ -73,7 +71,7 @@ test "an old record gets Watch from the next climb, and damage to one climb hide
 test "a climb is weighed against what's kept by the time that it ends, whoever put that there" {
   set_time_limit(300s)
   (other, expected) = each((text_for(in_28), text_for(in_28)), ("\{", text_for(in_29)))
-  tab = open_small_game()
+  tab = open_game(on: :small)
   tab.store(:local, "climb/first_light", other, is_heard: false)
   for day in ["2027-02-28", "2027-03-01", "2027-03-02"] {
     tab.store(:local, "climb/daily {day}", `{"moves":[1]}`)

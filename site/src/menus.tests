@@ -1,21 +1,12 @@
-import test_tabs { BrowserTab, css, open_blank_tab, role, wait }
-import ./helpers {
-  choose, glass, is_foot_up, open_game, open_small_game, step, steps, stride, text_of,
-}
+import test_tabs { BrowserTab, css, role, wait }
+import ./helpers { choose, glass, is_foot_up, open_game, step, steps, stride, text_of }
 
 with test_tabs
 
-fn open_with(saved: Str) -> BrowserTab {
-  tab = open_blank_tab()
-  tab.set_frame_rate(4)
-  tab.store(:local, "records", saved)
-  tab.visit("/")
-  tab
-}
-
 test "the list shows each pane's record, and the page opens at the first that has none" {
-  tab = open_with(
-    `{"bests":{"first_light":{"stars":3,"steps":28},"sandbars":{"stars":1,"steps":61},"daily 2027-02-28":{"stars":2,"steps":55}}}`
+  tab = open_game(
+    frame_rate: 4,
+    records: `{"bests":{"first_light":{"stars":3,"steps":28},"sandbars":{"stars":1,"steps":61},"daily 2027-02-28":{"stars":2,"steps":55}}}`,
   )
   expect text_of(tab, ".panel h2") == "Just Misted"
   tab.click("Panes")
@@ -26,7 +17,7 @@ test "the list shows each pane's record, and the page opens at the first that ha
 }
 
 test "records that can't be read are like none at all" {
-  tab = open_with(`{"bests":{"first_light":{"stars":9,"steps":-1}}}`)
+  tab = open_game(frame_rate: 4, records: `{"bests":{"first_light":{"stars":9,"steps":-1}}}`)
   expect text_of(tab, ".panel h2") == "First Light"
 }
 
@@ -95,7 +86,7 @@ fn is_asking(tab: BrowserTab) -> Bool { tab.count(css("dialog button", text: "St
 
 test "Start over asks first from the eighth step on, and Escape keeps the climb" {
   set_time_limit(120s)
-  tab = open_small_game()
+  tab = open_game(on: :small)
   take_steps(tab, 7)
   expect steps(tab) == "7"
   tab.click("Start over")
@@ -121,7 +112,7 @@ test "Start over asks first from the eighth step on, and Escape keeps the climb"
 
 test "the question pauses a held foot, and outlasts the Space that held it" {
   set_time_limit(120s)
-  tab = open_small_game()
+  tab = open_game(on: :small)
   take_steps(tab, 8)
   tab.key_down("space")
   wait(400ms)
@@ -140,7 +131,7 @@ test "the question pauses a held foot, and outlasts the Space that held it" {
 
 test "choosing the pane that's being climbed only closes the list, and another asks nothing" {
   set_time_limit(120s)
-  tab = open_small_game()
+  tab = open_game(on: :small)
   take_steps(tab, 10)
   choose(tab, :first_light)
   expect tab.count(css("dialog")) == 0 and steps(tab) == "10"
@@ -152,7 +143,7 @@ test "choosing the pane that's being climbed only closes the list, and another a
 test "no single click or tap loses a climb of 8 steps, but for one on another pane" {
   set_time_limit(300s)
   (pane, is_tap) = each((Pane.first_light, false), (Pane.daily, true))
-  tab = open_small_game()
+  tab = open_game(on: :small)
   choose(tab, pane)
   take_steps(tab, 8)
   tab.set_frame_rate(2)
@@ -181,7 +172,7 @@ test "no single click or tap loses a climb of 8 steps, but for one on another pa
 test "once a long climb is over, Start over and its own pane each begin again at once" {
   set_time_limit(120s)
   is_from_list = each(false, true)
-  tab = open_small_game()
+  tab = open_game(on: :small)
   choose(tab, :after_dinner)
   for _ in 0..8 { tab.press("space") }
   while tab.count(css(".gauge")) == 1 { step(tab, 1500ms) }
@@ -192,7 +183,7 @@ test "once a long climb is over, Start over and its own pane each begin again at
 }
 
 test "choosing the pane that's being climbed keeps even its first step, paused" {
-  tab = open_small_game()
+  tab = open_game(on: :small)
   tab.key_down("space")
   choose(tab, :first_light)
   tab.key_up("space")
@@ -201,7 +192,7 @@ test "choosing the pane that's being climbed keeps even its first step, paused" 
 
 test "a double click on Start over leaves the question open, and Space then keeps the climb" {
   set_time_limit(120s)
-  tab = open_small_game()
+  tab = open_game(on: :small)
   for _ in 0..8 { tab.press("space") }
   for (width, height) in [(320, 480), (480, 280), (1280, 800)] {
     tab.resize(width, height)
@@ -214,7 +205,7 @@ test "a double click on Start over leaves the question open, and Space then keep
 }
 
 test "How to play begins with the goal, and says how to be rid of dust" {
-  tab = open_small_game()
+  tab = open_game(on: :small)
   tab.click("How to play")
   lines = tab.texts(css("dialog p, dialog li"))
   expect lines[0] == "Climb to the moth at the top."

@@ -1,8 +1,7 @@
 import json
 import test_tabs { BrowserTab, becomes_true, css, wait }
 import ./helpers {
-  climb_carefully, fall, open_small_game, practice_from, scouted_moves, start_of, step, steps,
-  text_of,
+  climb_carefully, fall, open_game, practice_from, scouted_moves, start_of, step, steps, text_of,
 }
 import ./rules/moves { after_moves }
 import ./rules/panes { Pane }
@@ -28,7 +27,7 @@ fn finish(tab: BrowserTab, pane: Pane) {
 
 test "the last fixed pane leads on to today's, which has no next" {
   set_time_limit(120s)
-  tab = open_small_game()
+  tab = open_game(on: :small)
   finish(tab, :long_way_up)
   expect text_of(tab, ".outcome button") == "Next pane | Climb again | Replay | Save picture"
   tab.click("Next pane")
@@ -42,7 +41,7 @@ test "the last fixed pane leads on to today's, which has no next" {
 test "at any result, Save picture downloads the trail and leaves the result as it was" {
   set_time_limit(200s)
   ending = each("top", "fall", "practice")
-  tab = open_small_game()
+  tab = open_game(on: :small)
   match ending {
     "top" => finish(tab, :first_light)
     "fall" => fall(tab)

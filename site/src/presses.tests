@@ -1,18 +1,8 @@
 // A press that went down on the glass never presses a button.
-import test_tabs { BoundingBox, BrowserTab, css, open_blank_tab, wait }
-import ./helpers { choose, glass, in_29, line, practice_from, step, text_of }
+import test_tabs { BoundingBox, BrowserTab, css, wait }
+import ./helpers { open_game, choose, glass, in_29, line, practice_from, step, text_of }
 
 with test_tabs
-
-fn open_on_phone() -> BrowserTab {
-  tab = open_blank_tab()
-  tab.add_touch_screen()
-  tab.set_frame_rate(10)
-  tab.resize(390, 664)
-  tab.visit("/")
-  wait(200ms)
-  tab
-}
 
 // This is low on the glass, and the result's first button comes up just there.
 const thumb = BoundingBox { x: 80.0, y: 615.0, width: 0.1, height: 0.1 }
@@ -31,7 +21,7 @@ fn shown(tab: BrowserTab) -> Text {
 test "a finger that's on the glass when a fall's result appears leaves it there" {
   set_time_limit(120s)
   is_left_down = each(false, true)
-  tab = open_on_phone()
+  tab = open_game(on: :phone)
   choose(tab, :after_dinner)
   wait(600ms)
   for _ in 0..2 { press(tab, 2s) }
@@ -55,7 +45,7 @@ test "a finger that's on the glass when a fall's result appears leaves it there"
 test "a finger that's on the glass when the result at the top appears leaves it there" {
   set_time_limit(200s)
   is_practice = each(false, true)
-  tab = open_on_phone()
+  tab = open_game(on: :phone)
   if is_practice { practice_from(tab, 28) }
   for tenths in in_29[if is_practice { 28 } else { 0 }..] {
     press(tab, Duration.from_ms(100 * tenths))
@@ -106,7 +96,7 @@ fn top_out(tab: BrowserTab) {
 test "whatever control comes up under a pointer that's on the glass, letting go does nothing" {
   set_time_limit(300s)
   (arrival, is_finger) = (each(Arrival.all), each(true, false))
-  tab = open_on_phone()
+  tab = open_game(on: :phone)
   practice_from(tab, 28)
   if arrival is :result | :replay | :practice { top_out(tab) } else { tab.set_frame_rate(2) }
 

@@ -4,23 +4,14 @@ import test_tabs { BrowserTab, becomes_true, css, role, wait }
 import ./camera
 import ./helpers {
   choose, color_on_glass, fall, glass, in_29, is_foot_up, is_practice, keep_a_climb, line, listed,
-  moves_of, open_game, open_small_game, practice_from, start_of, step, step_both, steps, stride,
-  text_of, top_first_light, watch_kept, window_size,
+  moves_of, open_game, practice_from, start_of, step, step_both, steps, stride, text_of,
+  top_first_light, watch_kept, window_size,
 }
 import ./rules/kept { Kept }
 import ./rules/panes { Pane }
 import ./rules/point { point }
 
 with test_tabs
-
-// A stride needs 20 frames a second.
-fn open_on(pane: Pane) -> BrowserTab {
-  tab = open_small_game()
-  tab.set_frame_rate(20)
-  choose(tab, pane)
-  wait(200ms)
-  tab
-}
 
 fn reload(tab: BrowserTab) {
   tab.reload()
@@ -40,7 +31,7 @@ fn feet(tab: BrowserTab, part: Str) -> Text {
 
 test "a climb comes back as it stood after each reload, and goes on from there" {
   set_time_limit(120s)
-  tab = open_on(:sandbars)
+  tab = open_game(on: :small, frame_rate: 20, pane: :sandbars)
   stride(tab, 6)
   for _ in 0..2 {
     reload(tab)
@@ -56,7 +47,7 @@ test "a climb comes back as it stood after each reload, and goes on from there" 
 
 test "a reload ends a slide and keeps its slip, and a fall leaves nothing to come back to" {
   set_time_limit(200s)
-  tab = open_on(:sandbars)
+  tab = open_game(on: :small, frame_rate: 20, pane: :sandbars)
   stride(tab, 6)
 
   // This slips after three quarters of a second, and is reloaded before Space is let go.
@@ -84,7 +75,7 @@ test "a reload ends a slide and keeps its slip, and a fall leaves nothing to com
 
 test "a slip that comes with the lift itself is kept too" {
   set_time_limit(120s)
-  tab = open_small_game()
+  tab = open_game(on: :small)
   tab.store(
     :local,
     "unfinished",
@@ -99,7 +90,7 @@ test "a slip that comes with the lift itself is kept too" {
 
 test "a foot that was in the air comes back paused, at the start of its arc" {
   set_time_limit(120s)
-  tab = open_on(:first_light)
+  tab = open_game(on: :small, frame_rate: 20, pane: :first_light)
   stride(tab, 9)
   expect feet(tab, ".front_left small:last-child") == "6 specks"
   tab.key_down("space")
@@ -123,7 +114,7 @@ test "a foot that was in the air comes back paused, at the start of its arc" {
 
 test "a climb that was reloaded on its way earns its stars, its record and its Watch" {
   set_time_limit(300s)
-  tab = open_small_game()
+  tab = open_game(on: :small)
   var climb = start_of(:first_light)
   for tenths in in_29 {
     step_both(tab, edit climb, 100 * tenths)
@@ -139,7 +130,7 @@ test "a climb that was reloaded on its way earns its stars, its record and its W
 
 test "a reload in a replay gives the climb that was waiting, until that's started over" {
   set_time_limit(300s)
-  tab = open_small_game()
+  tab = open_game(on: :small)
   top_first_light(tab, in_29)
   choose(tab, :downpour)
   for _ in 0..8 { tab.press("space") }
@@ -160,11 +151,11 @@ test "a reload in a replay gives the climb that was waiting, until that's starte
 
 test "a daily climb comes back on the pane of its own day" {
   set_time_limit(120s)
-  first = open_on(:daily)
+  first = open_game(on: :small, frame_rate: 20, pane: :daily)
   stride(first, 4)
   first.close()
   wait(24h)
-  tab = open_small_game()
+  tab = open_game(on: :small)
   expect standing(tab) == "Pane of Mar 1 | 5 | 4 | 0"
   expect text_of(tab, ".tally div:nth-child(2) dd") == "4 par 58"
   choose(tab, :daily)
@@ -175,7 +166,7 @@ test "a daily climb comes back on the pane of its own day" {
 
 test "damage to the unfinished climb hides nothing else, and the next climb is kept again" {
   set_time_limit(300s)
-  tab = open_small_game()
+  tab = open_game(on: :small)
   top_first_light(tab, in_29)
   tab.set_frame_rate(20)
   choose(tab, :sandbars)
@@ -196,7 +187,8 @@ test "damage to the unfinished climb hides nothing else, and the next climb is k
 
 test "two tabs each go on with their own climb, and a reload gives the one that was played last" {
   set_time_limit(200s)
-  (first, second) = (open_on(:sandbars), open_on(:first_light))
+  first = open_game(on: :small, frame_rate: 20, pane: :sandbars)
+  second = open_game(on: :small, frame_rate: 20, pane: :first_light)
   stride(first, 6)
   stride(second, 9)
   expect standing(first) == "Sandbars | 7 | 6 | 0"
@@ -216,7 +208,7 @@ test "two tabs each go on with their own climb, and a reload gives the one that 
 test "a tab that's only looked at, left or closed doesn't count as played" {
   set_time_limit(200s)
   state = each("paused", "sliding", "fallen")
-  idle = open_on(:after_dinner)
+  idle = open_game(on: :small, frame_rate: 20, pane: :after_dinner)
   keep_a_climb(idle)
   match state {
     "paused" => idle.key_down("space")
@@ -225,7 +217,7 @@ test "a tab that's only looked at, left or closed doesn't count as played" {
   }
 
   idle.hide()
-  played = open_on(:downpour)
+  played = open_game(on: :small, frame_rate: 20, pane: :downpour)
   played.press("space")
   idle.show()
   if state == "paused" { idle.key_up("space") } else { idle.tap(glass) }
@@ -245,10 +237,10 @@ test "a tab that's only looked at, left or closed doesn't count as played" {
 test "resuming a foot, starting over or choosing a pane in a tab makes it the one played last" {
   set_time_limit(120s)
   way = each("resume", "start over", "choose")
-  last = open_on(:sandbars)
+  last = open_game(on: :small, frame_rate: 20, pane: :sandbars)
   last.key_down("space")
   last.hide()
-  open_on(:downpour).press("space")
+  open_game(on: :small, frame_rate: 20, pane: :downpour).press("space")
   last.show()
   last.key_up("space")
   match way {
@@ -264,7 +256,7 @@ test "resuming a foot, starting over or choosing a pane in a tab makes it the on
 
 test "a practice comes back as its take-backs left it, and still earns nothing" {
   set_time_limit(200s)
-  tab = open_on(:downpour)
+  tab = open_game(on: :small, frame_rate: 20, pane: :downpour)
   tab.press("space")
   practice_from(tab, 28)
   reload(tab)
@@ -290,7 +282,7 @@ test "a practice comes back as its take-backs left it, and still earns nothing" 
 
 test "if the browser refuses a climb, nothing is said, and no earlier state of it comes back" {
   set_time_limit(120s)
-  tab = open_on(:sandbars)
+  tab = open_game(on: :small, frame_rate: 20, pane: :sandbars)
   tab.press("space")
   page = tab.screen()
   tab.set_storage_full(true)
@@ -309,7 +301,7 @@ test "if the browser refuses a climb, nothing is said, and no earlier state of i
 
 test "an unfinished climb gives up its room to the record and the best climb" {
   set_time_limit(300s)
-  tab = open_small_game()
+  tab = open_game(on: :small)
   record = `{"bests":{"first_light":{"stars":3,"steps":29}}}`
   best = json.encode(Kept { moves: moves_of(in_29) })
 
@@ -331,8 +323,7 @@ test "an unfinished climb gives up its room to the record and the best climb" {
 
 test "the view starts at the gecko, with its prints behind it" {
   set_time_limit(120s)
-  tab = open_game()
-  tab.resize(360, 600)
+  tab = open_game(on: :small, frame_rate: 20)
   var climb = start_of(:first_light)
   for tenths in in_29[..20] { step_both(tab, edit climb, 100 * tenths) }
   tab.resize(1280, 800)

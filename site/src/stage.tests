@@ -1,7 +1,7 @@
 import test_tabs { BoundingBox, BrowserTab, css, role, wait }
 import ./helpers {
-  climb_carefully, fall, glass, is_foot_up, open_game, open_small_game, slip_twice, keep_a_climb,
-  line, practice_from, watch_kept, start_of, step, steps, text_of,
+  climb_carefully, fall, glass, is_foot_up, open_game, slip_twice, keep_a_climb, line,
+  practice_from, watch_kept, start_of, step, steps, text_of,
 }
 
 with test_tabs
@@ -52,8 +52,7 @@ test "a foot is planted even if the mouse or the focus has strayed to a button b
 
 test "a Space that's still held when the result appears doesn't throw the trail away" {
   set_time_limit(120s)
-  tab = open_game()
-  tab.resize(360, 600)
+  tab = open_game(on: :small, frame_rate: 20)
   slip_twice(tab)
   tab.key_down("space")
   wait(3500ms)
@@ -80,9 +79,7 @@ type Screen =
 test "on every screen, a key that went down on the glass presses no button" {
   set_time_limit(300s)
   (screen, key) = (each(Screen.all), each("space", "enter"))
-  tab = open_game()
-  tab.set_frame_rate(10)
-  tab.resize(360, 600)
+  tab = open_game(on: :small)
   keep_a_climb(tab)
   in_dialog = screen is :pane_list | :help | :question | :practice_question
   if screen is :question | :practice_question {
@@ -138,8 +135,7 @@ fn let_up(tab: BrowserTab, input: Input) {
 
 test "whatever lifted a foot plants it, and nothing else does" {
   set_time_limit(120s)
-  tab = open_game()
-  tab.resize(360, 600)
+  tab = open_game(on: :small, frame_rate: 20)
   tab.point_at(glass, 180.0, 300.0)
   var planted = 0
   for holder in Input.all {
@@ -224,8 +220,7 @@ fn interrupt_with(tab: BrowserTab, interruption: Interruption) {
 test "after each interruption the foot waits where it was, and then goes on from there" {
   set_time_limit(120s)
   interruption = each(Interruption.all)
-  tab = open_game()
-  tab.resize(360, 600)
+  tab = open_game(on: :small, frame_rate: 20)
 
   // Each round adds 21 notches. The second shows that the page is still listening.
   for load in ["Load 54", "Load 60"] {
@@ -262,7 +257,7 @@ test "a double click on a pane in the list takes no step, and a click 600 ms lat
 test "just after a tap on Climb again, a held finger lifts nothing, but Space does" {
   set_time_limit(120s)
   (input, is_heeded) = each((Input.finger, false), (Input.key, true))
-  tab = open_small_game()
+  tab = open_game(on: :small)
   fall(tab)
   tab.tap("Climb again")
   wait(200ms)
@@ -358,7 +353,7 @@ fn steps_after_each_button(screen: Screen) -> List<Text> {
 test "on every screen, a double click or a double tap on a button takes no step" {
   set_time_limit(300s)
   (screen, input) = (each(Screen.all), each(Input.mouse, Input.finger))
-  tab = open_small_game()
+  tab = open_game(on: :small)
   keep_a_climb(tab)
 
   // A row with Watch is taller, and all of the list has to show.
@@ -403,8 +398,7 @@ test "the glass ignores just a pointer, just after a pointer has closed a dialog
   set_time_limit(300s)
   is_paused = each(false, true)
   presses: List<(Input, Duration)> = [(:key, 0ms), (:finger, 0ms), (:mouse, 499ms), (:mouse, 500ms)]
-  tab = open_small_game()
-  tab.set_frame_rate(2)
+  tab = open_game(on: :small, frame_rate: 2)
   for closing in Closing.all {
     for (input, delay) in presses {
       tab.click("Start over")
@@ -427,7 +421,7 @@ test "the glass ignores just a pointer, just after a pointer has closed a dialog
 test "each button that closes the result holds the glass off if it's clicked, and not for a key" {
   set_time_limit(300s)
   (button, is_clicked) = (each("Climb again", "Start over"), each(true, false))
-  tab = open_small_game()
+  tab = open_game(on: :small)
   fall(tab)
   if is_clicked { tab.click(button) } else { tab.press_in(button, "enter") }
   tab.click(glass)
@@ -436,7 +430,7 @@ test "each button that closes the result holds the glass off if it's clicked, an
 
 test "a double click on Next pane takes no step" {
   set_time_limit(300s)
-  tab = open_small_game()
+  tab = open_game(on: :small)
   _ = climb_carefully(tab, start_of(:first_light), frame_ms: 100)
   wait(3s)
   tab.double_click("Next pane")
@@ -444,7 +438,7 @@ test "a double click on Next pane takes no step" {
 }
 
 test "the glass works at once after a click that closed nothing" {
-  tab = open_small_game()
+  tab = open_game(on: :small)
   for button in ["Sound", "Start over"] {
     tab.click(button)
     tab.click(glass)
@@ -454,7 +448,7 @@ test "the glass works at once after a click that closed nothing" {
 
 test "closing a replay holds the glass off if it's by a click, and not for a key" {
   set_time_limit(120s)
-  tab = open_small_game()
+  tab = open_game(on: :small)
   keep_a_climb(tab)
   for (button, key) in [
     ("Close", none), ("Close", some("enter")), ("Close", some("escape")),
@@ -478,7 +472,7 @@ test "closing a replay holds the glass off if it's by a click, and not for a key
 test "a double click that opens or closes a replay presses nothing that takes its button's place" {
   set_time_limit(300s)
   input = each(Input.mouse, Input.finger)
-  tab = open_small_game()
+  tab = open_game(on: :small)
   go_to(tab, :result)
   var met = Set<Text>()
   for (width, height) in [(320, 480), (390, 800), (480, 280), (600, 700)] {
@@ -515,7 +509,7 @@ test "a double click that opens or closes a replay presses nothing that takes it
 
 test "the glass has as many pixels as the screen, up to a density of 2" {
   set_time_limit(120s)
-  tab = open_small_game()
+  tab = open_game(on: :small)
   for (density, pixels) in [
     (1.0, "390 by 664"), (1.5, "585 by 996"), (3.0, "780 by 1328"), (2.0, "780 by 1328"),
   ] {

@@ -2,8 +2,7 @@ import test_tabs { BrowserTab, css, wait }
 import ./camera
 import ./helpers {
   color_on_glass, fall, stride_to_fall, choose, glass, is_foot_up, is_practice, keep_a_climb,
-  watch_kept, line, open_small_game, start_of, step, steps, text_of, window_size, in_29,
-  top_first_light,
+  watch_kept, line, open_game, start_of, step, steps, text_of, window_size, in_29, top_first_light,
 }
 import ./rules/moves { after_moves }
 import ./rules/point { point }
@@ -14,7 +13,7 @@ const figures = ".tally dd, .feet li"
 
 test "a replay shows each move of a fall as it stood, and Escape brings the result back" {
   set_time_limit(300s)
-  tab = open_small_game()
+  tab = open_game(on: :small)
   stride_to_fall(tab, :sandbars)
   tab.resize(1280, 800)
   result = text_of(tab, "main")
@@ -50,7 +49,7 @@ test "a replay shows each move of a fall as it stood, and Escape brings the resu
 
 test "a replay draws the gecko close up, with only the prints that it had left by then" {
   set_time_limit(300s)
-  tab = open_small_game()
+  tab = open_game(on: :small)
   stride_to_fall(tab, :sandbars)
   tab.click("Replay")
   tab.resize(1280, 800)
@@ -70,7 +69,7 @@ test "a replay draws the gecko close up, with only the prints that it had left b
 
 test "Play runs to the last move and stops, and then begins again" {
   set_time_limit(120s)
-  tab = open_small_game()
+  tab = open_game(on: :small)
   fall(tab)
   tab.click("Replay")
   wait(2s)
@@ -98,7 +97,7 @@ test "Play runs to the last move and stops, and then begins again" {
 
 test "Pause, and each way of choosing a move, stops a replay with no foot up" {
   set_time_limit(120s)
-  tab = open_small_game()
+  tab = open_game(on: :small)
   fall(tab)
   tab.click("Replay")
   for (way, move) in [("Pause", 1), ("Back", 0), ("Forward", 2), ("left", 0), ("Move", 2)] {
@@ -120,7 +119,7 @@ test "Pause, and each way of choosing a move, stops a replay with no foot up" {
 
 test "an arrow moves by one wherever the focus is, and Space plays" {
   set_time_limit(120s)
-  tab = open_small_game()
+  tab = open_game(on: :small)
   fall(tab)
   tab.press_in("Replay", "enter")
   expect tab.is_focused("Play")
@@ -138,7 +137,7 @@ test "an arrow moves by one wherever the focus is, and Space plays" {
 
 test "an arrow is left to the browser while Alt, Ctrl or Meta is held" {
   set_time_limit(120s)
-  tab = open_small_game()
+  tab = open_game(on: :small)
   top_first_light(tab, in_29)
   tab.click("Replay")
   for modifier in ["alt", "ctrl", "meta"] {
@@ -167,7 +166,7 @@ fn leave_a_foot_up(tab: BrowserTab) -> Text {
 
 test "practice asks before it throws a long climb away, and Keep climbing goes back to that" {
   set_time_limit(120s)
-  tab = open_small_game()
+  tab = open_game(on: :small)
   waiting = leave_a_foot_up(tab)
   for answer in ["Keep climbing", "escape", "Start practice"] {
     tab.key_down("space")
@@ -197,7 +196,7 @@ test "practice asks before it throws a long climb away, and Keep climbing goes b
 }
 
 test "practice takes the place of a climb of 7 steps without asking" {
-  tab = open_small_game()
+  tab = open_game(on: :small)
   keep_a_climb(tab)
   for _ in 0..7 { tab.press("space") }
   watch_kept(tab)
@@ -207,7 +206,7 @@ test "practice takes the place of a climb of 7 steps without asking" {
 
 test "nothing that's pressed in a replay changes the climb that's waiting" {
   set_time_limit(120s)
-  tab = open_small_game()
+  tab = open_game(on: :small)
   waiting = leave_a_foot_up(tab)
   for closing in ["Close", "escape"] {
     watch_kept(tab)
@@ -237,7 +236,7 @@ test "nothing that's pressed in a replay changes the climb that's waiting" {
 
 test "no single click or tap in a replay loses the long climb that's waiting" {
   set_time_limit(120s)
-  tab = open_small_game()
+  tab = open_game(on: :small)
   waiting = leave_a_foot_up(tab)
   tab.set_frame_rate(2)
   for is_tap in [false, true] {

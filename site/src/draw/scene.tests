@@ -15,9 +15,7 @@ fn is_pale(color: TestColor) -> Bool { color.r > 190 and color.g > 190 }
 const at_start = camera.following(window_size, 0.0)
 
 test "droplets, dust and clean patches are drawn where the rules have them" {
-  tab = open_game()
-  choose(tab, :long_way_up)
-  wait(100ms)
+  tab = open_game(pane: :long_way_up)
   climb = start_of(:long_way_up)
   drops = climb.glass.droplets.filter(drop => drop.center.y < 330.0)
   specks = climb.dust.on_glass.filter(speck => speck.y < 330.0)[..20]
@@ -55,9 +53,7 @@ test "the lifted foot is drawn where it would be planted" {
 
 test "the arc is red from where the gecko would slip, and it does slip there" {
   // A weight of 64 on a grip of 90 can reach to 89%, which takes 1,218 ms.
-  tab = open_game()
-  choose(tab, :after_dinner)
-  wait(100ms)
+  tab = open_game(pane: :after_dinner)
   arc = start_of(:after_dinner).arc()
   reds = [50, 82, 90, 100].map(reach => is_red(color_on_glass(tab, at_start, arc.at(reach))))
   expect reds == [false, false, true, true]
