@@ -1,11 +1,7 @@
-import ./rules/climb { Climb }
-import ./rules/glass { Glass }
-import ./rules/grip { Weight }
-
-fn on_bare_glass(weight: Weight) -> Play { Play(Climb(Glass { height: 500.0 }, [], weight)) }
+import ./rules/stepping { bare }
 
 test "the advice follows a step from start to finish" {
-  var play = on_bare_glass(60)
+  var play = Play(bare(weight: 60))
   expect advice(play) == :begin
   play.hold()
   expect advice(play) == :plant
@@ -17,7 +13,7 @@ test "the advice follows a step from start to finish" {
 }
 
 test "the advice warns of each slip before it comes" {
-  var play = on_bare_glass(61), said = List<Advice>()
+  var play = Play(bare(weight: 61)), said = List<Advice>()
   said.push(advice(play))
   for _ in 0..2 {
     play.hold()

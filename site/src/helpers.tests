@@ -6,10 +6,11 @@ import ./camera { Camera }
 import ./play { Play }
 import ./rules/climb { Climb }
 import ./rules/kept { Kept }
-import ./rules/moves { Move, after_moves }
+import ./rules/moves { Move }
 import ./rules/panes { Course, Pane }
 import ./rules/point { Point }
 import ./rules/scout
+import ./rules/stepping { take_step }
 
 pub const glass = css("#glass")
 pub const window_size = Point { x: 1280.0, y: 800.0 }
@@ -94,35 +95,40 @@ pub fn stride_to_fall(tab: BrowserTab, pane: Pane) {
   wait(2s)
 }
 
+// The tests time a hold by figures of their own, so that they notice if play.stet's change.
+const first_notch_ms = 150
+const notch_ms = 12
+
+fn ms_to_reach(notches: Int) -> Int { first_notch_ms + notch_ms * (notches - 1) }
+fn notches_in(held_ms: Int) -> Int { max((held_ms - ms_to_reach(0)) / notch_ms, 0) }
+
 // Takes a step in the page and on a copy of its climb, and waits out any slide.
 pub fn step_both(tab: BrowserTab, edit climb: Climb, held_ms: Int) {
   slips = climb.slips
   step(tab, Duration.from_ms(held_ms))
-  climb.lift()
-
-  // The first notch comes after 150 ms, and then there's one every 12.
-  for _ in 0..max((held_ms - 138) / 12, 0) { climb.sweep() }
-  climb.plant()
+  take_step(edit climb, notches_in(held_ms))
   if climb.slips > slips { wait(700ms) }
 }
 
 // Plays as the scout would, in the page and on a copy of its climb, and returns that copy.
 pub fn climb_carefully(tab: BrowserTab, take climb: Climb, frame_ms: Int = 50) -> Climb {
   while not climb.is_over() {
-    step_both(tab, edit climb, (138 + 12 * scout.best_reach(climb)) / frame_ms * frame_ms)
+    step_both(tab, edit climb, ms_to_reach(scout.best_reach(climb)) / frame_ms * frame_ms)
   }
 
   climb
 }
 
 // The scout's way to the top.
-pub fn scouted_moves(start: Climb) -> List<Move> {
+pub fn scouted_moves(take climb: Climb) -> List<Move> {
   var moves = List<Move>()
-  loop {
-    climb = after_moves(start, moves)
-    if climb.is_over() { return moves }
-    moves.push(scout.best_reach(climb))
+  while not climb.is_over() {
+    reach = scout.best_reach(climb)
+    moves.push(reach)
+    take_step(edit climb, reach)
   }
+
+  moves
 }
 
 // Ways up First Light, as the tenths of a second that each foot is held for. The last has a slip.
@@ -146,9 +152,7 @@ pub fn dawdling(holds: [Int], after: Size = 0) -> List<Int> {
   holds[..after] + List.filled(12, 0) + holds[after..]
 }
 
-pub fn moves_of(holds: [Int]) -> List<Move> {
-  holds.map(tenths => max((100 * tenths - 138) / 12, 0))
-}
+pub fn moves_of(holds: [Int]) -> List<Move> { holds.map(tenths => notches_in(100 * tenths)) }
 
 // This stands in for a climb of First Light in 29 steps.
 pub fn keep_a_climb(tab: BrowserTab) {

@@ -1,21 +1,18 @@
 import ./helpers { play_at_random, start_of }
-import ./rules/glass { Glass }
-import ./rules/grip { Weight }
 import ./rules/moves { after_moves }
 import ./rules/panes { Pane }
-
-fn bare(weight: Weight = 50) -> Play { Play(Climb(Glass { height: 500.0 }, [], weight)) }
+import ./rules/stepping { bare }
 
 test "a foot sweeps as far in the same time, whatever the frame rate" {
   frames = each(1, 3, 50)
-  var play = bare()
+  var play = Play(bare())
   play.hold()
   for _ in 0..frames { play.advance(750.0 / F64(frames)) }
   expect play.climb.reach() == 51
 }
 
 test "a quick tap is a step on the spot" {
-  var play = bare()
+  var play = Play(bare())
   before = play.pads()
   play.hold()
   play.advance(140.0)
@@ -25,14 +22,14 @@ test "a quick tap is a step on the spot" {
 
 test "one long frame can't skip over the top of a sweep that would slip" {
   // Three feet grip 90, and only a full reach pulls 91.
-  var play = bare(weight: 61)
+  var play = Play(bare(weight: 61))
   play.hold()
   play.advance(1500.0)
   expect play.climb.slips == 1
 }
 
 test "a paused foot stays in the air until it's held and let go again" {
-  var play = bare()
+  var play = Play(bare())
   play.hold()
   play.advance(390.0)
   play.pause()
@@ -47,7 +44,7 @@ test "a paused foot stays in the air until it's held and let go again" {
 }
 
 test "nothing can be lifted during a slide, and the hold that slipped plants nothing" {
-  var play = bare(weight: 90)
+  var play = Play(bare(weight: 90))
   play.hold()
   play.advance(300.0)
   play.release()
@@ -59,14 +56,14 @@ test "nothing can be lifted during a slide, and the hold that slipped plants not
 }
 
 test "a move is noted where its foot was planted or slipped, on the way out or back, and on any round" {
-  var play = bare()
+  var play = Play(bare())
   for held_ms in [100.0, 750.0, 1950.0, 3150.0] {
     play.hold()
     play.advance(held_ms)
     play.release()
   }
 
-  var heavy = bare(weight: 64)
+  var heavy = Play(bare(weight: 64))
   heavy.hold()
   heavy.advance(1350.0)
   expect play.moves == [0, 51, 151, 51] and heavy.moves == [90]

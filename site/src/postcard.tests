@@ -1,8 +1,7 @@
 import time { Date }
 import ./helpers { course_of, in_28, moves_of }
-import ./rules/climb { Climb }
-import ./rules/glass { Glass }
 import ./rules/panes { Pane }
+import ./rules/stepping { bare, take_step }
 
 test "the caption names a fixed pane, and dates a daily one" {
   day = Date.of(2027, 3, 1) else panic("not a date")
@@ -13,12 +12,8 @@ test "the caption names a fixed pane, and dates a daily one" {
 
 test "the caption has the steps and the stars of a finished climb" {
   day = Date.of(2027, 3, 1) else panic("not a date")
-  var climb = Climb(Glass { height: 30.0 }, [], 50)
-  while not climb.is_over() {
-    climb.lift()
-    for _ in 0..100 { climb.sweep() }
-    climb.plant()
-  }
+  var climb = bare(weight: 50, height: 30.0)
+  while not climb.is_over() { take_step(edit climb, 100) }
 
   course = Course { ..Pane.misted.course(day), par: 1 }
   expect caption(course, Play(climb)) == "Just Misted  ·  2 steps  ·  ★★☆"

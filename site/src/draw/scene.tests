@@ -4,7 +4,7 @@ import ../helpers {
   choose, color_on_glass, open_game, start_of, step, stride, full_stride, window_size,
 }
 import ../rules/point { point, polar }
-import ../rules/climb { Climb }
+import ../rules/stepping { take_step }
 
 with test_tabs
 
@@ -91,7 +91,7 @@ test "a cross warns of a place that would make the next lift slip, and it's righ
 test "a foot over dust shows the grip that it would get, and then wears the specks" {
   set_time_limit(120s)
   var climb = start_of(:first_light)
-  for _ in 0..5 { stride_in(edit climb) }
+  for _ in 0..5 { take_step(edit climb, 101) }
   pad = climb.arc().at(99)
   tab = open_game()
   stride(tab, 5)
@@ -105,14 +105,8 @@ test "a foot over dust shows the grip that it would get, and then wears the spec
 
   tab.key_up("space")
   wait(2s)
-  stride_in(edit climb)
+  take_step(edit climb, 101)
   planted = camera.following(window_size, climb.body().y)
   first_toe = color_on_glass(tab, planted, pad + polar(0.59, 16.9))
   expect first_toe.r < 170 and first_toe.g < 110 and first_toe.r > first_toe.b + 80
-}
-
-fn stride_in(edit climb: Climb) {
-  climb.lift()
-  for _ in 0..101 { climb.sweep() }
-  climb.plant()
 }

@@ -1,13 +1,6 @@
 import random { Rng }
 import ./glass { Spot }
-
-fn bare(weight: Weight = 52) -> Climb { Climb(Glass { height: 1000.0 }, [], weight) }
-
-fn step(edit climb: Climb, reach: Reach) {
-  climb.lift()
-  for _ in 0..reach { climb.sweep() }
-  climb.plant()
-}
+import ./stepping { bare, take_step }
 
 fn droplet_under(foot: Foot) -> Spot { Spot { center: resting_place(foot), radius: 5.0 } }
 
@@ -32,9 +25,9 @@ test "a held foot sweeps out to full reach, and back" {
 test "dust weakens a foot, and wears off over its next steps" {
   var climb = Climb(Glass { height: 1000.0 }, List.filled(10, first_tip), 30), grips = List<Int>()
   for _ in 0..5 {
-    step(edit climb, 100)
+    take_step(edit climb, 100)
     grips.push(climb.grip(:back_left))
-    for _ in 0..3 { step(edit climb, 100) }
+    for _ in 0..3 { take_step(edit climb, 100) }
   }
 
   expect grips == [10, 16, 22, 28, 30]
@@ -44,8 +37,8 @@ test "dust weakens a foot, and wears off over its next steps" {
 test "a step on the spot wears nothing off, since the foot finds its own specks again" {
   (reach, specks) = each((0, 10), (10, 8), (25, 7))
   var climb = Climb(Glass { height: 1000.0 }, List.filled(10, first_tip), 30)
-  for _ in 0..4 { step(edit climb, 100) }
-  step(edit climb, reach)
+  for _ in 0..4 { take_step(edit climb, 100) }
+  take_step(edit climb, reach)
   expect climb.dust.on_toes(:back_left) == specks
 }
 
@@ -53,10 +46,10 @@ test "a step on the spot wears nothing off, since the foot finds its own specks 
 test "a foot loses its dust by stepping clear of the specks that it leaves, and only so" {
   reach = each(0..=100)
   var climb = Climb(Glass { height: 1000.0 }, List.filled(10, first_tip), 30)
-  for _ in 0..4 { step(edit climb, 100) }
+  for _ in 0..4 { take_step(edit climb, 100) }
   climb.lift()
   left = copy climb.dust.on_glass
-  step(edit climb, reach)
+  take_step(edit climb, reach)
   stepped_on = left.count(speck => speck.distance_to(climb.hold(:back_left).place) < 17.0)
   expect left.size == 3 and climb.dust.on_toes(:back_left) == 7 + stepped_on
 }
@@ -65,9 +58,9 @@ test "a droplet grips badly, but rinses the toes" {
   second_tip = point(-46.0, 125.0)
   glass = Glass { height: 1000.0, droplets: [Spot { center: second_tip, radius: 12.0 }] }
   var climb = Climb(glass, List.filled(10, first_tip), 10)
-  for _ in 0..5 { step(edit climb, 100) }
+  for _ in 0..5 { take_step(edit climb, 100) }
   expect climb.hold(:back_left).surface == :wet and climb.dust.on_toes(:back_left) == 7
-  for _ in 0..3 { step(edit climb, 100) }
+  for _ in 0..3 { take_step(edit climb, 100) }
   climb.lift()
   expect climb.dust.on_toes(:back_left) == 0
 }
@@ -75,23 +68,23 @@ test "a droplet grips badly, but rinses the toes" {
 test "with one wet foot, a short step holds and a long one slips" {
   // The planted feet grip 30 + 30 + 10, and the load is 52 + 18 at 63% and 52 + 19 at 64%.
   var careful = with_wet_feet([:front_right]), greedy = with_wet_feet([:front_right])
-  step(edit careful, 63)
-  step(edit greedy, 64)
+  take_step(edit careful, 63)
+  take_step(edit greedy, 64)
   expect (careful.slips, greedy.slips) == (0, 1)
 }
 
 test "the lifted foot's own grip makes no difference" {
   var climb = with_wet_feet([:back_left])
-  step(edit climb, 100)
+  take_step(edit climb, 100)
   expect climb.slips == 0
 }
 
 test "a slip slides the gecko past bad glass, to where it can lift a foot again" {
   var climb = bare(weight: 61)
-  for _ in 0..30 { step(edit climb, 90) }
+  for _ in 0..30 { take_step(edit climb, 90) }
   top = climb.body()
   climb.glass.droplets = [Spot { center: top + point(90.0, -110.0), radius: 70.0 }]
-  step(edit climb, 100)
+  take_step(edit climb, 100)
 
   // Both right feet would be in the water after a slide of 110 or 120, but only one is after 130.
   expect climb.slips == 1 and climb.body().y.is_near(top.y - 130.0, 0.001)
@@ -102,13 +95,13 @@ test "a slip slides the gecko past bad glass, to where it can lift a foot again"
 test "a slip scrubs all the toes, and leaves their specks where each foot was" {
   // Each foot comes down on a heap of ten, which can still carry a reach of 65.
   var clear = bare(weight: 10)
-  for _ in 0..4 { step(edit clear, 65) }
+  for _ in 0..4 { take_step(edit clear, 65) }
   pads = Foot.all.map(foot => clear.hold(foot).place)
   var climb = Climb(Glass { height: 1000.0 }, pads.flat_map(pad => List.filled(10, pad)), 10)
-  for _ in 0..4 { step(edit climb, 65) }
+  for _ in 0..4 { take_step(edit climb, 65) }
   expect Foot.all.map(foot => climb.dust.on_toes(foot)) == [10, 10, 10, 10]
 
-  step(edit climb, 100)
+  take_step(edit climb, 100)
   expect climb.slips == 1 and Foot.all.map(foot => climb.dust.on_toes(foot)) == [0, 0, 0, 0]
   expect pads.map(pad => climb.dust.on_glass.count(speck => speck.distance_to(pad) < 17.0))
     == [10, 10, 10, 10]
@@ -116,9 +109,9 @@ test "a slip scrubs all the toes, and leaves their specks where each foot was" {
 
 test "the third slip is a fall, and nothing moves after it" {
   var climb = bare(weight: 90)
-  for _ in 0..2 { step(edit climb, 100) }
+  for _ in 0..2 { take_step(edit climb, 100) }
   expect climb.stage == :standing
-  for _ in 0..3 { step(edit climb, 100) }
+  for _ in 0..3 { take_step(edit climb, 100) }
   expect climb.stage == :fallen and climb.slips == 3 and climb.steps() == 2
 }
 
@@ -126,7 +119,7 @@ test "the climb ends on the step that gets the body to the top" {
   var climb = bare()
   while climb.body().y < 1000.0 {
     expect not climb.is_over()
-    step(edit climb, 100)
+    take_step(edit climb, 100)
   }
 
   expect climb.stage == :arrived
@@ -138,7 +131,7 @@ test "a second wet foot dooms the next lift, unless its step is the one that end
   droplets = [droplet_under(:front_right), Spot { center: aim, radius: 5.0 }]
   var climb = Climb(Glass { height, droplets }, [], 52)
   expect climb.dooms_next_lift(aim) == (stage == :standing)
-  step(edit climb, 60)
+  take_step(edit climb, 60)
   expect climb.stage == stage and climb.support() == 50
 }
 
@@ -161,10 +154,10 @@ test "a slide stops at the first place where any three feet can carry a quarter 
   // One wet foot leaves 70, and that reach pulls 68 at the first weight and 71 at the second.
   (weight, reach, slide, last_grip) = each((61, 90, 120.0, 10), (64, 80, 260.0, 30))
   var climb = bare(weight: weight)
-  for _ in 0..30 { step(edit climb, reach) }
+  for _ in 0..30 { take_step(edit climb, reach) }
   top = climb.body()
   climb.glass.droplets = [Spot { center: top + point(90.0, -100.0), radius: 70.0 }]
-  step(edit climb, 100)
+  take_step(edit climb, 100)
   expect climb.slips == 1 and climb.body().y.is_near(top.y - slide, 0.001)
   expect Foot.all.map(foot => climb.grip(foot)) == [30, 30, 30, last_grip]
 }
@@ -196,7 +189,7 @@ test "on any glass, a slide goes no further and stops no sooner than the rule sa
   var slides = Set<Int>(), to_bottom = 0
   for seed in 0..600 {
     var rng = random.new(seed), climb = bare(weight: 10)
-    for _ in 0..rng.below(30) { step(edit climb, 60 + rng.below(41)) }
+    for _ in 0..rng.below(30) { take_step(edit climb, 60 + rng.below(41)) }
 
     // The marks and the weight come after the climb, so that it gets this far.
     heaps = Foot.all.flat_map(foot => List.filled(rng.below(8), climb.hold(foot).place))
@@ -215,7 +208,7 @@ test "on any glass, a slide goes no further and stops no sooner than the rule sa
 
     from = climb.body()
     end = plain_end_of_slide(from, climb.weight, climb.glass, left.on_glass)
-    step(edit climb, 100)
+    take_step(edit climb, 100)
     expect climb.slips == 1 and climb.body().distance_to(end) < 0.001
     if end.y == 0.0 {
       to_bottom += 1

@@ -2,6 +2,7 @@ import ./feet { Foot }
 import ./glass { half_width }
 import ./grip { Reach }
 import ./point { Point, point }
+import ./stepping { take_step }
 
 const new_year = Date.of(2027, 1, 1) else panic("not a date")
 const fixed_panes = Pane.all.filter(pane => pane != :daily)
@@ -16,11 +17,7 @@ test "every fixed pane can be climbed without a slip, and keeps its par" {
 test "no pane can be climbed by always taking the longest step" {
   for pane in Pane.all {
     var climb = pane.course(new_year).start
-    while not climb.is_over() {
-      climb.lift()
-      for _ in 0..100 { climb.sweep() }
-      climb.plant()
-    }
+    while not climb.is_over() { take_step(edit climb, 100) }
 
     expect climb.slips > 0
   }
@@ -55,9 +52,7 @@ test "a slip goes straight down and never forces the next, and dust stays on the
   var climb = pane.recipe(first).begin()
   for step in 0..60 {
     (across, height, slips) = (climb.body().x, climb.body().y, climb.slips)
-    climb.lift()
-    for _ in 0..reaches[step % reaches.size] { climb.sweep() }
-    climb.plant()
+    take_step(edit climb, reaches[step % reaches.size])
     if climb.slips > slips and not climb.is_over() {
       expect climb.body().y <= height and climb.safe_reach() is not none
       expect climb.body().x.is_near(across, 1e-9)
@@ -71,9 +66,7 @@ test "a slip goes straight down and never forces the next, and dust stays on the
 fn follow_scout(take climb: Climb) -> Climb {
   while not climb.is_over() and climb.steps() < 200 {
     reach = scout.best_reach(climb)
-    climb.lift()
-    for _ in 0..reach { climb.sweep() }
-    climb.plant()
+    take_step(edit climb, reach)
   }
 
   climb

@@ -1,15 +1,14 @@
-import ./glass { Glass }
+import ./stepping { bare, take_step }
 
 const monday = Date.of(2027, 3, 1) else panic("not a date")
 const tuesday = Date.of(2027, 3, 2) else panic("not a date")
 
 // Three feet can carry a weight of 61 to any reach but a full one.
 fn climb_after(slips: Int) -> Climb {
-  var climb = Climb(Glass { height: 100.0 }, [], 61)
+  var climb = bare(weight: 61, height: 100.0)
   while not climb.is_over() {
-    climb.lift()
-    for _ in 0..(if climb.slips < slips { 100 } else { 99 }) { climb.sweep() }
-    climb.plant()
+    reach = if climb.slips < slips { 100 } else { 99 }
+    take_step(edit climb, reach)
   }
 
   climb
