@@ -49,6 +49,24 @@ pub fn step(tab: BrowserTab, held_for: Duration) {
   tab.key_up("space")
 }
 
+pub type Input = key | mouse | finger
+
+pub fn push_down(tab: BrowserTab, input: Input) {
+  match input {
+    :key => tab.key_down("space")
+    :mouse => tab.pointer_down()
+    :finger => tab.finger_down(glass, 180.0, 300.0)
+  }
+}
+
+pub fn let_up(tab: BrowserTab, input: Input) {
+  match input {
+    :key => tab.key_up("space")
+    :mouse => tab.pointer_up()
+    :finger => tab.finger_up()
+  }
+}
+
 pub fn text_of(tab: BrowserTab, selector: Str) -> Text { tab.texts(css(selector)).join(" | ") }
 pub fn steps(tab: BrowserTab) -> Text { text_of(tab, "#steps") }
 pub fn line(tab: BrowserTab) -> Text { text_of(tab, ".replay p") }

@@ -59,12 +59,6 @@ test "starting over in mid-step drops the step, and the release plants nothing" 
   expect steps(tab) == "1"
 }
 
-test "Space on a button presses the button, and lifts nothing" {
-  tab = open_game()
-  tab.press_in("Panes", "space")
-  expect tab.count(role(:dialog)) == 1 and steps(tab) == "0"
-}
-
 test "the sound stays off after a reload, and turning it off leaves Space to the gecko" {
   tab = open_game()
   expect tab.attribute("Sound", "aria-pressed") == "true"

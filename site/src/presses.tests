@@ -1,8 +1,27 @@
 // A press that went down on the glass never presses a button.
 import test_tabs { BoundingBox, BrowserTab, css, wait }
-import ./helpers { open_game, choose, glass, in_29, line, practice_from, step, text_of }
+import ./helpers {
+  choose, glass, in_29, is_practice, keep_a_climb, line, open_game, practice_from, slip_twice, step,
+  text_of,
+}
+import ./screens { Screen, go_to }
 
 with test_tabs
+
+test "a Space that's still held when the result appears doesn't throw the trail away" {
+  set_time_limit(120s)
+  tab = open_game(on: :small, frame_rate: 20)
+  slip_twice(tab)
+  tab.key_down("space")
+  wait(3500ms)
+  expect tab.is_focused("Climb again")
+  tab.key_repeat("space")
+  tab.key_up("space")
+  expect text_of(tab, ".outcome h2") == "Down in the moss"
+
+  tab.press("space")
+  expect text_of(tab, ".tally dd") == "0 of 60 cm | 0 par 57 | 0 of 3"
+}
 
 // This is low on the glass, and the result's first button comes up just there.
 const thumb = BoundingBox { x: 80.0, y: 615.0, width: 0.1, height: 0.1 }
@@ -126,5 +145,44 @@ test "whatever control comes up under a pointer that's on the glass, letting go 
     if is_finger { tab.finger_up() } else { tab.pointer_up() }
     wait(600ms)
     expect tab.screen() == before and tab.downloads().is_empty()
+  }
+}
+
+test "on every screen, a key that went down on the glass presses no button" {
+  set_time_limit(300s)
+  (screen, key) = (each(Screen.all), each("space", "enter"))
+  tab = open_game(on: :small)
+  keep_a_climb(tab)
+  in_dialog = screen is :pane_list | :help | :question | :practice_question
+  if screen is :question | :practice_question {
+    for _ in 0..8 { tab.press("space") }
+  } else if not in_dialog {
+    go_to(tab, screen)
+  }
+
+  // Each round tabs one button further. Pressing any of them would move the focus or save a file.
+  focused = css(":is(button, input):focus")
+  var tried = Set<Text>()
+  loop {
+    tab.focus(glass)
+    tab.key_down(key)
+    if in_dialog { go_to(tab, screen) }
+
+    for _ in 0..tried.size + (if in_dialog { 0 } else { 1 }) { tab.press("tab") }
+    name = tab.name_of(focused)
+    expect not tried.has(name)
+    tried.add(name)
+
+    replay = line(tab)
+    tab.key_repeat(key)
+    tab.key_up(key)
+    wait(200ms)
+    expect line(tab) == replay
+    expect tab.count(focused) == 1 and tab.name_of(focused) == name and tab.downloads().is_empty()
+    if tried.size == tab.count(css(if in_dialog { "dialog button" } else { "button, input" })) {
+      break
+    }
+
+    if in_dialog { tab.press("escape") }
   }
 }
