@@ -1,10 +1,12 @@
 import test_tabs { BoundingBox, BrowserTab, becomes_true, css, wait }
 import ./camera
 import ./helpers {
-  climb_carefully, color_on_glass, window_size, open_game, start_of, step, steps, stride, text_of,
+  climb_carefully, color_on_glass, open_game, start_of, step, step_on_the_spot, steps, stride,
+  text_of, window_size,
 }
 import ./rules/climb { Climb, Print }
 import ./rules/point { point }
+import ./screens { go_to }
 
 with test_tabs
 
@@ -185,9 +187,7 @@ test "in a window of any shape, a replay and a practice show, clear of the gecko
 test "in a window of any shape, all of a practice's result shows" {
   set_time_limit(300s)
   tab = open_game(on: :small)
-  helpers.practice_from(tab, 28)
-  step(tab, 1300ms)
-  wait(3s)
+  go_to(tab, :practice_result)
   expect tab.count(css(".outcome button")) == 5 and cramped_sizes(tab) == ""
 }
 
@@ -195,7 +195,7 @@ test "in a window of any shape, the instructions and the questions show without 
   set_time_limit(300s)
   button = each("How to play", "Start over", "Practice from here")
   tab = open_game(on: :small)
-  for _ in 0..8 { tab.press("space") }
+  step_on_the_spot(tab, 8)
   if button == "Practice from here" {
     helpers.keep_a_climb(tab)
     helpers.watch_kept(tab)

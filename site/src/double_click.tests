@@ -4,6 +4,7 @@ import ./helpers {
   Input, climb_carefully, fall, glass, is_foot_up, keep_a_climb, let_up, line, open_game, push_down,
   start_of, steps, text_of, watch_kept,
 }
+import ./rules/panes { Pane }
 import ./screens { Screen, go_to }
 
 with test_tabs
@@ -63,21 +64,32 @@ fn press_twice(tab: BrowserTab, input: Input, button: BoundingBox) {
   }
 }
 
-fn buttons_on(tab: BrowserTab) -> List<BoundingBox> {
-  tab.bounding_boxes(css(if tab.count(css("dialog")) > 0 { "dialog button" } else { "button" }))
+// Each of a screen's buttons, and the steps that the tally shows once it has been pressed twice.
+fn steps_after_each_button(screen: Screen) -> List<(Text, Int)> {
+  match screen {
+    :climbing => in_header(0)
+    :pane_list => [("Close", 0), ("Watch First Light", 0)]
+      + Pane.all.map(pane => (css(".panes button", showing: pane.title), 0))
+    :help => [("Close", 0)]
+    :question => [("Keep climbing", 8), ("Start again", 0)]
+    :result => in_header(2) + [("Climb again", 0), ("Replay", 0), ("Save picture", 2)]
+    // Close is first, while the climb that it goes back to has no steps.
+    :replay => [("Close", 0), ("Back", 3), ("Play", 5), ("Forward", 7), ("Practice from here", 5)]
+    :practice_question => [("Keep climbing", 8), ("Start practice", 0)]
+    :practice => in_header(5) + [("Take back", 3)]
+    :practice_result => in_header(29) + [
+      ("Next pane", 0), ("Climb again", 0), ("Take back", 28), ("Replay", 0), ("Save picture", 29),
+    ]
+  }
 }
 
-// These screens' buttons move between climbs and moves, so each has its own answer.
-fn steps_after_each_button(screen: Screen) -> List<Text> {
-  match screen {
-    // Back, Play, Forward, Practice from here and Close, which goes back to that practice.
-    :replay => ["3", "5", "7", "5", "5"]
-    :practice_question => ["8", "0"]
-    // The header's four, and Take back.
-    :practice => ["5", "0", "5", "5", "3"]
-    // The header's four, Next pane, Climb again, Take back, Replay and Save picture.
-    else => ["29", "0", "29", "29", "0", "0", "28", "0", "29"]
-  }
+fn in_header(steps_before: Int) -> List<(Text, Int)> {
+  [
+    ("Panes", steps_before),
+    ("Start over", 0),
+    ("Sound", steps_before),
+    ("How to play", steps_before),
+  ]
 }
 
 test "on every screen, a double click or a double tap on a button takes no step" {
@@ -88,17 +100,12 @@ test "on every screen, a double click or a double tap on a button takes no step"
 
   // A row with Watch is taller, and all of the list has to show.
   if screen == :pane_list { tab.resize(360, 660) }
-  go_to(tab, screen)
-  for index in 0..buttons_on(tab).size {
-    if index > 0 { go_to(tab, screen) }
-    before = steps(tab)
-    press_twice(tab, input, buttons_on(tab)[index])
-    expect not is_foot_up(tab)
-    if screen is :replay | :practice_question | :practice | :practice_result {
-      expect steps(tab) == steps_after_each_button(screen)[index]
-    } else {
-      expect [before, "0"].has(steps(tab))
-    }
+  buttons = steps_after_each_button(screen)
+  for (button, steps_after) in buttons {
+    go_to(tab, screen)
+    expect tab.count(css(if screen.is_dialog { "dialog button" } else { "button" })) == buttons.size
+    press_twice(tab, input, tab.bounding_box(button))
+    expect (steps(tab), is_foot_up(tab)) == ("{steps_after}", false)
   }
 }
 
@@ -165,6 +172,20 @@ test "the glass works at once after a click that closed nothing" {
     tab.click(glass)
     expect steps(tab) == "1"
   }
+}
+
+test "the half second after a click has closed a replay outlasts a Backspace at its result" {
+  set_time_limit(120s)
+  tab = open_game(on: :small)
+  go_to(tab, :practice_result)
+  go_to(tab, :replay)
+  tab.click("Close")
+  tab.press("backspace")
+  tab.click(glass)
+  expect steps(tab) == "28"
+  wait(500ms)
+  tab.click(glass)
+  expect steps(tab) == "29"
 }
 
 test "closing a replay holds the glass off if it's by a click, and not for a key" {

@@ -1,6 +1,6 @@
 import json
 import test_tabs { BrowserTab, css, wait }
-import ./helpers { open_game, climb_carefully, scouted_moves, step_both, text_of }
+import ./helpers { climb_carefully, open_game, scouted_moves, step_both, step_on_the_spot, text_of }
 
 with test_tabs
 
@@ -137,7 +137,7 @@ test "Today's Pane offers a kept climb until midnight, and a replay that's open 
 test "a long climb on yesterday's pane gives way to today's, with no question" {
   set_time_limit(120s)
   tab = open_game(on: :small, zone: behind_utc, pane: :daily)
-  for _ in 0..8 { tab.press("space") }
+  step_on_the_spot(tab, 8)
   helpers.choose(tab, :daily)
   expect text_of(tab, ".tally div:nth-child(2) dd") == "8 par 54"
   go_away_past_midnight(tab)

@@ -49,6 +49,10 @@ pub fn step(tab: BrowserTab, held_for: Duration) {
   tab.key_up("space")
 }
 
+pub fn step_on_the_spot(tab: BrowserTab, count: Int) {
+  for _ in 0..count { tab.press("space") }
+}
+
 pub type Input = key | mouse | finger
 
 pub fn push_down(tab: BrowserTab, input: Input) {

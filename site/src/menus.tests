@@ -1,5 +1,7 @@
 import test_tabs { BrowserTab, css, role, wait }
-import ./helpers { choose, glass, is_foot_up, open_game, step, steps, stride, text_of }
+import ./helpers {
+  choose, glass, is_foot_up, open_game, step, step_on_the_spot, steps, stride, text_of,
+}
 
 with test_tabs
 
@@ -168,7 +170,7 @@ test "once a long climb is over, Start over and its own pane each begin again at
   is_from_list = each(false, true)
   tab = open_game(on: :small)
   choose(tab, :after_dinner)
-  for _ in 0..8 { tab.press("space") }
+  step_on_the_spot(tab, 8)
   while tab.count(css(".gauge")) == 1 { step(tab, 1500ms) }
   expect steps(tab) == "10"
   if is_from_list { choose(tab, :after_dinner) } else { tab.click("Start over") }
@@ -187,7 +189,7 @@ test "choosing the pane that's being climbed keeps even its first step, paused" 
 test "a double click on Start over leaves the question open, and Space then keeps the climb" {
   set_time_limit(120s)
   tab = open_game(on: :small)
-  for _ in 0..8 { tab.press("space") }
+  step_on_the_spot(tab, 8)
   for (width, height) in [(320, 480), (480, 280), (1280, 800)] {
     tab.resize(width, height)
     tab.double_click(role(:button, "Start over"))

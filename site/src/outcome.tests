@@ -1,10 +1,9 @@
 import json
 import test_tabs { BrowserTab, becomes_true, css, wait }
-import ./helpers {
-  climb_carefully, fall, open_game, practice_from, scouted_moves, start_of, step, steps, text_of,
-}
+import ./helpers { climb_carefully, fall, open_game, scouted_moves, start_of, steps, text_of }
 import ./rules/moves { after_moves }
 import ./rules/panes { Pane }
+import ./screens { go_to }
 
 with test_tabs
 
@@ -45,11 +44,7 @@ test "at any result, Save picture downloads the trail and leaves the result as i
   match ending {
     "top" => finish(tab, :first_light)
     "fall" => fall(tab)
-    else => {
-      practice_from(tab, 28)
-      step(tab, 1300ms)
-      wait(3s)
-    }
+    else => go_to(tab, :practice_result)
   }
 
   result = text_of(tab, "main")

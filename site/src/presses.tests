@@ -1,10 +1,10 @@
 // A press that went down on the glass never presses a button.
 import test_tabs { BoundingBox, BrowserTab, css, wait }
 import ./helpers {
-  choose, glass, in_29, is_practice, keep_a_climb, line, open_game, practice_from, slip_twice, step,
+  choose, glass, in_29, is_practice, keep_a_climb, line, open_game, practice_from, slip_twice,
   text_of,
 }
-import ./screens { Screen, go_to }
+import ./screens { Screen, go_to, make_long, neighbor_of }
 
 with test_tabs
 
@@ -78,60 +78,24 @@ test "a finger that's on the glass when the result at the top appears leaves it 
   expect line(tab) == "Move 0 of 29: The start."
 }
 
-// Each of these can come up under a pointer, in place of bare glass.
-type Arrival = result | replay | practice | pane_list | help | question
-
-// These two use only keys, so that they leave the pointer alone.
-fn bring_up(tab: BrowserTab, arrival: Arrival) {
-  match arrival {
-    :result => tab.press("escape")
-    :replay => tab.press_in("Replay", "enter")
-    :practice => tab.press_in(glass, "backspace")
-    :pane_list => tab.press_in("Panes", "enter")
-    :help => tab.press_in("How to play", "enter")
-    :question => tab.press_in("Start over", "enter")
-  }
-
-  wait(600ms)
-}
-
-fn put_away(tab: BrowserTab, arrival: Arrival) {
-  match arrival {
-    :result => tab.press_in("Replay", "enter")
-    :practice => top_out(tab)
-    else => tab.press("escape")
-  }
-}
-
-// Takes the last step of a practice, and waits for the result.
-fn top_out(tab: BrowserTab) {
-  tab.set_frame_rate(10)
-  wait(500ms)
-  step(tab, 1300ms)
-  wait(1700ms)
-  tab.set_frame_rate(2)
-}
-
 test "whatever control comes up under a pointer that's on the glass, letting go does nothing" {
   set_time_limit(300s)
-  (arrival, is_finger) = (each(Arrival.all), each(true, false))
+  (screen, is_finger) = (each(Screen.all), each(true, false))
   tab = open_game(on: :phone)
-  practice_from(tab, 28)
-  if arrival is :result | :replay | :practice { top_out(tab) } else { tab.set_frame_rate(2) }
+  keep_a_climb(tab)
+  go_to(tab, screen)
 
-  // In a window of this shape, no screen's controls are where another's were.
+  // In a window of this shape, the screen's neighbor has bare glass where these are.
   tab.resize(900, 560)
-  if arrival != :result { bring_up(tab, arrival) }
-  controls = tab.bounding_boxes(css(match arrival {
-    :result => "button"
+  controls = tab.bounding_boxes(css(match screen {
     :replay => ".replay :is(button, input)"
     :practice => ".gauge button"
-    else => "dialog button"
+    else => if screen.is_dialog { "dialog button" } else { "button" }
   }))
 
   // A tall dialog scrolls.
   for box in controls.filter(control => control.y + control.height < 560.0) {
-    put_away(tab, arrival)
+    go_to(tab, neighbor_of(screen))
     (x, y) = (box.x + box.width / 2.0, box.y + box.height / 2.0)
     if is_finger {
       tab.finger_down(glass, x, y)
@@ -140,7 +104,7 @@ test "whatever control comes up under a pointer that's on the glass, letting go 
       tab.pointer_down()
     }
 
-    bring_up(tab, arrival)
+    go_to(tab, screen, is_by_key: true)
     before = tab.screen()
     if is_finger { tab.finger_up() } else { tab.pointer_up() }
     wait(600ms)
@@ -153,10 +117,9 @@ test "on every screen, a key that went down on the glass presses no button" {
   (screen, key) = (each(Screen.all), each("space", "enter"))
   tab = open_game(on: :small)
   keep_a_climb(tab)
-  in_dialog = screen is :pane_list | :help | :question | :practice_question
   if screen is :question | :practice_question {
-    for _ in 0..8 { tab.press("space") }
-  } else if not in_dialog {
+    make_long(tab)
+  } else if not screen.is_dialog {
     go_to(tab, screen)
   }
 
@@ -166,9 +129,9 @@ test "on every screen, a key that went down on the glass presses no button" {
   loop {
     tab.focus(glass)
     tab.key_down(key)
-    if in_dialog { go_to(tab, screen) }
+    if screen.is_dialog { go_to(tab, screen) }
 
-    for _ in 0..tried.size + (if in_dialog { 0 } else { 1 }) { tab.press("tab") }
+    for _ in 0..tried.size + (if screen.is_dialog { 0 } else { 1 }) { tab.press("tab") }
     name = tab.name_of(focused)
     expect not tried.has(name)
     tried.add(name)
@@ -179,10 +142,11 @@ test "on every screen, a key that went down on the glass presses no button" {
     wait(200ms)
     expect line(tab) == replay
     expect tab.count(focused) == 1 and tab.name_of(focused) == name and tab.downloads().is_empty()
-    if tried.size == tab.count(css(if in_dialog { "dialog button" } else { "button, input" })) {
+    if tried.size
+        == tab.count(css(if screen.is_dialog { "dialog button" } else { "button, input" })) {
       break
     }
 
-    if in_dialog { tab.press("escape") }
+    if screen.is_dialog { tab.press("escape") }
   }
 }

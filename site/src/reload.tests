@@ -4,8 +4,8 @@ import test_tabs { BrowserTab, becomes_true, css, role, wait }
 import ./camera
 import ./helpers {
   choose, color_on_glass, fall, glass, in_29, is_foot_up, is_practice, keep_a_climb, line, listed,
-  moves_of, open_game, practice_from, start_of, step, step_both, steps, stride, text_of,
-  top_first_light, watch_kept, window_size,
+  moves_of, open_game, practice_from, start_of, step, step_both, step_on_the_spot, steps, stride,
+  text_of, top_first_light, watch_kept, window_size,
 }
 import ./rules/kept { Kept }
 import ./rules/panes { Pane }
@@ -133,7 +133,7 @@ test "a reload in a replay gives the climb that was waiting, until that's starte
   tab = open_game(on: :small)
   top_first_light(tab, in_29)
   choose(tab, :downpour)
-  for _ in 0..8 { tab.press("space") }
+  step_on_the_spot(tab, 8)
   watch_kept(tab)
   tab.type("Move", "5")
   reload(tab)

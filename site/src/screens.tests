@@ -1,49 +1,68 @@
 // Every screen that has buttons, for the tests that try them all.
 import test_tabs { BrowserTab, css, role, wait }
-import ./helpers { fall, practice_from, step, steps, watch_kept }
+import ./helpers {
+  fall, glass, is_practice, practice_from, step, step_on_the_spot, steps, watch_kept,
+}
 
-pub type Screen =
-  | climbing
-  | pane_list
-  | help
-  | question
-  | result
-  | replay
-  | practice_question
-  | practice
-  | practice_result
+pub table Screen    | is_dialog: Bool {
+  climbing          | false
+  pane_list         | true
+  help              | true
+  question          | true
+  result            | false
+  replay            | false
+  practice_question | true
+  practice          | false
+  practice_result   | false
+}
 
-pub fn go_to(tab: BrowserTab, screen: Screen) {
-  if tab.count(css("dialog, .replay")) > 0 { tab.press("escape") }
+// A screen that's one press away from this one.
+pub table neighbor_of(screen: Screen) -> Screen {
+  :pane_list or :help or :question => :climbing
+  :climbing or :result or :practice_question or :practice_result => :replay
+  :replay or :practice             => :practice_result
+}
+
+// Goes there from wherever the tab is, given that First Light has a best climb. From the screen's
+// neighbor, `is_by_key` leaves the pointer alone.
+pub fn go_to(tab: BrowserTab, screen: Screen, is_by_key: Bool = false) {
+  if has(tab, "dialog") or (has(tab, ".replay") and screen != :practice_question) {
+    tab.press("escape")
+  }
+
   match screen {
     :climbing => {}
-    :pane_list => tab.click("Panes")
-    :help => tab.click("How to play")
+    :pane_list => push(tab, "Panes", is_by_key)
+    :help => push(tab, "How to play", is_by_key)
     :question => {
-      if steps(tab) == "0" {
-        for _ in 0..8 { tab.press("space") }
-      }
-
-      tab.click(role(:button, "Start over"))
+      make_long(tab)
+      push(tab, "Start over", is_by_key)
     }
-    :result => if tab.count(css(".outcome")) == 0 {
+    :result => if not has(tab, ".outcome") {
+      if is_practice(tab) { tab.click("Start over") }
       tab.set_frame_rate(10)
       fall(tab)
     }
-    :replay => {
+    :replay => if has(tab, ".outcome") {
+      push(tab, "Replay", is_by_key)
+    } else {
       watch_kept(tab)
       tab.type("Move", "5")
     }
     :practice_question => {
-      if steps(tab) == "0" {
-        for _ in 0..8 { tab.press("space") }
+      if not has(tab, ".replay") {
+        make_long(tab)
+        watch_kept(tab)
       }
 
-      watch_kept(tab)
-      tab.click("Practice from here")
+      push(tab, "Practice from here", is_by_key)
     }
-    :practice => practice_from(tab, 5)
-    :practice_result => if tab.count(css(".outcome strong")) == 0 {
+    :practice => if has(tab, ".outcome strong") {
+      tab.press_in(glass, "backspace")
+    } else {
+      practice_from(tab, 5)
+    }
+    :practice_result => if not has(tab, ".outcome strong") {
       if steps(tab) != "28" { practice_from(tab, 28) }
       tab.set_frame_rate(10)
       wait(600ms)
@@ -55,4 +74,16 @@ pub fn go_to(tab: BrowserTab, screen: Screen) {
   // Nothing has to move from here on, and frames are most of a test's time.
   tab.set_frame_rate(2)
   wait(600ms)
+}
+
+// Makes the climb long enough to be asked about.
+pub fn make_long(tab: BrowserTab) {
+  if steps(tab) == "0" { step_on_the_spot(tab, 8) }
+}
+
+fn has(tab: BrowserTab, selector: Str) -> Bool { tab.count(css(selector)) > 0 }
+
+fn push(tab: BrowserTab, name: Str, is_by_key: Bool) {
+  button = role(:button, name)
+  if is_by_key { tab.press_in(button, "enter") } else { tab.click(button) }
 }

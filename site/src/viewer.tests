@@ -1,8 +1,9 @@
 import test_tabs { BrowserTab, css, wait }
 import ./camera
 import ./helpers {
-  color_on_glass, fall, stride_to_fall, choose, glass, is_foot_up, is_practice, keep_a_climb,
-  watch_kept, line, open_game, start_of, step, steps, text_of, window_size, in_29, top_first_light,
+  choose, color_on_glass, fall, glass, in_29, is_foot_up, is_practice, keep_a_climb, line,
+  open_game, start_of, step, step_on_the_spot, steps, stride_to_fall, text_of, top_first_light,
+  watch_kept, window_size,
 }
 import ./rules/moves { after_moves }
 import ./rules/point { point }
@@ -198,7 +199,7 @@ test "practice asks before it throws a long climb away, and Keep climbing goes b
 test "practice takes the place of a climb of 7 steps without asking" {
   tab = open_game(on: :small)
   keep_a_climb(tab)
-  for _ in 0..7 { tab.press("space") }
+  step_on_the_spot(tab, 7)
   watch_kept(tab)
   tab.click("Practice from here")
   expect steps(tab) == "0" and is_practice(tab)
