@@ -195,6 +195,21 @@ pub fn practice_from(tab: BrowserTab, move: Int) {
   wait(600ms)
 }
 
+// Leaves a climb of 8 steps on Just Misted with its ninth foot up, and returns the page's words.
+pub fn leave_a_foot_up(tab: BrowserTab) -> Text {
+  keep_a_climb(tab)
+  choose(tab, :misted)
+  for _ in 0..8 { step(tab, 500ms) }
+  tab.key_down("space")
+  wait(400ms)
+  tab.click("Panes")
+  tab.key_up("space")
+  tab.press("escape")
+  expect text_of(tab, ".gauge p, .balance span:first-child")
+    == "Paused in mid-step. Hold again to go on. | Load 54"
+  text_of(tab, "main")
+}
+
 // Takes these steps from the bottom of First Light, and waits for the result.
 pub fn top_first_light(tab: BrowserTab, holds: [Int]) {
   var climb = start_of(:first_light)

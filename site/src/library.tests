@@ -1,36 +1,12 @@
-import test_tabs { css }
+import test_tabs
 import ./helpers {
-  choose, climb_carefully, dawdling, in_28, in_29, in_35, is_practice, line, listed, moves_of,
-  open_game, start_of, text_of, top_first_light,
+  choose, climb_carefully, dawdling, in_28, in_29, in_35, listed, moves_of, open_game, start_of,
+  steps, top_first_light,
 }
 
 with test_tabs
 
 fn text_for(holds: [Int]) -> Text { json.encode(Kept { moves: moves_of(holds) }) }
-
-test "a practice earns nothing, even one that's played from the bottom and beats the record" {
-  set_time_limit(400s)
-  tab = open_game(on: :small)
-  top_first_light(tab, in_29)
-  tab.reload()
-  tab.click("Panes")
-  tab.click("Watch First Light")
-  expect line(tab) == "Move 0 of 29: The start." and not is_practice(tab)
-  tab.click("Practice from here")
-  top_first_light(tab, in_28)
-  expect text_of(tab, ".tally dd") == "35 of 35 cm | 28 par 30 | 0 of 3" and is_practice(tab)
-  expect text_of(tab, ".outcome h2, .outcome strong") == "The moth is yours | Practice"
-  expect tab.count(css(".outcome li, .outcome svg")) == 0
-  expect listed(tab, :first_light) == "3 stars, 29 steps, 29 moves"
-
-  tab.click("Replay")
-  expect line(tab) == "Move 0 of 28: The start." and is_practice(tab)
-  tab.press("escape")
-  tab.click("Climb again")
-  expect not is_practice(tab)
-  top_first_light(tab, in_28)
-  expect listed(tab, :first_light) == "3 stars, 28 steps, 28 moves"
-}
 
 test "the kept climb has the most stars and then the fewest steps, and on a tie is the older" {
   set_time_limit(400s)

@@ -18,11 +18,6 @@ test "the list shows each pane's record, and the page opens at the first that ha
   expect text_of(tab, ".panes [aria-current] b") == "Just Misted"
 }
 
-test "records that can't be read are like none at all" {
-  tab = open_game(frame_rate: 4, records: `{"bests":{"first_light":{"stars":9,"steps":-1}}}`)
-  expect text_of(tab, ".panel h2") == "First Light"
-}
-
 test "choosing a pane starts it afresh, and Space goes straight to the gecko" {
   tab = open_game()
   stride(tab, 1)

@@ -1,7 +1,12 @@
 import test_tabs
-import ./helpers { in_29, open_game, top_first_light }
+import ./helpers { in_29, open_game, steps, text_of, top_first_light }
 
 with test_tabs
+
+test "records that can't be read are like none at all" {
+  tab = open_game(frame_rate: 4, records: `{"bests":{"first_light":{"stars":9,"steps":-1}}}`)
+  expect text_of(tab, ".panel h2") == "First Light"
+}
 
 test "unreadable records are put aside at the next save, and not before" {
   set_time_limit(120s)

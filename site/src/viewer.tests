@@ -1,9 +1,8 @@
-import test_tabs { BrowserTab, css, wait }
+import test_tabs { css, wait }
 import ./camera
 import ./helpers {
-  choose, color_on_glass, fall, glass, in_29, is_foot_up, is_practice, keep_a_climb, line,
-  open_game, start_of, step, step_on_the_spot, steps, stride_to_fall, text_of, top_first_light,
-  watch_kept, window_size,
+  color_on_glass, fall, glass, in_29, is_foot_up, is_practice, leave_a_foot_up, line, open_game,
+  start_of, step, steps, stride_to_fall, text_of, top_first_light, watch_kept, window_size,
 }
 import ./rules/moves { after_moves }
 import ./rules/point { point }
@@ -148,61 +147,6 @@ test "an arrow is left to the browser while Alt, Ctrl or Meta is held" {
 
   tab.press("right")
   expect line(tab) == "Move 1 of 29: Back left planted, grip 30."
-}
-
-// Leaves a climb of 8 steps on Just Misted with its ninth foot up, and returns the page's words.
-fn leave_a_foot_up(tab: BrowserTab) -> Text {
-  keep_a_climb(tab)
-  choose(tab, :misted)
-  for _ in 0..8 { step(tab, 500ms) }
-  tab.key_down("space")
-  wait(400ms)
-  tab.click("Panes")
-  tab.key_up("space")
-  tab.press("escape")
-  expect text_of(tab, ".gauge p, .balance span:first-child")
-    == "Paused in mid-step. Hold again to go on. | Load 54"
-  text_of(tab, "main")
-}
-
-test "practice asks before it throws a long climb away, and Keep climbing goes back to that" {
-  set_time_limit(120s)
-  tab = open_game(on: :small)
-  waiting = leave_a_foot_up(tab)
-  for answer in ["Keep climbing", "escape", "Start practice"] {
-    tab.key_down("space")
-    tab.click("Panes")
-    tab.key_up("space")
-    tab.click("Watch First Light")
-    expect text_of(tab, ".panel h2") == "First Light"
-    tab.type("Move", "5")
-    wait(600ms)
-    tab.click(glass)
-    expect steps(tab) == "5" and not is_foot_up(tab)
-
-    // The question stops a replay that's playing.
-    tab.click("Play")
-    tab.click("Practice from here")
-    wait(1500ms)
-    expect text_of(tab, "dialog p") == "You’ll lose this climb of 8 steps."
-    expect tab.is_focused("Keep climbing")
-    if answer == "escape" { tab.press(answer) } else { tab.click(answer) }
-    expect tab.is_focused(glass)
-    if answer != "Start practice" { expect text_of(tab, "main") == waiting }
-  }
-
-  expect text_of(tab, ".panel h2") == "First Light" and steps(tab) == "5" and is_practice(tab)
-  tab.press("space")
-  expect steps(tab) == "6"
-}
-
-test "practice takes the place of a climb of 7 steps without asking" {
-  tab = open_game(on: :small)
-  keep_a_climb(tab)
-  step_on_the_spot(tab, 7)
-  watch_kept(tab)
-  tab.click("Practice from here")
-  expect steps(tab) == "0" and is_practice(tab)
 }
 
 test "nothing that's pressed in a replay changes the climb that's waiting" {

@@ -1,6 +1,12 @@
+// The player's own day, and what turns with it at midnight.
 import json
 import test_tabs { BrowserTab, css, wait }
-import ./helpers { climb_carefully, open_game, scouted_moves, step_both, step_on_the_spot, text_of }
+import time { Date }
+import ./helpers {
+  choose, climb_carefully, open_game, scouted_moves, step_both, step_on_the_spot, steps, text_of,
+}
+import ./rules/kept { Kept }
+import ./rules/panes { Pane }
 
 with test_tabs
 
@@ -49,7 +55,7 @@ test "after midnight, starting over keeps the pane, and choosing it again gets t
   go_away_past_midnight(tab)
   tab.click("Start over")
   expect text_of(tab, ".tally div:nth-child(2) dd") == "0 par 54"
-  helpers.choose(tab, :daily)
+  choose(tab, :daily)
   expect text_of(tab, ".tally div:nth-child(2) dd") == "0 par 58"
 }
 
@@ -71,7 +77,7 @@ test "all that the page says of today turns at midnight, whether or not anyone i
     "records",
     `{"bests":{"daily 2027-02-28":{"stars":3,"steps":51},"daily 2027-03-01":{"stars":1,"steps":52}}}`,
   )
-  helpers.choose(tab, pane)
+  choose(tab, pane)
   tab.click("Panes")
   tab.hide()
   wait(2h - 8s)
@@ -138,9 +144,9 @@ test "a long climb on yesterday's pane gives way to today's, with no question" {
   set_time_limit(120s)
   tab = open_game(on: :small, zone: behind_utc, pane: :daily)
   step_on_the_spot(tab, 8)
-  helpers.choose(tab, :daily)
+  choose(tab, :daily)
   expect text_of(tab, ".tally div:nth-child(2) dd") == "8 par 54"
   go_away_past_midnight(tab)
-  helpers.choose(tab, :daily)
+  choose(tab, :daily)
   expect text_of(tab, ".tally div:nth-child(2) dd") == "0 par 58" and tab.count(css("dialog")) == 0
 }
