@@ -9,7 +9,7 @@ import { createServer } from "node:http"
 import { tmpdir } from "node:os"
 import { extname, join } from "node:path"
 
-// A way up First Light in 29 steps, as how long each foot is held for, and as the moves that are kept.
+// A way up First Light in 29 steps, as how long each foot is held for, and as its moves.
 export const holdsIn29 = [
   13, 13, 13, 13, 13, 13, 13, 13, 13, 13, 13, 12, 10, 13, 11, 13, 13, 9, 13, 13, 10, 13, 13, 6, 10, 13, 11, 13, 13,
 ].map(tenths => 100 * tenths)

@@ -11,7 +11,7 @@ import ./viewer
 import ./visits
 
 // A record or a best climb changes only in `save`, which is never given a practice.
-claim never uses Storage.set except [game.save, unfinished.keep, sound.toggle]
+claim never uses Storage.set except [game.save, unfinished.save, sound.toggle]
 
 view Page() {
   <main

@@ -5,7 +5,7 @@ import time { Date }
 import ./helpers {
   choose, climb_carefully, open_game, scouted_moves, step_both, step_on_the_spot, steps, text_of,
 }
-import ./rules/kept { Kept }
+import ./rules/best_climb { BestClimb }
 import ./rules/panes { Pane }
 
 with test_tabs
@@ -125,12 +125,12 @@ test "a shaky daily climb that crosses midnight is saved as it went, under the d
   expect tab.stored_keys(:local) == ["records"]
 }
 
-test "Today's Pane offers a kept climb until midnight, and a replay that's open outlasts that" {
+test "Today's Pane offers its best climb until midnight, and a replay that's open outlasts that" {
   set_time_limit(120s)
   is_watching = each(false, true)
   tab = open_game(on: :small, zone: behind_utc)
   moves = scouted_moves(last_of_february.start)
-  tab.store(:local, "climb/daily 2027-02-28", json.encode(Kept { moves }))
+  tab.store(:local, "climb/daily 2027-02-28", json.encode(BestClimb { moves }))
   tab.click("Panes")
   expect tab.is_visible("Watch Today’s Pane")
   if is_watching { tab.click("Watch Today’s Pane") }

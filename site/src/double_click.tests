@@ -1,8 +1,8 @@
 // A double click or a double tap on a button never takes a step.
 import test_tabs { BoundingBox, BrowserTab, css, role, wait }
 import ./helpers {
-  Input, climb_carefully, fall, glass, is_foot_up, keep_a_climb, let_up, line, open_game, push_down,
-  start_of, steps, text_of, watch_kept,
+  Input, climb_carefully, fall, glass, is_foot_up, store_best_climb, let_up, line, open_game,
+  push_down, start_of, steps, text_of, watch_best_climb,
 }
 import ./rules/panes { Pane }
 import ./screens { Screen, go_to }
@@ -96,7 +96,7 @@ test "on every screen, a double click or a double tap on a button takes no step"
   set_time_limit(300s)
   (screen, input) = (each(Screen.all), each(Input.mouse, Input.finger))
   tab = open_game(on: :small)
-  keep_a_climb(tab)
+  store_best_climb(tab)
 
   // A row with Watch is taller, and all of the list has to show.
   if screen == :pane_list { tab.resize(360, 660) }
@@ -191,12 +191,12 @@ test "the half second after a click has closed a replay outlasts a Backspace at 
 test "closing a replay holds the glass off if it's by a click, and not for a key" {
   set_time_limit(120s)
   tab = open_game(on: :small)
-  keep_a_climb(tab)
+  store_best_climb(tab)
   for (button, key) in [
     ("Close", none), ("Close", some("enter")), ("Close", some("escape")),
     ("Practice from here", none), ("Practice from here", some("space")),
   ] {
-    watch_kept(tab)
+    watch_best_climb(tab)
     if key is some(name) {
       tab.press_in(button, name)
     } else {

@@ -2,11 +2,11 @@
 import locale
 import storage
 import time { Date }
-import ./library
+import ./best_climbs
 import ./play { Play }
 import ./replay { Replay }
 import ./rules/grip { strength }
-import ./rules/kept { Kept }
+import ./rules/best_climb { BestClimb }
 import ./rules/moves { Move }
 import ./rules/panes { Course, Pane }
 import ./rules/score { Records }
@@ -54,7 +54,7 @@ pub fn reopen() {
 
 // Call this when the climb has been played, and at no other time. Otherwise a tab that was only
 // opened or left would take the place of the one that was played last.
-fn remember() { unfinished.keep(@course, @play) }
+fn remember() { unfinished.save(@course, @play) }
 
 fn read_calendar() -> Date { locale.local_date(Clock.now()) else time.date(Clock.now()) }
 
@@ -134,7 +134,7 @@ pub fn let_go(by: Holder) {
   @play.release()
   if @play.climb.steps() == steps { return }
 
-  // At the top this drops what was kept, and has to come first to leave the record its room.
+  // At the top this drops the unfinished climb, and comes first to leave the record its room.
   remember()
   sound.plant(foot, @play.climb.hold(foot).surface, strength(@play.climb.grip(foot)))
   if @play.climb.stage == :arrived {
@@ -147,8 +147,8 @@ pub fn save(climbed: Course, finished: Play, day: Date) {
   proved require not finished.is_practice
 
   @saved.change(it => it.add_climb(climbed, finished.climb))
-  library.keep_if_best(climbed, Kept { moves: finished.moves })
-  library.drop_days_before(day)
+  best_climbs.save_if_better(climbed, BestClimb { moves: finished.moves })
+  best_climbs.drop_days_before(day)
 }
 
 pub fn interrupt() {

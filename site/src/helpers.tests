@@ -5,7 +5,7 @@ import time { Date }
 import ./camera { Camera }
 import ./play { Play }
 import ./rules/climb { Climb }
-import ./rules/kept { Kept }
+import ./rules/best_climb { BestClimb }
 import ./rules/moves { Move }
 import ./rules/panes { Course, Pane }
 import ./rules/point { Point }
@@ -177,19 +177,19 @@ pub fn dawdling(holds: [Int], after: Size = 0) -> List<Int> {
 pub fn moves_of(holds: [Int]) -> List<Move> { holds.map(tenths => notches_in(100 * tenths)) }
 
 // This stands in for a climb of First Light in 29 steps.
-pub fn keep_a_climb(tab: BrowserTab) {
-  tab.store(:local, "climb/first_light", json.encode(Kept { moves: moves_of(in_29) }))
+pub fn store_best_climb(tab: BrowserTab) {
+  tab.store(:local, "climb/first_light", json.encode(BestClimb { moves: moves_of(in_29) }))
 }
 
-pub fn watch_kept(tab: BrowserTab) {
+pub fn watch_best_climb(tab: BrowserTab) {
   tab.click("Panes")
   tab.click("Watch First Light")
 }
 
 // Leaves the page in a practice on First Light, with the glass ready for a press.
 pub fn practice_from(tab: BrowserTab, move: Int) {
-  keep_a_climb(tab)
-  watch_kept(tab)
+  store_best_climb(tab)
+  watch_best_climb(tab)
   tab.type("Move", "{move}")
   tab.click("Practice from here")
   wait(600ms)
@@ -197,7 +197,7 @@ pub fn practice_from(tab: BrowserTab, move: Int) {
 
 // Leaves a climb of 8 steps on Just Misted with its ninth foot up, and returns the page's words.
 pub fn leave_a_foot_up(tab: BrowserTab) -> Text {
-  keep_a_climb(tab)
+  store_best_climb(tab)
   choose(tab, :misted)
   for _ in 0..8 { step(tab, 500ms) }
   tab.key_down("space")

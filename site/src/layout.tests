@@ -2,8 +2,8 @@
 import test_tabs { BoundingBox, BrowserTab, css, wait }
 import ./camera
 import ./helpers {
-  climb_carefully, fall, is_practice, keep_a_climb, line, open_game, start_of, step_on_the_spot,
-  stride_to_fall, watch_kept,
+  climb_carefully, fall, is_practice, store_best_climb, line, open_game, start_of, step_on_the_spot,
+  stride_to_fall, watch_best_climb,
 }
 import ./rules/point { point }
 import ./screens { go_to }
@@ -123,8 +123,8 @@ test "in a window of any shape, the instructions and the questions show without 
   tab = open_game(on: :small)
   step_on_the_spot(tab, 8)
   if button == "Practice from here" {
-    keep_a_climb(tab)
-    watch_kept(tab)
+    store_best_climb(tab)
+    watch_best_climb(tab)
   }
 
   tab.click(button)

@@ -1,14 +1,12 @@
 // The header's buttons, and the dialogs that they open.
 import icons { Icon }
-import storage
 import time { Date }
 import widgets/dialog
 import widgets/tooltips
 import ./game
 import ./legend { Legend }
-import ./library
+import ./best_climbs
 import ./rules/climb { slips_to_fall }
-import ./rules/kept { Kept }
 import ./rules/panes { Pane }
 import ./rules/score { Best }
 import ./sound
@@ -165,20 +163,20 @@ view PaneList() {
 }
 
 view Watch(pane: Pane, day: Date) {
-  live kept = storage.slot(library.key_of(pane, day), Kept {})
+  live best = best_climbs.follow(pane, day)
 
   // Laying a pane out takes a while, so that's skipped for those with nothing to watch.
-  if @kept.value.moves.is_empty() { return }
+  if @best.climb.moves.is_empty() { return }
 
   course = pane.course(day)
 
-  if @kept.value.score(course) is not none {
+  if @best.climb.score(course) is not none {
     <button
       class="watch"
       aria-label="Watch {pane.title}"
       on.click={
         close()
-        game.watch(course, @kept.value.moves)
+        game.watch(course, @best.climb.moves)
       }
     >
       "Watch"

@@ -1,9 +1,9 @@
 // Starting a practice, taking back in one, and what it earns.
 import test_tabs { css, wait }
 import ./helpers {
-  choose, fall, glass, in_28, in_29, is_foot_up, is_practice, keep_a_climb, leave_a_foot_up, line,
-  listed, open_game, practice_from, step, step_on_the_spot, steps, stride, stride_to_fall, text_of,
-  top_first_light, watch_kept,
+  choose, fall, glass, in_28, in_29, is_foot_up, is_practice, store_best_climb, leave_a_foot_up,
+  line, listed, open_game, practice_from, step, step_on_the_spot, steps, stride, stride_to_fall,
+  text_of, top_first_light, watch_best_climb,
 }
 
 with test_tabs
@@ -70,9 +70,9 @@ test "practice asks before it throws a long climb away, and Keep climbing goes b
 
 test "practice takes the place of a climb of 7 steps without asking" {
   tab = open_game(on: :small)
-  keep_a_climb(tab)
+  store_best_climb(tab)
   step_on_the_spot(tab, 7)
-  watch_kept(tab)
+  watch_best_climb(tab)
   tab.click("Practice from here")
   expect steps(tab) == "0" and is_practice(tab)
 }

@@ -1,7 +1,7 @@
 // A press that went down on the glass never presses a button.
 import test_tabs { BoundingBox, BrowserTab, css, wait }
 import ./helpers {
-  choose, glass, in_29, is_practice, keep_a_climb, line, open_game, practice_from, slip_twice,
+  choose, glass, in_29, is_practice, store_best_climb, line, open_game, practice_from, slip_twice,
   text_of,
 }
 import ./screens { Screen, go_to, make_long, neighbor_of }
@@ -82,7 +82,7 @@ test "whatever control comes up under a pointer that's on the glass, letting go 
   set_time_limit(300s)
   (screen, is_finger) = (each(Screen.all), each(true, false))
   tab = open_game(on: :phone)
-  keep_a_climb(tab)
+  store_best_climb(tab)
   go_to(tab, screen)
 
   // In a window of this shape, the screen's neighbor has bare glass where these are.
@@ -116,7 +116,7 @@ test "on every screen, a key that went down on the glass presses no button" {
   set_time_limit(300s)
   (screen, key) = (each(Screen.all), each("space", "enter"))
   tab = open_game(on: :small)
-  keep_a_climb(tab)
+  store_best_climb(tab)
   if screen is :question | :practice_question {
     make_long(tab)
   } else if not screen.is_dialog {

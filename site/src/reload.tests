@@ -3,11 +3,11 @@ import json
 import test_tabs { BrowserTab, becomes_true, css, role, wait }
 import ./camera
 import ./helpers {
-  choose, color_on_glass, fall, glass, in_29, is_foot_up, is_practice, keep_a_climb, line, listed,
-  moves_of, open_game, practice_from, start_of, step, step_both, step_on_the_spot, steps, stride,
-  text_of, top_first_light, watch_kept, window_size,
+  choose, color_on_glass, fall, glass, in_29, is_foot_up, is_practice, store_best_climb, line,
+  listed, moves_of, open_game, practice_from, start_of, step, step_both, step_on_the_spot, steps,
+  stride, text_of, top_first_light, watch_best_climb, window_size,
 }
-import ./rules/kept { Kept }
+import ./rules/best_climb { BestClimb }
 import ./rules/panes { Pane }
 import ./rules/point { point }
 
@@ -73,7 +73,7 @@ test "a reload ends a slide and keeps its slip, and a fall leaves nothing to com
   expect standing(tab) == "First Light | 0 | 0 | 0"
 }
 
-test "a slip that comes with the lift itself is kept too" {
+test "a slip that comes with the lift itself is saved too" {
   set_time_limit(120s)
   tab = open_game(on: :small)
   tab.store(
@@ -134,7 +134,7 @@ test "a reload in a replay gives the climb that was waiting, until that's starte
   top_first_light(tab, in_29)
   choose(tab, :downpour)
   step_on_the_spot(tab, 8)
-  watch_kept(tab)
+  watch_best_climb(tab)
   tab.type("Move", "5")
   reload(tab)
   expect standing(tab) == "Downpour | 0 | 8 | 0" and tab.count(css(".replay")) == 0
@@ -164,7 +164,7 @@ test "a daily climb comes back on the pane of its own day" {
   expect tab.stored(:local, "unfinished")?.contains("2027-03-02") == true
 }
 
-test "damage to the unfinished climb hides nothing else, and the next climb is kept again" {
+test "damage to the unfinished climb hides nothing else, and the next climb is saved again" {
   set_time_limit(300s)
   tab = open_game(on: :small)
   top_first_light(tab, in_29)
@@ -172,7 +172,7 @@ test "damage to the unfinished climb hides nothing else, and the next climb is k
   choose(tab, :sandbars)
   wait(200ms)
   stride(tab, 6)
-  whole = tab.stored(:local, "unfinished") else panic("nothing was kept")
+  whole = tab.stored(:local, "unfinished") else panic("nothing was saved")
   fallen = whole.replace("[", "[" + "99,".repeat(11))
   for damaged in [whole[..50], whole.replace("[", "[200,"), "null", fallen] {
     tab.store(:local, "unfinished", damaged)
@@ -209,7 +209,7 @@ test "a tab that's only looked at, left or closed doesn't count as played" {
   set_time_limit(200s)
   state = each("paused", "sliding", "fallen")
   idle = open_game(on: :small, frame_rate: 20, pane: :after_dinner)
-  keep_a_climb(idle)
+  store_best_climb(idle)
   match state {
     "paused" => idle.key_down("space")
     "sliding" => step(idle, 1250ms)
@@ -222,7 +222,7 @@ test "a tab that's only looked at, left or closed doesn't count as played" {
   idle.show()
   if state == "paused" { idle.key_up("space") } else { idle.tap(glass) }
   wait(1s)
-  watch_kept(idle)
+  watch_best_climb(idle)
   idle.click("Play")
   wait(1500ms)
   idle.press("escape")
@@ -273,7 +273,7 @@ test "a practice comes back as its take-backs left it, and still earns nothing" 
   reload(tab)
   expect steps(tab) == "28" and is_practice(tab)
 
-  watch_kept(tab)
+  watch_best_climb(tab)
   tab.click("Practice from here")
   tab.click("Start practice")
   reload(tab)
@@ -303,7 +303,7 @@ test "an unfinished climb gives up its room to the record and the best climb" {
   set_time_limit(300s)
   tab = open_game(on: :small)
   record = `{"bests":{"first_light":{"stars":3,"steps":29}}}`
-  best = json.encode(Kept { moves: moves_of(in_29) })
+  best = json.encode(BestClimb { moves: moves_of(in_29) })
 
   // Chromium lets a site keep 5 MB of characters, counting the keys. This leaves room for those
   // two and for Stet's own note of about 110, but not for the unfinished climb's 180 as well.

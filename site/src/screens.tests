@@ -1,7 +1,7 @@
 // Every screen that has buttons, for the tests that try them all.
 import test_tabs { BrowserTab, css, role, wait }
 import ./helpers {
-  fall, glass, is_practice, practice_from, step, step_on_the_spot, steps, watch_kept,
+  fall, glass, is_practice, practice_from, step, step_on_the_spot, steps, watch_best_climb,
 }
 
 pub table Screen    | is_dialog: Bool {
@@ -46,13 +46,13 @@ pub fn go_to(tab: BrowserTab, screen: Screen, is_by_key: Bool = false) {
     :replay => if has(tab, ".outcome") {
       push(tab, "Replay", is_by_key)
     } else {
-      watch_kept(tab)
+      watch_best_climb(tab)
       tab.type("Move", "5")
     }
     :practice_question => {
       if not has(tab, ".replay") {
         make_long(tab)
-        watch_kept(tab)
+        watch_best_climb(tab)
       }
 
       push(tab, "Practice from here", is_by_key)

@@ -1,4 +1,4 @@
-// The one unfinished climb that the browser keeps, so that the page can open where it was left.
+// The one unfinished climb that the browser saves, so that the page can open where it was left.
 import json { Json }
 import time { Date }
 import ./play { Play, resumes }
@@ -12,8 +12,8 @@ const key = "unfinished"
 data Unfinished { pane: Pane, day: Date, moves: List<Move>, is_lifted: Bool, is_practice: Bool }
 Unfinished is Json { is_saved = true }
 
-// This takes the place of whatever was kept, by any tab.
-pub fn keep(course: Course, play: Play) {
+// This takes the place of the unfinished climb that any tab has saved.
+pub fn save(course: Course, play: Play) {
   // No record or best climb has this key.
   claim before Storage.set(_, written, _) { written == "unfinished" }
 
@@ -21,8 +21,8 @@ pub fn keep(course: Course, play: Play) {
   if not Storage.set(:local, key, write(course, play)) { _ = Storage.set(:local, key, none) }
 }
 
-pub fn kept_text() -> Text? { Storage.get(:local, key) }
-pub fn find() -> (Course, Play)? { read(try kept_text()) }
+pub fn saved_text() -> Text? { Storage.get(:local, key) }
+pub fn find() -> (Course, Play)? { read(try saved_text()) }
 
 // It's none if there's nothing to come back to.
 fn write(course: Course, play: Play) -> Text? {
@@ -43,9 +43,9 @@ fn write(course: Course, play: Play) -> Text? {
 }
 
 fn read(text: Str) -> (Course, Play)? {
-  kept = try json.try_decode<Unfinished>(text)
-  course = kept.pane.course(kept.day)
-  play = try Play.resumed(course.start, kept.moves, kept.is_lifted, kept.is_practice)
+  saved = try json.try_decode<Unfinished>(text)
+  course = saved.pane.course(saved.day)
+  play = try Play.resumed(course.start, saved.moves, saved.is_lifted, saved.is_practice)
   (course, play)
 }
 

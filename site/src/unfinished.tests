@@ -49,7 +49,7 @@ test "a practice comes back as a practice" {
 const sample =
   `{"pane":"daily","day":"2027-02-28","moves":[99,7],"is_lifted":true,"is_practice":false}`
 
-test "a kept climb has the pane of its own day, whichever that is" {
+test "an unfinished climb has the pane of its own day, whichever that is" {
   day = each("2027-02-28", "0001-01-01", "9999-12-31")
   (course, play) = read(sample.replace("2027-02-28", day)) else panic("nothing came back")
   expect course.pane == :daily and "{course.day}" == day

@@ -2,7 +2,7 @@ import test_tabs { css, wait }
 import ./camera
 import ./helpers {
   color_on_glass, fall, glass, in_29, is_foot_up, is_practice, leave_a_foot_up, line, open_game,
-  start_of, step, steps, stride_to_fall, text_of, top_first_light, watch_kept, window_size,
+  start_of, step, steps, stride_to_fall, text_of, top_first_light, watch_best_climb, window_size,
 }
 import ./rules/moves { after_moves }
 import ./rules/point { point }
@@ -154,7 +154,7 @@ test "nothing that's pressed in a replay changes the climb that's waiting" {
   tab = open_game(on: :small)
   waiting = leave_a_foot_up(tab)
   for closing in ["Close", "escape"] {
-    watch_kept(tab)
+    watch_best_climb(tab)
     tab.type("Move", "5")
     wait(600ms)
     tab.tap(glass)
@@ -186,7 +186,7 @@ test "no single click or tap in a replay loses the long climb that's waiting" {
   tab.set_frame_rate(2)
   for is_tap in [false, true] {
     for name in ["Back", "Play", "Forward", "Move", "Practice from here", "Close"] {
-      watch_kept(tab)
+      watch_best_climb(tab)
       wait(600ms)
       if is_tap { tab.tap(name) } else { tab.click(name) }
       if name == "Move" { expect ["14", "15"].has(steps(tab)) }

@@ -5,11 +5,11 @@ import ./game
 import ./menus
 import ./unfinished
 
-var kept_on_leaving: Text? = none
+var unfinished_on_leaving: Text? = none
 
 // These are listeners and not a task, so that they've run before any press can come.
 pub fn follow() {
-  window.on_pagehide(_ => @kept_on_leaving = unfinished.kept_text())
+  window.on_pagehide(_ => @unfinished_on_leaving = unfinished.saved_text())
   window.on_pageshow(event => if event.persisted { come_back() })
 }
 
@@ -17,7 +17,7 @@ fn come_back() {
   // Returning doesn't count as playing.
   claim never uses Storage.set
 
-  if unfinished.kept_text() == @kept_on_leaving { return }
+  if unfinished.saved_text() == @unfinished_on_leaving { return }
   game.reopen()
   menus.close()
 }

@@ -1,16 +1,16 @@
-// Each pane's best climb to the top, which is kept as its moves.
+// Each pane's best climb to the top, which is saved as its moves.
 import json { Json }
 import ./moves { Move, after_moves, retraced }
 import ./panes { Course }
 import ./score { Best, stars }
 
 // The default has no moves, and so counts as no climb.
-pub data Kept { moves: List<Move> = [] }
-pub Kept is Json { is_saved = true }
+pub data BestClimb { moves: List<Move> = [] }
+pub BestClimb is Json { is_saved = true }
 
 // The stars and steps are worked out and not saved, so that damaged moves can't pass for a climb.
 // It's none unless the last move gets to the top.
-pub fn Kept.score(self, course: Course) -> Best? {
+pub fn BestClimb.score(self, course: Course) -> Best? {
   claim retraced(course.start, @moves) is some(climb)
     and if climb.stage == :arrived and climb.steps() == @moves.size {
       result == some(Best { stars: stars(climb, course.par), steps: @moves.size })
@@ -23,7 +23,7 @@ pub fn Kept.score(self, course: Course) -> Best? {
   Best { stars: stars(climb, course.par), steps: climb.steps() }
 }
 
-pub fn Kept.beats(self, older: Kept, course: Course) -> Bool {
+pub fn BestClimb.beats(self, older: BestClimb, course: Course) -> Bool {
   claim result == match (@score(course), older.score(course)) {
     (none, _) => false
     (some(_), none) => true

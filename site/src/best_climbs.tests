@@ -6,9 +6,9 @@ import ./helpers {
 
 with test_tabs
 
-fn text_for(holds: [Int]) -> Text { json.encode(Kept { moves: moves_of(holds) }) }
+fn text_for(holds: [Int]) -> Text { json.encode(BestClimb { moves: moves_of(holds) }) }
 
-test "the kept climb has the most stars and then the fewest steps, and on a tie is the older" {
+test "the best climb has the most stars and then the fewest steps, and on a tie is the older" {
   set_time_limit(400s)
   tab = open_game(on: :small)
   expect listed(tab, :first_light) == "0 stars, , no moves"
@@ -44,7 +44,7 @@ test "an old record gets Watch from the next climb, and damage to one climb hide
   }
 }
 
-test "a climb is weighed against what's kept by the time that it ends, whoever put that there" {
+test "a climb is weighed against the best climb as it is by the end, whoever saved that" {
   set_time_limit(300s)
   (other, expected) = each((text_for(in_28), text_for(in_28)), ("\{", text_for(in_29)))
   tab = open_game(on: :small)
@@ -53,7 +53,9 @@ test "a climb is weighed against what's kept by the time that it ends, whoever p
     tab.store(:local, "climb/daily {day}", `{"moves":[1]}`)
   }
 
+  tab.store(:local, "notes of 2027-02-28", "Not the game's.")
   top_first_light(tab, in_29)
+  expect tab.stored(:local, "notes of 2027-02-28") is not none
   expect tab.stored(:local, "climb/first_light") == expected
   expect tab.stored_keys(:local).filter(key => key.contains("daily"))
     == ["climb/daily 2027-03-01", "climb/daily 2027-03-02"]
