@@ -1,17 +1,19 @@
 import locale
+import ./calendar
 import ./game
 import ./hud
 import ./legend { Legend }
 import ./menus
 import ./outcome { Outcome }
+import ./records
 import ./sound
 import ./stage { Stage }
 import ./unfinished
 import ./viewer
 import ./visits
 
-// A record or a best climb changes only in `save`, which is never given a practice.
-claim never uses Storage.set except [game.save, unfinished.save, sound.toggle]
+// A record or a best climb changes only in `records.save`, which is never given a practice.
+claim never uses Storage.set except [records.save, unfinished.save, sound.toggle]
 
 view Page() {
   <main
@@ -29,7 +31,7 @@ view Page() {
     <header class="panel">
       <h1>"Three Feet " <em>"on"</em> " Glass"</h1>
       <hgroup>
-        if game.is_outdated(game.shown_course) {
+        if calendar.is_outdated(game.shown_course) {
           <h2>"Pane of {locale.date(game.shown_course.day, :month_and_day)}"</h2>
           <p>"Today has a new one, under Panes."</p>
         } else {

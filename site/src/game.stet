@@ -1,25 +1,17 @@
 // The page's state: which pane is being climbed or watched, and what's holding the foot up.
-import locale
-import storage
-import time { Date }
-import ./best_climbs
+import ./calendar
 import ./play { Play }
+import ./records
 import ./replay { Replay }
 import ./rules/grip { strength }
-import ./rules/best_climb { BestClimb }
 import ./rules/moves { Move }
 import ./rules/panes { Course, Pane }
-import ./rules/score { Records }
 import ./sound
 import ./unfinished
 
 // Only the key, the mouse or the finger that lifted a foot can plant it.
 pub type Holder = key | mouse | pointer(Int)
 
-live saved = storage.slot("records", Records {})
-pub live records = @saved.value
-
-pub var today = read_calendar()
 var opening = climb_to_open()
 pub var course = @opening.0
 pub var play = @opening.1
@@ -31,22 +23,19 @@ pub live shown = if @replay is some(replay) { replay.shown } else { @play }
 pub live shown_course = if @replay is some(replay) { replay.course } else { @course }
 pub live shows_practice = @replay?.is_of_practice else @play.is_practice
 
-// A daily pane stays after its midnight, until the player chooses another.
-pub fn is_outdated(of: Course) -> Bool { of.pane == :daily and of.day != @today }
-
-pub fn is_current(pane: Pane) -> Bool { pane == @course.pane and not is_outdated(@course) }
+pub fn is_current(pane: Pane) -> Bool { pane == @course.pane and not calendar.is_outdated(@course) }
 
 fn climb_to_open() -> (Course, Play) { unfinished.find() else first_unclimbed() }
 
 fn first_unclimbed() -> (Course, Play) {
-  first = @records.first_unclimbed(@today).course(@today)
+  first = records.all.first_unclimbed(calendar.today).course(calendar.today)
   (first, Play(first.start))
 }
 
 // Gives what a reload would, in a page that has heard nothing since it was left.
 pub fn reopen() {
-  @today = read_calendar()
-  @saved.read_again()
+  calendar.read_again()
+  records.read_again()
   (@course, @play) = climb_to_open()
   @holder = none
   @replay = none
@@ -56,21 +45,9 @@ pub fn reopen() {
 // opened or left would take the place of the one that was played last.
 fn remember() { unfinished.save(@course, @play) }
 
-fn read_calendar() -> Date { locale.local_date(Clock.now()) else time.date(Clock.now()) }
-
-// A timer set for midnight would be late after the device has slept. A hidden tab has no frames, so
-// this rests until it's shown.
-task follow_calendar {
-  loop {
-    await sleep(1s)
-    _ = await Window.next_frame()
-    @today = read_calendar()
-  }
-}
-
 pub fn choose(pane: Pane) {
   if is_current(pane) and not @play.climb.is_over() { return }
-  @course = pane.course(@today)
+  @course = pane.course(calendar.today)
   restart()
 }
 
@@ -139,16 +116,8 @@ pub fn let_go(by: Holder) {
   sound.plant(foot, @play.climb.hold(foot).surface, strength(@play.climb.grip(foot)))
   if @play.climb.stage == :arrived {
     sound.arrive()
-    if not @play.is_practice { save(@course, @play, @today) }
+    if not @play.is_practice { records.save(@course, @play, calendar.today) }
   }
-}
-
-pub fn save(climbed: Course, finished: Play, day: Date) {
-  proved require not finished.is_practice
-
-  @saved.change(it => it.add_climb(climbed, finished.climb))
-  best_climbs.save_if_better(climbed, BestClimb { moves: finished.moves })
-  best_climbs.drop_days_before(day)
 }
 
 pub fn interrupt() {

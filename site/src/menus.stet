@@ -3,9 +3,11 @@ import icons { Icon }
 import time { Date }
 import widgets/dialog
 import widgets/tooltips
+import ./best_climbs
+import ./calendar
 import ./game
 import ./legend { Legend }
-import ./best_climbs
+import ./records
 import ./rules/climb { slips_to_fall }
 import ./rules/panes { Pane }
 import ./rules/score { Best }
@@ -154,9 +156,9 @@ view PaneList() {
         >
           <b>{pane.title}</b>
           <small>{pane.blurb}</small>
-          <Record best={game.records.best(pane, game.today)}/>
+          <Record best={records.all.best(pane, calendar.today)}/>
         </button>
-        <Watch pane={pane} day={game.today} key={game.today}/>
+        <Watch pane={pane} day={calendar.today} key={calendar.today}/>
       </li>
     }
   </ul>
