@@ -6,11 +6,13 @@ import ./legend { Legend }
 import ./menus
 import ./outcome { Outcome }
 import ./records
+import ./shown
 import ./sound
 import ./stage { Stage }
 import ./unfinished
 import ./viewer
 import ./visits
+import ./watching
 
 // A record or a best climb changes only in `records.save`, which is never given a practice.
 claim never uses Storage.set except [records.save, unfinished.save, sound.toggle]
@@ -31,25 +33,25 @@ view Page() {
     <header class="panel">
       <h1>"Three Feet " <em>"on"</em> " Glass"</h1>
       <hgroup>
-        if calendar.is_outdated(game.shown_course) {
-          <h2>"Pane of {locale.date(game.shown_course.day, :month_and_day)}"</h2>
+        if calendar.is_outdated(shown.course) {
+          <h2>"Pane of {locale.date(shown.course.day, :month_and_day)}"</h2>
           <p>"Today has a new one, under Panes."</p>
         } else {
-          <h2>{game.shown_course.pane.title}</h2>
-          <p>{game.shown_course.pane.blurb}</p>
+          <h2>{shown.course.pane.title}</h2>
+          <p>{shown.course.pane.blurb}</p>
         }
       </hgroup>
-      if game.shows_practice { <strong class="practice-tag">"Practice"</strong> }
+      if shown.is_practice { <strong class="practice-tag">"Practice"</strong> }
       <hud.Tally/>
-      if game.replay is none { <menus.Tools/> }
+      if not watching.is_open { <menus.Tools/> }
     </header>
-    if game.replay is not none or not game.play.climb.is_over() {
+    if watching.is_open or not game.play.climb.is_over() {
       <aside class="panel">
         <hud.Feet/>
         <Legend/>
       </aside>
     }
-    if game.replay is some(replay) {
+    if watching.replay is some(replay) {
       <viewer.Controls replay={replay}/>
     } else if not game.play.climb.is_over() {
       <hud.Gauge/>

@@ -8,6 +8,7 @@ import ./rules/moves { Move }
 import ./rules/panes { Course, Pane }
 import ./sound
 import ./unfinished
+import ./watching
 
 // Only the key, the mouse or the finger that lifted a foot can plant it.
 pub type Holder = key | mouse | pointer(Int)
@@ -16,12 +17,6 @@ var opening = climb_to_open()
 pub var course = @opening.0
 pub var play = @opening.1
 var holder: Holder? = none
-
-// While there's a replay, the page shows that, and `play` waits.
-pub var replay: Replay? = none
-pub live shown = if @replay is some(replay) { replay.shown } else { @play }
-pub live shown_course = if @replay is some(replay) { replay.course } else { @course }
-pub live shows_practice = @replay?.is_of_practice else @play.is_practice
 
 pub fn is_current(pane: Pane) -> Bool { pane == @course.pane and not calendar.is_outdated(@course) }
 
@@ -38,7 +33,7 @@ pub fn reopen() {
   records.read_again()
   (@course, @play) = climb_to_open()
   @holder = none
-  @replay = none
+  watching.close()
 }
 
 // Call this when the climb has been played, and at no other time. Otherwise a tab that was only
@@ -60,33 +55,23 @@ pub fn restart() {
 
 pub fn watch(of: Course, moves: [Move], is_of_practice: Bool = false) {
   interrupt()
-  @replay = Replay(of, moves, is_of_practice: is_of_practice)
+  watching.open(Replay(of, moves, is_of_practice: is_of_practice))
   Window.focus("play")
 }
 
-pub fn go_to_move(move: Int) {
-  if edit @replay is some(replay) { replay.go_to(move) }
-}
-
-pub fn play_or_pause() {
-  if edit @replay is some(replay) { replay.play_or_pause() }
-}
-
-pub fn stop_watching() { @replay = none }
-
 pub fn practice() {
-  watched = copy @replay else return
+  watched = watching.replay else return
   @play = watched.practice() else return
   @course = watched.course
   remember()
-  @replay = none
+  watching.close()
   Window.focus("glass")
 }
 
 pub fn is_held_by_touch() -> Bool { @holder is some(:pointer(_)) }
 
 pub fn take_back() {
-  if not @play.is_practice or @replay is not none { return }
+  if not @play.is_practice or watching.is_open { return }
   @play.take_back()
   remember()
   @holder = none
@@ -94,7 +79,7 @@ pub fn take_back() {
 }
 
 pub fn press(by: Holder) {
-  if @holder is not none or @replay is not none { return }
+  if @holder is not none or watching.is_open { return }
   @holder = by
   slips = @play.climb.slips
   @play.hold()
@@ -130,7 +115,6 @@ pub fn lose(by: Holder) {
 }
 
 pub fn advance(ms: F64) {
-  if edit @replay is some(replay) { return replay.advance(ms) }
   slips = @play.climb.slips
   @play.advance(ms)
   if @play.climb.slips == slips { return }

@@ -5,20 +5,21 @@ import ./rules/climb { slips_to_fall }
 import ./rules/feet { Foot }
 import ./rules/glass { whole_cm }
 import ./rules/grip { Surface, strength }
+import ./shown
 
 const best_support = 3 * Surface.clean.grip
 
 pub view Tally() {
-  live top = whole_cm(game.shown.climb.glass.height)
-  live height = min(whole_cm(game.shown.climb.body().y), @top)
+  live top = whole_cm(shown.play.climb.glass.height)
+  live height = min(whole_cm(shown.play.climb.body().y), @top)
 
   <dl class="tally">
     <div><dt>"Height"</dt><dd><b>"{@height}"</b> " of {@top} cm"</dd></div>
     <div>
       <dt>"Steps"</dt>
-      <dd><b id="steps">"{game.shown.climb.steps()}"</b> " par {game.shown_course.par}"</dd>
+      <dd><b id="steps">"{shown.play.climb.steps()}"</b> " par {shown.course.par}"</dd>
     </div>
-    <div><dt>"Slips"</dt><dd><b>"{game.shown.climb.slips}"</b> " of {slips_to_fall}"</dd></div>
+    <div><dt>"Slips"</dt><dd><b>"{shown.play.climb.slips}"</b> " of {slips_to_fall}"</dd></div>
   </dl>
 }
 
@@ -80,10 +81,10 @@ pub view Feet() {
 }
 
 view FootTile(foot: Foot) {
-  live is_turn = foot == game.shown.climb.turn()
-  live is_up = @is_turn and game.shown.is_lifted()
-  live grip = game.shown.climb.grip(foot)
-  live specks = game.shown.climb.dust.on_toes(foot)
+  live is_turn = foot == shown.play.climb.turn()
+  live is_up = @is_turn and shown.play.is_lifted()
+  live grip = shown.play.climb.grip(foot)
+  live specks = shown.play.climb.dust.on_toes(foot)
 
   <li
     class="{foot.name} {strength(@grip).name}"
@@ -95,7 +96,7 @@ view FootTile(foot: Foot) {
       if @is_up { "–" } else { "{@grip}" }
     </b>
     <small>
-      if @is_up { "In the air" } else { {game.shown.climb.hold(foot).surface.label} }
+      if @is_up { "In the air" } else { {shown.play.climb.hold(foot).surface.label} }
     </small>
     <small>
       if @specks == 0 { "No dust" } else { {@specks.with_noun("speck", "specks")} }

@@ -13,6 +13,7 @@ import ./rules/panes { Pane }
 import ./rules/score { Best }
 import ./sound
 import ./stage
+import ./watching
 
 // From this many steps on, the player is asked before an unfinished climb is thrown away.
 const steps_worth_keeping = 8
@@ -46,11 +47,11 @@ fn start_over(click: PointerEvent) {
 }
 
 pub fn practice(click: PointerEvent) {
-  replay = game.replay else return
+  replay = watching.replay else return
   if replay.is_at_end() { return }
   if is_worth_keeping() {
     // The replay mustn't play on while the question is open.
-    game.go_to_move(replay.move)
+    watching.go_to_move(replay.move)
     return show(:practice)
   }
 
@@ -59,7 +60,7 @@ pub fn practice(click: PointerEvent) {
 }
 
 fn keep_climbing() {
-  game.stop_watching()
+  watching.close()
   close()
 }
 

@@ -6,6 +6,7 @@ import ./draw/scene
 import ./game
 import ./rules/panes { Pane }
 import ./rules/point { Point, point }
+import ./shown
 
 // After a stall, the foot goes on from about where the player last saw it.
 const longest_frame_ms = 100.0
@@ -33,16 +34,16 @@ fn animate(canvas: HTMLCanvasElement) {
 
   var last_frame = await Window.next_frame()
   loop {
-    if @painted != game.shown_course.pane {
-      @painted = game.shown_course.pane
-      plants.paint(backdrop, game.shown_course.pane)
+    if @painted != shown.course.pane {
+      @painted = shown.course.pane
+      plants.paint(backdrop, shown.course.pane)
     }
 
     size = point(F64(max(canvas.client_width, 1)), F64(max(canvas.client_height, 1)))
     sharpen(canvas)
-    scene.paint(pen, camera_for(size), backdrop.canvas, game.shown)
+    scene.paint(pen, camera_for(size), backdrop.canvas, shown.play)
     now = await Window.next_frame()
-    game.advance(min(now - last_frame, longest_frame_ms))
+    shown.advance(min(now - last_frame, longest_frame_ms))
     last_frame = now
   }
 }
@@ -50,11 +51,11 @@ fn animate(canvas: HTMLCanvasElement) {
 fn camera_for(size: Point) -> Camera {
   // The header's height depends on whether its words wrap.
   header_height = F64(document.element("header.panel").offset_height)
-  whole = camera.at_result(size, game.shown.climb.glass.height, header_height)
+  whole = camera.at_result(size, shown.play.climb.glass.height, header_height)
 
-  overview = game.shown.overview()
+  overview = shown.play.overview()
   is_calm = Window.matches_media("(prefers-reduced-motion: reduce)")
-  near = camera.following(size, game.shown.watched_height)
+  near = camera.following(size, shown.play.watched_height)
   near.toward(whole, if is_calm { overview.ceil() } else { overview })
 }
 

@@ -1,22 +1,22 @@
 // A replay's controls, which take the gauge's place.
 import icons { Icon }
-import ./game
 import ./menus
 import ./replay { Replay }
 import ./stage
+import ./watching
 
 fn move_by(count: Int) {
-  if game.replay is some(replay) { game.go_to_move(replay.move + count) }
+  if watching.replay is some(replay) { watching.go_to_move(replay.move + count) }
 }
 
 fn close() {
-  game.stop_watching()
+  watching.close()
   stage.forget_closing()
   Window.focus("glass")
 }
 
 pub fn key_down(event: KeyEvent) {
-  if game.replay is none or event.alt or event.ctrl or event.meta { return }
+  if not watching.is_open or event.alt or event.ctrl or event.meta { return }
   match event.key {
     "ArrowLeft" => move_by(-1)
     "ArrowRight" => move_by(1)
@@ -40,7 +40,7 @@ pub view Controls(replay: Replay) {
       id="play"
       class="icon primary play"
       aria-label={if replay.is_playing { "Pause" } else { "Play" }}
-      on.click={game.play_or_pause()}
+      on.click={watching.play_or_pause()}
     >
       <Icon name={if replay.is_playing { icons.pause } else { icons.play }}/>
     </button>
@@ -56,7 +56,7 @@ pub view Controls(replay: Replay) {
       // A slider moves as it's pressed, even by the rest of a double click that opened the replay.
       on.pointerdown={@is_stray_press = stage.is_second_click(event)}
       on.keydown={@is_stray_press = false}
-      on.input={if not @is_stray_press { game.go_to_move(value) }}
+      on.input={if not @is_stray_press { watching.go_to_move(value) }}
     />
     // A button that's really disabled would swallow the arrows, if it had the focus.
     <button class="practice" aria-disabled={replay.is_at_end()} on.click={menus.practice(event)}>
