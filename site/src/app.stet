@@ -2,6 +2,7 @@ import locale
 import ./calendar
 import ./game
 import ./hud
+import ./input
 import ./legend { Legend }
 import ./menus
 import ./outcome { Outcome }
@@ -23,11 +24,11 @@ view Page() {
     on.mount={visits.follow()}
     // Space also works when nothing has the focus, but a button that has it keeps the key.
     on.keydown={
-      if event.target_is_self { stage.key_down(event) } else { stage.ignore_held_space(event) }
+      if event.target_is_self { input.key_down(event) } else { input.ignore_held_space(event) }
       if event.key == "Backspace" { game.take_back() }
       viewer.key_down(event)
     }
-    on.keyup={if event.key == " " { game.let_go(:key) }}
+    on.keyup={input.key_up(event)}
   >
     <Stage/>
     <header class="panel">

@@ -1,22 +1,18 @@
-// The page's state: which pane is being climbed or watched, and what's holding the foot up.
+// The climb that's being played, and each way of changing it.
 import ./calendar
+import ./holder
 import ./play { Play }
 import ./records
 import ./replay { Replay }
-import ./rules/grip { strength }
 import ./rules/moves { Move }
 import ./rules/panes { Course, Pane }
-import ./sound
+import ./sound { Cue }
 import ./unfinished
 import ./watching
-
-// Only the key, the mouse or the finger that lifted a foot can plant it.
-pub type Holder = key | mouse | pointer(Int)
 
 var opening = climb_to_open()
 pub var course = @opening.0
 pub var play = @opening.1
-var holder: Holder? = none
 
 pub fn is_current(pane: Pane) -> Bool { pane == @course.pane and not calendar.is_outdated(@course) }
 
@@ -27,18 +23,16 @@ fn first_unclimbed() -> (Course, Play) {
   (first, Play(first.start))
 }
 
-// Gives what a reload would, in a page that has heard nothing since it was left.
-pub fn reopen() {
-  calendar.read_again()
-  records.read_again()
-  (@course, @play) = climb_to_open()
-  @holder = none
-  watching.close()
-}
-
 // Call this when the climb has been played, and at no other time. Otherwise a tab that was only
 // opened or left would take the place of the one that was played last.
 fn remember() { unfinished.save(@course, @play) }
+
+// Whatever replaces the climb ends with this, so that the next press lifts one of its feet.
+fn hand_to_player() {
+  holder.clear()
+  watching.close()
+  Window.focus("glass")
+}
 
 pub fn choose(pane: Pane) {
   if is_current(pane) and not @play.climb.is_over() { return }
@@ -49,14 +43,7 @@ pub fn choose(pane: Pane) {
 pub fn restart() {
   @play = Play(@course.start)
   remember()
-  @holder = none
-  Window.focus("glass")
-}
-
-pub fn watch(of: Course, moves: [Move], is_of_practice: Bool = false) {
-  interrupt()
-  watching.open(Replay(of, moves, is_of_practice: is_of_practice))
-  Window.focus("play")
+  hand_to_player()
 }
 
 pub fn practice() {
@@ -64,76 +51,61 @@ pub fn practice() {
   @play = watched.practice() else return
   @course = watched.course
   remember()
-  watching.close()
-  Window.focus("glass")
+  hand_to_player()
 }
-
-pub fn is_held_by_touch() -> Bool { @holder is some(:pointer(_)) }
 
 pub fn take_back() {
   if not @play.is_practice or watching.is_open { return }
   @play.take_back()
   remember()
-  @holder = none
-  Window.focus("glass")
+  hand_to_player()
 }
 
-pub fn press(by: Holder) {
-  if @holder is not none or watching.is_open { return }
-  @holder = by
+// Gives what a reload would, in a page that has heard nothing since it was left. Unlike the others,
+// this isn't playing, so it isn't remembered.
+pub fn reopen() {
+  calendar.read_again()
+  records.read_again()
+  (@course, @play) = climb_to_open()
+  hand_to_player()
+}
+
+pub fn hold() {
   slips = @play.climb.slips
   @play.hold()
-  if @play.climb.slips == slips and not @play.is_lifted() { return }
-
-  remember()
-  if @play.is_lifted() { sound.peel() } else { sound.slip() }
+  if @play.is_lifted() { follow_up(:peel) } else if @play.climb.slips > slips { follow_up(:slip) }
 }
 
-pub fn let_go(by: Holder) {
-  if @holder != by { return }
-  @holder = none
+pub fn release() {
   (foot, steps) = (@play.climb.turn(), @play.climb.steps())
   @play.release()
-  if @play.climb.steps() == steps { return }
-
-  // At the top this drops the unfinished climb, and comes first to leave the record its room.
-  remember()
-  sound.plant(foot, @play.climb.hold(foot).surface, strength(@play.climb.grip(foot)))
-  if @play.climb.stage == :arrived {
-    sound.arrive()
-    if not @play.is_practice { records.save(@course, @play, calendar.today) }
-  }
-}
-
-pub fn interrupt() {
-  @holder = none
-  @play.pause()
-}
-
-pub fn lose(by: Holder) {
-  if @holder == by { interrupt() }
+  if @play.climb.steps() > steps { follow_up(:plant(foot)) }
 }
 
 pub fn advance(ms: F64) {
   slips = @play.climb.slips
   @play.advance(ms)
-  if @play.climb.slips == slips { return }
-
-  remember()
-  sound.slip()
+  if @play.climb.slips > slips { follow_up(:slip) }
 }
 
-// A key that's let go in another window is never reported.
-task pause_when_away {
-  loop {
-    await wait_until_away()
-    interrupt()
+fn follow_up(cue: Cue) {
+  // At the top this drops the unfinished climb, and comes first to leave the record its room.
+  remember()
+  sound.announce(cue, @play.climb)
+  if @play.climb.stage == :arrived and not @play.is_practice {
+    records.save(@course, @play, calendar.today)
   }
 }
 
-// A phone can hide a tab without taking its focus, which no test can do, so the claim stands in.
-fn wait_until_away() {
-  claim before Window.wait_for(events) { events.has("blur") and events.has("visibilitychange") }
+// Leaves any held foot waiting in the air.
+pub fn interrupt() {
+  holder.clear()
+  @play.pause()
+}
 
-  await Window.wait_for(["blur", "visibilitychange"])
+// Sets the climb aside for a replay of these moves.
+pub fn watch(of: Course, moves: [Move], is_of_practice: Bool = false) {
+  interrupt()
+  watching.open(Replay(of, moves, is_of_practice: is_of_practice))
+  Window.focus("play")
 }

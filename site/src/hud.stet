@@ -1,6 +1,7 @@
 // The figures around the glass.
 import ./coach
 import ./game
+import ./holder
 import ./rules/climb { slips_to_fall }
 import ./rules/feet { Foot }
 import ./rules/glass { whole_cm }
@@ -54,7 +55,7 @@ view TakeBack() {
   <button
     class="take-back"
     on.pointerdown={
-      @is_second_finger = event.touch and game.is_held_by_touch()
+      @is_second_finger = event.touch and holder.is_touch()
       if @is_second_finger { game.take_back() }
     }
     on.click={

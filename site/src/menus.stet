@@ -6,6 +6,7 @@ import widgets/tooltips
 import ./best_climbs
 import ./calendar
 import ./game
+import ./input
 import ./legend { Legend }
 import ./records
 import ./rules/climb { slips_to_fall }
@@ -106,7 +107,7 @@ pub view Dialogs() {
       aria-label={title}
       on.close={close()}
       on.click={after_click(event)}
-      on.keydown={stage.ignore_held_space(event)}
+      on.keydown={input.ignore_held_space(event)}
     >
       <header>
         <h2>{title}</h2>
@@ -125,7 +126,7 @@ view Question(title: Str, accept: Str, on.accept) {
     aria-label={title}
     on.close={keep_climbing()}
     on.click={after_click(event)}
-    on.keydown={stage.ignore_held_space(event)}
+    on.keydown={input.ignore_held_space(event)}
   >
     <h2>{title}</h2>
     <p>"You’ll lose this climb of {game.play.climb.steps()} steps."</p>

@@ -2,8 +2,9 @@
 import browser
 import storage
 import tasks
+import ./rules/climb { Climb }
 import ./rules/feet { Foot }
-import ./rules/grip { Strength, Surface }
+import ./rules/grip { Strength, Surface, strength }
 
 live muted = storage.slot("muted", false)
 pub live is_muted = @muted.value
@@ -21,9 +22,20 @@ table pitch(foot: Foot) -> F64 {
   :front_right => 440.0
 }
 
-pub fn peel() { tone(900.0, 1700.0, 0.09, 0.015) }
+pub type Cue = peel | plant(Foot) | slip
 
-pub fn plant(foot: Foot, surface: Surface, hold: Strength) {
+// `climb` is as the cue has left it.
+pub fn announce(cue: Cue, climb: Climb) {
+  match cue {
+    :peel => tone(900.0, 1700.0, 0.09, 0.015)
+    :plant(foot) => plant(foot, climb.hold(foot).surface, strength(climb.grip(foot)))
+    :slip => slip()
+  }
+
+  if climb.stage == :arrived { arrive() }
+}
+
+fn plant(foot: Foot, surface: Surface, hold: Strength) {
   if @audio is some(context) and context.state != :running { wake(context) }
   note = pitch(foot)
   if surface == :wet { return tone(380.0, 1150.0, 0.14, 0.12) }
@@ -37,12 +49,12 @@ pub fn plant(foot: Foot, surface: Surface, hold: Strength) {
   }
 }
 
-pub fn slip() {
+fn slip() {
   tone(1250.0, 280.0, 0.6, 0.07)
   tone(1310.0, 300.0, 0.6, 0.05)
 }
 
-pub fn arrive() {
+fn arrive() {
   for index, note in [523.3, 659.3, 784.0, 1046.5] {
     tone(note, note, 0.9, 0.07, delay: 0.3 + 0.11 * F64(index))
   }

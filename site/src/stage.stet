@@ -3,7 +3,7 @@ import browser
 import ./camera { Camera }
 import ./draw/plants
 import ./draw/scene
-import ./game
+import ./input
 import ./rules/panes { Pane }
 import ./rules/point { Point, point }
 import ./shown
@@ -68,18 +68,6 @@ fn sharpen(canvas: HTMLCanvasElement) {
   if canvas.height != height { canvas.height = height }
 }
 
-pub fn key_down(event: KeyEvent) {
-  if event.key != " " { return }
-  event.prevent_default()
-  if not event.repeat { game.press(:key) }
-}
-
-// A button that gets the focus while Space is held would take the key's next repeat for a press. A
-// keydown never leaves a dialog, so the page and its dialog each need this.
-pub fn ignore_held_space(event: KeyEvent) {
-  if event.key == " " and event.repeat { event.prevent_default() }
-}
-
 // Call this with the click that closed a dialog, a replay or the result. A key that presses a
 // button sends a click too, whose count is 0.
 pub fn note_closing(click: PointerEvent) {
@@ -93,16 +81,6 @@ pub fn is_second_click(press: PointerEvent) -> Bool {
   @closing_click_ms is some(first) and press.time_stamp - first < double_click_ms
 }
 
-fn holder_of(event: PointerEvent) -> game.Holder {
-  if event.touch or event.pen { :pointer(event.id) } else { :mouse }
-}
-
-fn pointer_down(event: PointerEvent) {
-  // The glass prevents a touch's default, so the browser won't move the focus.
-  if event.touch or event.pen { Window.focus("glass") }
-  if event.button == 0 and not is_second_click(event) { game.press(holder_of(event)) }
-}
-
 pub view Stage() {
   <canvas
     id="glass"
@@ -111,17 +89,16 @@ pub view Stage() {
     role="application"
     aria-label="A gecko on the glass. Hold Space to lift a foot, and let go to plant it."
     on.mount={await animate(element)}
-    on.keydown={key_down(event)}
+    on.keydown={input.key_down(event)}
     // A touch would otherwise end with a click on whatever is under it by then, and with a mouseup,
     // which would plant a foot that the mouse is holding.
     on.touchstart.prevent={}
-    on.pointerdown={pointer_down(event)}
+    on.pointerdown={input.pointer_down(event)}
     // With this handler, the canvas hears of a release that happens outside it.
     on.pointermove={}
-    on.pointerup={game.let_go(holder_of(event))}
-    // The mouse has no pointerup until all of its buttons are up.
-    on.mouseup={if event.button == 0 { game.let_go(:mouse) }}
-    on.pointercancel={game.lose(holder_of(event))}
+    on.pointerup={input.pointer_up(event)}
+    on.mouseup={input.mouse_up(event)}
+    on.pointercancel={input.pointer_cancel(event)}
     on.contextmenu.prevent={}
   ></canvas>
 }
