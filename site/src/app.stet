@@ -1,5 +1,6 @@
 import locale
 import ./calendar
+import ./double_click
 import ./game
 import ./hud
 import ./input
@@ -31,35 +32,37 @@ view Page() {
     on.keyup={input.key_up(event)}
   >
     <Stage/>
-    <header class="panel">
-      <h1>"Three Feet " <em>"on"</em> " Glass"</h1>
-      <hgroup>
-        if calendar.is_outdated(shown.course) {
-          <h2>"Pane of {locale.date(shown.course.day, :month_and_day)}"</h2>
-          <p>"Today has a new one, under Panes."</p>
-        } else {
-          <h2>{shown.course.pane.title}</h2>
-          <p>{shown.course.pane.blurb}</p>
-        }
-      </hgroup>
-      if shown.is_practice { <strong class="practice-tag">"Practice"</strong> }
-      <hud.Tally/>
-      if not watching.is_open { <menus.Tools/> }
-    </header>
-    if watching.is_open or not game.play.climb.is_over() {
-      <aside class="panel">
-        <hud.Feet/>
-        <Legend/>
-      </aside>
-    }
-    if watching.replay is some(replay) {
-      <viewer.Controls replay={replay}/>
-    } else if not game.play.climb.is_over() {
-      <hud.Gauge/>
-    } else if game.play.overview() > 0.5 {
-      // The wait keeps a player who's still in the rhythm of Space from pressing its button.
-      <Outcome/>
-    }
-    <menus.Dialogs/>
+    <double_click.Guard>
+      <header class="panel">
+        <h1>"Three Feet " <em>"on"</em> " Glass"</h1>
+        <hgroup>
+          if calendar.is_outdated(shown.course) {
+            <h2>"Pane of {locale.date(shown.course.day, :month_and_day)}"</h2>
+            <p>"Today has a new one, under Panes."</p>
+          } else {
+            <h2>{shown.course.pane.title}</h2>
+            <p>{shown.course.pane.blurb}</p>
+          }
+        </hgroup>
+        if shown.is_practice { <strong class="practice-tag">"Practice"</strong> }
+        <hud.Tally/>
+        if not watching.is_open { <menus.Tools/> }
+      </header>
+      if watching.is_open or not game.play.climb.is_over() {
+        <aside class="panel">
+          <hud.Feet/>
+          <Legend/>
+        </aside>
+      }
+      if watching.replay is some(replay) {
+        <viewer.Controls replay={replay}/>
+      } else if not game.play.climb.is_over() {
+        <hud.Gauge/>
+      } else if game.play.overview() > 0.5 {
+        // The wait keeps a player who's still in the rhythm of Space from pressing its button.
+        <Outcome/>
+      }
+      <menus.Dialogs/>
+    </double_click.Guard>
   </main>
 }

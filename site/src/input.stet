@@ -1,7 +1,7 @@
 // Turns Space, the mouse and fingers into holding a foot and letting it go.
+import ./double_click
 import ./game
 import ./holder { Holder }
-import ./stage
 import ./watching
 
 fn press(by: Holder) {
@@ -35,7 +35,7 @@ fn holder_of(event: PointerEvent) -> Holder {
 pub fn pointer_down(event: PointerEvent) {
   // The glass prevents a touch's default, so the browser won't move the focus.
   if event.touch or event.pen { Window.focus("glass") }
-  if event.button == 0 and not stage.is_second_click(event) { press(holder_of(event)) }
+  if event.button == 0 and not double_click.is_second_half(event) { press(holder_of(event)) }
 }
 
 pub fn pointer_up(event: PointerEvent) { let_go(holder_of(event)) }

@@ -5,6 +5,7 @@ import widgets/dialog
 import widgets/tooltips
 import ./best_climbs
 import ./calendar
+import ./double_click
 import ./game
 import ./input
 import ./legend { Legend }
@@ -13,7 +14,6 @@ import ./rules/climb { slips_to_fall }
 import ./rules/panes { Pane }
 import ./rules/score { Best }
 import ./sound
-import ./stage
 import ./watching
 
 // From this many steps on, the player is asked before an unfinished climb is thrown away.
@@ -22,6 +22,7 @@ const steps_worth_keeping = 8
 type Menu = panes | help | start_over | practice
 
 var open: Menu? = none
+pub live is_open = @open is not none
 
 fn show(menu: Menu) {
   game.interrupt()
@@ -31,7 +32,6 @@ fn show(menu: Menu) {
 // If the focus went back to the dialog's button, the next Space would open it again.
 pub fn close() {
   @open = none
-  stage.forget_closing()
   Window.focus("glass")
 }
 
@@ -39,15 +39,11 @@ fn is_worth_keeping() -> Bool {
   not game.play.climb.is_over() and game.play.climb.steps() >= steps_worth_keeping
 }
 
-fn start_over(click: PointerEvent) {
-  if is_worth_keeping() { return show(:start_over) }
-
-  // This closes the result, and the tally may shrink and move the button from under the pointer.
-  if game.play.climb.is_over() { stage.note_closing(click) }
-  game.restart()
+fn start_over() {
+  if is_worth_keeping() { show(:start_over) } else { game.restart() }
 }
 
-pub fn practice(click: PointerEvent) {
+pub fn practice() {
   replay = watching.replay else return
   if replay.is_at_end() { return }
   if is_worth_keeping() {
@@ -56,7 +52,6 @@ pub fn practice(click: PointerEvent) {
     return show(:practice)
   }
 
-  stage.note_closing(click)
   game.practice()
 }
 
@@ -65,15 +60,10 @@ fn keep_climbing() {
   close()
 }
 
-// A dialog hears a click after whatever that click did, on a button or outside the dialog.
-fn after_click(click: PointerEvent) {
-  if @open is none { stage.note_closing(click) }
-}
-
 pub view Tools() {
   <nav aria-label="Game">
     <button on.click={show(:panes)}><Icon name={icons.layout_grid}/><span>"Panes"</span></button>
-    <button class="icon" aria-label="Start over" data-tip="Start over" on.click={start_over(event)}>
+    <button class="icon" aria-label="Start over" data-tip="Start over" on.click={start_over()}>
       <Icon name={icons.rotate_ccw}/>
     </button>
     <button
@@ -106,7 +96,7 @@ pub view Dialogs() {
       class="menu"
       aria-label={title}
       on.close={close()}
-      on.click={after_click(event)}
+      on.click={double_click.after_click(event)}
       on.keydown={input.ignore_held_space(event)}
     >
       <header>
@@ -125,7 +115,7 @@ view Question(title: Str, accept: Str, on.accept) {
     class="menu question"
     aria-label={title}
     on.close={keep_climbing()}
-    on.click={after_click(event)}
+    on.click={double_click.after_click(event)}
     on.keydown={input.ignore_held_space(event)}
   >
     <h2>{title}</h2>

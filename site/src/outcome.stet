@@ -3,7 +3,6 @@ import icons { Icon }
 import ./game
 import ./postcard
 import ./rules/score { Goal }
-import ./stage
 
 fn wording(goal: Goal, par: Size) -> Text {
   match goal {
@@ -13,8 +12,7 @@ fn wording(goal: Goal, par: Size) -> Text {
   }
 }
 
-fn replay(click: PointerEvent) {
-  stage.note_closing(click)
+fn replay() {
   game.watch(game.course, game.play.moves, is_of_practice: game.play.is_practice)
 }
 
@@ -34,8 +32,7 @@ pub view Outcome() {
       }
     </p>
     if game.play.is_practice { <strong>"Practice"</strong> } else { <Goals/> }
-    // A button that leaves a climb to go on with has closed this card.
-    <footer on.click={if not game.play.climb.is_over() { stage.note_closing(event) }}>
+    <footer>
       if @next is some(next) {
         <button class="primary" autofocus on.click={game.choose(next)}>"Next pane"</button>
       }
@@ -43,7 +40,7 @@ pub view Outcome() {
         "Climb again"
       </button>
       if game.play.is_practice { <button on.click={game.take_back()}>"Take back"</button> }
-      <button on.click={replay(event)}>"Replay"</button>
+      <button on.click={replay()}>"Replay"</button>
       <button on.click={await postcard.download(game.course, game.play)}>"Save picture"</button>
     </footer>
   </section>

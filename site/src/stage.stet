@@ -14,13 +14,6 @@ const longest_frame_ms = 100.0
 // More pixels than this cost frames on a phone, and can't be seen.
 const highest_density = 2.0
 
-// For this long after a click, a press may be the second half of a double click.
-const double_click_ms = 500.0
-
-// When a click or a tap last closed a dialog, a replay or the result, unless a key has closed one
-// since.
-var closing_click_ms: F64? = none
-
 // Whose plants are on the backdrop. It's none while that's blank.
 var painted: Pane? = none
 
@@ -66,19 +59,6 @@ fn sharpen(canvas: HTMLCanvasElement) {
   height = (F64(canvas.client_height) * density).round().to_int_clamped(1)
   if canvas.width != width { canvas.width = width }
   if canvas.height != height { canvas.height = height }
-}
-
-// Call this with the click that closed a dialog, a replay or the result. A key that presses a
-// button sends a click too, whose count is 0.
-pub fn note_closing(click: PointerEvent) {
-  @closing_click_ms = if click.click_count > 0 { click.time_stamp } else { none }
-}
-
-pub fn forget_closing() { @closing_click_ms = none }
-
-// This goes by the events' own times, since a slow phone may still be laying out the new pane.
-pub fn is_second_click(press: PointerEvent) -> Bool {
-  @closing_click_ms is some(first) and press.time_stamp - first < double_click_ms
 }
 
 pub view Stage() {

@@ -1,8 +1,8 @@
 // A replay's controls, which take the gauge's place.
 import icons { Icon }
+import ./double_click
 import ./menus
 import ./replay { Replay }
-import ./stage
 import ./watching
 
 fn move_by(count: Int) {
@@ -11,7 +11,6 @@ fn move_by(count: Int) {
 
 fn close() {
   watching.close()
-  stage.forget_closing()
   Window.focus("glass")
 }
 
@@ -54,22 +53,15 @@ pub view Controls(replay: Replay) {
       max={replay.moves.size}
       value={replay.move}
       // A slider moves as it's pressed, even by the rest of a double click that opened the replay.
-      on.pointerdown={@is_stray_press = stage.is_second_click(event)}
+      on.pointerdown={@is_stray_press = double_click.is_second_half(event)}
       on.keydown={@is_stray_press = false}
       on.input={if not @is_stray_press { watching.go_to_move(value) }}
     />
     // A button that's really disabled would swallow the arrows, if it had the focus.
-    <button class="practice" aria-disabled={replay.is_at_end()} on.click={menus.practice(event)}>
+    <button class="practice" aria-disabled={replay.is_at_end()} on.click={menus.practice()}>
       "Practice from here"
     </button>
-    <button
-      class="icon close"
-      aria-label="Close"
-      on.click={
-        close()
-        stage.note_closing(event)
-      }
-    >
+    <button class="icon close" aria-label="Close" on.click={close()}>
       <Icon name={icons.x}/>
     </button>
   </section>
