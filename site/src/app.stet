@@ -11,6 +11,7 @@ import ./records
 import ./shown
 import ./sound
 import ./stage { Stage }
+import ./tools { Tools }
 import ./unfinished
 import ./viewer
 import ./visits
@@ -46,7 +47,7 @@ view Page() {
         </hgroup>
         if shown.is_practice { <strong class="practice-tag">"Practice"</strong> }
         <hud.Tally/>
-        if not watching.is_open { <menus.Tools/> }
+        if not watching.is_open { <Tools/> }
       </header>
       if watching.is_open or not game.play.climb.is_over() {
         <aside class="panel">

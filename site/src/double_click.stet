@@ -1,8 +1,8 @@
 // The first half of a double click may close a dialog, a replay or the result, and the second would
 // then land on the glass. This notices such a click by what it did, so a button needn't report it.
 import browser
+import ./dialogs
 import ./game
-import ./menus
 import ./watching
 
 // For this long after a click, a press may be the second half of a double click.
@@ -11,7 +11,7 @@ const double_click_ms = 500.0
 // What the player has in front of them.
 type Layer = climb | result | replay | dialog
 
-live top_layer: Layer = if menus.is_open {
+live top_layer: Layer = if dialogs.open is not none {
   :dialog
 } else if watching.is_open {
   :replay

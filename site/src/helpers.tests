@@ -53,6 +53,11 @@ pub fn step_on_the_spot(tab: BrowserTab, count: Int) {
   for _ in 0..count { tab.press("space") }
 }
 
+// These are short enough to be quick, and long enough to gain some height.
+pub fn short_steps(tab: BrowserTab, count: Int) {
+  for _ in 0..count { step(tab, 500ms) }
+}
+
 pub type Input = key | mouse | finger
 
 pub fn push_down(tab: BrowserTab, input: Input) {
@@ -199,7 +204,7 @@ pub fn practice_from(tab: BrowserTab, move: Int) {
 pub fn leave_a_foot_up(tab: BrowserTab) -> Text {
   store_best_climb(tab)
   choose(tab, :misted)
-  for _ in 0..8 { step(tab, 500ms) }
+  short_steps(tab, 8)
   tab.key_down("space")
   wait(400ms)
   tab.click("Panes")

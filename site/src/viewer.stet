@@ -1,7 +1,7 @@
 // A replay's controls, which take the gauge's place.
 import icons { Icon }
 import ./double_click
-import ./menus
+import ./questions
 import ./replay { Replay }
 import ./watching
 
@@ -58,7 +58,7 @@ pub view Controls(replay: Replay) {
       on.input={if not @is_stray_press { watching.go_to_move(value) }}
     />
     // A button that's really disabled would swallow the arrows, if it had the focus.
-    <button class="practice" aria-disabled={replay.is_at_end()} on.click={menus.practice()}>
+    <button class="practice" aria-disabled={replay.is_at_end()} on.click={questions.practice()}>
       "Practice from here"
     </button>
     <button class="icon close" aria-label="Close" on.click={close()}>

@@ -1,8 +1,8 @@
 // A browser may keep a page that has been left, and show it again for Back or Forward. That's a
 // later visit, and the player may have climbed on in between.
 import browser
+import ./dialogs
 import ./game
-import ./menus
 import ./unfinished
 
 var unfinished_on_leaving: Text? = none
@@ -19,5 +19,5 @@ fn come_back() {
 
   if unfinished.saved_text() == @unfinished_on_leaving { return }
   game.reopen()
-  menus.close()
+  dialogs.close()
 }
