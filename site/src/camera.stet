@@ -1,4 +1,5 @@
 // Which part of the terrarium the window shows.
+import ./layout
 import ./rules/glass { half_width }
 import ./rules/point { Point, point }
 
@@ -8,16 +9,6 @@ pub const headroom = 290.0
 
 // The most that any one mark sticks out from its middle.
 const widest_mark = 45.0
-
-// The pixels that outcome.css may give the result, with its margin, under the pane or beside it.
-const result_height = 215.0
-const result_width = 316.0
-
-// A whole pane is never drawn in fewer pixels than this. Its soil may then be behind the result.
-const least_room = 173.0
-
-// The lamp may be this far under the header, which fades out there.
-const under_header = 7.0
 
 // `size` is the window's, in pixels. `across` and `height` are the place at its middle, and `zoom`
 // is in pixels for each unit of the glass.
@@ -37,18 +28,11 @@ pub fn whole_pane(size: Point, pane_height: F64, above: F64, below: F64) -> Came
   Camera { size, height: top - (size.y / 2.0 - above) / zoom, zoom }
 }
 
-// Shows a whole pane, clear of the header and the result. The style sheets have the same tests.
+// Shows a whole pane, clear of the header and the result.
 pub fn at_result(size: Point, pane_height: F64, header_height: F64) -> Camera {
-  // In a wide window, those two are on either side of it.
-  if size.x / size.y >= 1.5 { return whole_pane(size, pane_height, 0.0, 0.0) }
-
-  above = header_height - under_header
-  if size.y < 480.0 and size.x >= 480.0 {
-    centered = whole_pane(size, pane_height, above, 0.0)
-    return Camera { ..centered, across: result_width / 2.0 / centered.zoom }
-  }
-
-  whole_pane(size, pane_height, above, min(result_height, size.y - above - least_room))
+  margins = layout.margins_at_result(size, header_height)
+  centered = whole_pane(size, pane_height, margins.above, margins.below)
+  Camera { ..centered, across: margins.right / 2.0 / centered.zoom }
 }
 
 // Mixing the spans, and not the zooms, keeps whatever both cameras show in view all the way.

@@ -52,7 +52,20 @@ fn cramped_sizes(tab: BrowserTab) -> Text {
       and not tab.overflows_horizontally(css(".replay > *, .gauge > *, .outcome button"))
       and (not tab.is_visible(added)
         or not tab.bounding_boxes(added).any(box => box.overlaps(room_for_feet(window))))
+      and (not tab.is_visible(result_card) or is_as_assumed(tab.bounding_box(result_card), window))
   })
+}
+
+const result_card = css(".outcome")
+
+// Whether the style sheets have put the result where layout.stet leaves room for it.
+fn is_as_assumed(card: BoundingBox, window: BoundingBox) -> Bool {
+  is_centered = (card.x + card.width / 2.0).is_near(window.width / 2.0, 0.5)
+  match layout_of(point(window.width, window.height)) {
+    :upright => is_centered and card.y >= window.height - result_height
+    :squarish => card.x == window.width - result_width
+    :wide => card.x > window.width / 2.0
+  }
 }
 
 fn are_apart_in(window: BoundingBox, boxes: [BoundingBox]) -> Bool {
@@ -93,6 +106,21 @@ test "in a window of any shape, all of the page shows after a fall" {
   tab = open_game(on: :small)
   fall(tab)
   expect cramped_sizes(tab) == ""
+}
+
+test "the camera and the style sheets change their layout at the same sizes" {
+  set_time_limit(120s)
+  tab = open_game(on: :small)
+  fall(tab)
+  for (width, height, expected) in [
+    (479, 479, Layout.upright), (480, 479, :squarish), (480, 480, :upright), (718, 479, :squarish),
+    (719, 479, :wide), (719, 480, :upright), (720, 480, :wide),
+  ] {
+    tab.resize(width, height)
+    window = BoundingBox { x: 0.0, y: 0.0, width: F64(width), height: F64(height) }
+    expect layout_of(point(window.width, window.height)) == expected
+    expect is_as_assumed(tab.bounding_box(result_card), window)
+  }
 }
 
 test "in a window of any shape, a replay and a practice show, clear of the gecko's feet" {
