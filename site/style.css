@@ -1,5 +1,34 @@
 @import "stet/look";
 
+/* The page has four layouts, by the window's shape. CSS can't name a query, so each sheet writes
+   these out and puts the name after them, and test/layouts.mjs checks that they're as given here.
+
+   upright: no query, since the sheets begin with it
+     The header is a bar along the top. The gauge, a replay's controls and the result go at the bottom.
+   squarish: (aspect-ratio < 3 / 2) and (height < 479.5px) and (width >= 479.5px)
+     It's like upright, but too low for the result to go under the pane, so that goes beside it.
+   wide: (min-aspect-ratio: 3 / 2)
+     The header is on the pane's left. On its right are the feet and the legend, or else the result.
+   sideways: (min-aspect-ratio: 3 / 2) and (max-height: 559px)
+     It's like wide, but the gauge and a replay's controls take the place of the feet and the legend.
+
+   Within a layout, these make one part or another fit. The sheet that uses one says how.
+
+   not wide: (aspect-ratio < 3 / 2)
+   low, not wide: (aspect-ratio < 3 / 2) and (max-height: 519px)
+   thin columns: (max-width: 959px)
+   small sideways: (min-aspect-ratio: 3 / 2) and ((max-height: 379px) or (max-width: 639px))
+   low sideways: (min-aspect-ratio: 3 / 2) and (max-height: 379px)
+   short buttons: (min-aspect-ratio: 3 / 2) and ((max-width: 529px) or ((380px <= height < 440px) and (max-width: 739px)))
+   smallest: (max-height: 299px) and (max-width: 529px)
+   icons only: (max-width: 30rem), (max-height: 379px)
+   low gauge: (max-height: 479px)
+   one-row replay: (min-width: 480px)
+   tight help: (max-height: 559px)
+   tightest help: (max-height: 379px)
+
+   At the result, src/layout.stet tells the camera which part of the window each layout leaves free. */
+
 @palette { color: #8fd96c }
 
 :root {
@@ -42,7 +71,7 @@ canvas {
 .panel { position: fixed; pointer-events: none; }
 .panel button { pointer-events: auto; }
 
-/* In a narrow window, the header is a bar along the top, and the aside is left out. */
+/* Unless the window is wide, the aside is left out. */
 header.panel {
   inset: 0 0 auto;
   display: grid;
@@ -69,7 +98,7 @@ header.panel {
   text-shadow: none;
 }
 
-@media (min-aspect-ratio: 3 / 2) {
+@media (min-aspect-ratio: 3 / 2) { /* wide */
   header.panel, aside.panel {
     --width: min(18rem, var(--beside-pane) - 2 * var(--gutter));
     --gutter: min(2.2rem, 2.4vw);
@@ -96,27 +125,28 @@ header.panel {
   .panel hgroup p { display: block; margin: 0.3rem 0 0; font-size: 0.88rem; color: var(--dim); }
 }
 
-@media (min-aspect-ratio: 3 / 2) and (max-height: 559px) {
+@media (min-aspect-ratio: 3 / 2) and (max-height: 559px) { /* sideways */
   aside.panel { display: none; }
 }
 
 /* A narrow column has room for the feet but not the legend, which the help has too. */
-@media (max-width: 959px) {
+@media (max-width: 959px) { /* thin columns */
   aside.panel section + section { display: none; }
 }
 
-/* On a small phone on its side, the blurb goes so that the buttons can stay. */
-@media (min-aspect-ratio: 3 / 2) and ((max-height: 379px) or (max-width: 639px)) {
+/* The blurb goes so that the buttons can stay. */
+@media (min-aspect-ratio: 3 / 2) and ((max-height: 379px) or (max-width: 639px)) { /* small sideways */
   .panel h1 { font-size: 1.1rem; }
   .panel hgroup p { display: none; }
 }
 
-/* In these windows, the header and the result have no room for a touch screen's taller buttons. */
-@media (min-aspect-ratio: 3 / 2) and ((max-width: 529px) or ((380px <= height < 440px) and (max-width: 739px))) {
-  header.panel, .outcome { --control-height: 2rem; }
+/* The header has no room for a touch screen's taller buttons. */
+@media (min-aspect-ratio: 3 / 2) and ((max-width: 529px) or ((380px <= height < 440px) and (max-width: 739px))) { /* short buttons */
+  header.panel { --control-height: 2rem; }
 }
 
-@media (max-height: 299px) and (max-width: 529px) {
+/* The header's parts move closer, so that its buttons stay in the window. */
+@media (max-height: 299px) and (max-width: 529px) { /* smallest */
   header.panel { gap: 0.4rem; }
 }
 

@@ -33,7 +33,8 @@ b { font-weight: 600; font-variant-numeric: tabular-nums; color: var(--ink); }
 .gauge:has(.take-back) p { grid-area: advice; align-self: center; margin: 0; font-size: clamp(0.75rem, min(3.4vw, 2vh), 0.88rem); line-height: 1.3; }
 .gauge:has(.take-back) .balance { grid-area: balance; }
 
-@media (max-height: 479px) {
+/* Take back goes beside both rows, which keeps the gauge below the gecko's feet. */
+@media (max-height: 479px) { /* low gauge */
   .gauge:has(.take-back) { grid-template: "advice back" "balance back" / 1fr auto; }
 }
 
@@ -77,7 +78,7 @@ b { font-weight: 600; font-variant-numeric: tabular-nums; color: var(--ink); }
 .feet .up b { color: var(--dim); }
 .feet small { font-size: 0.75rem; color: var(--dim); }
 
-@media (min-aspect-ratio: 3 / 2) {
+@media (min-aspect-ratio: 3 / 2) { /* wide */
   .tally { flex-direction: column; }
   .tally div { justify-content: space-between; padding-top: 0.2rem; border-top: 1px solid #ffffff1a; }
   .tally dt, .tally dd { font-size: 0.85rem; }
@@ -85,14 +86,15 @@ b { font-weight: 600; font-variant-numeric: tabular-nums; color: var(--ink); }
 }
 
 /* A phone on its side has no room under the gecko, so the gauge moves beside the pane. */
-@media (min-aspect-ratio: 3 / 2) and (max-height: 559px) {
+@media (min-aspect-ratio: 3 / 2) and (max-height: 559px) { /* sideways */
   .gauge { inset: auto 0.75rem 0.75rem auto; width: calc(var(--beside-pane) - 1.5rem); padding-inline: 0.6rem; }
   .balance { display: flex; flex-wrap: wrap; justify-content: space-between; }
   .track { order: 1; width: 100%; }
   .gauge:has(.take-back) { grid-template: "advice" "balance" "back" / 100%; gap: 0.5rem; }
 }
 
-@media (min-aspect-ratio: 3 / 2) and (max-height: 379px) {
+/* Smaller words keep the columns within the window. */
+@media (min-aspect-ratio: 3 / 2) and (max-height: 379px) { /* low sideways */
   .tally dt, .tally dd, .gauge p { font-size: 0.75rem; }
 }
 

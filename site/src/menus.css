@@ -7,7 +7,8 @@
 .question footer { display: flex; gap: 0.75rem; margin: 0; }
 .question button { flex: 1; }
 
-@media (max-height: 559px) {
+/* This goes with the tighter instructions in help.css. */
+@media (max-height: 559px) { /* tight help */
   .menu:has(:global(.help)) { padding: 0.5rem 1rem 1rem; }
   .menu:has(:global(.help)) header { margin-bottom: 0.2rem; }
 }

@@ -3,7 +3,7 @@ nav button { color: var(--ink); background: var(--card-glass); box-shadow: var(-
 nav button:hover { background: #1c332b; }
 
 /* On a phone, the Panes button is just its icon, and its word is left for screen readers. */
-@media (max-width: 30rem), (max-height: 379px) {
+@media (max-width: 30rem), (max-height: 379px) { /* icons only */
   nav button { gap: 0; width: 2.5rem; padding: 0; }
   nav span { font-size: 0; }
 }

@@ -28,7 +28,8 @@ button { min-height: var(--button); padding: 0 0.4rem; font-size: 0.8rem; }
 .practice { grid-area: practice; line-height: 1.1; white-space: normal; }
 .close { grid-area: close; }
 
-@media (min-width: 480px) {
+/* There's room for the slider between the buttons. */
+@media (min-width: 480px) { /* one-row replay */
   .replay {
     grid-template:
       "line line line line line line"
@@ -37,7 +38,7 @@ button { min-height: var(--button); padding: 0 0.4rem; font-size: 0.8rem; }
 }
 
 /* On a phone on its side, this goes beside the pane, as the gauge does. */
-@media (min-aspect-ratio: 3 / 2) and (max-height: 559px) {
+@media (min-aspect-ratio: 3 / 2) and (max-height: 559px) { /* sideways */
   .replay {
     inset: auto 0.25rem 0.5rem auto;
     grid-template:
