@@ -1,3 +1,4 @@
+// The page as a whole: which parts it shows, and the keys that work anywhere in it.
 import locale
 import ./calendar
 import ./double_click

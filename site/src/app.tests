@@ -1,4 +1,4 @@
-// Whole climbs, from the first lift to the result.
+// Playing from the first lift to the result.
 import test_tabs { becomes_true, css, wait }
 import ./camera
 import ./helpers {
@@ -14,6 +14,18 @@ with test_tabs
 fn is_alone(print: Print, climb: Climb) -> Bool {
   place = print.hold.place
   place.y < 550.0 and climb.prints.count(other => other.hold.place.distance_to(place) < 24.0) == 1
+}
+
+test "the first step goes as README.md shows it" {
+  tab = open_game()
+  shown = ".balance span, .tally div:not(:first-child), .feet [aria-current] span"
+  expect text_of(tab, ".panel h2") == "First Light"
+  expect text_of(tab, shown) == "Steps 0 par 30 | Slips 0 of 3 | Back left | Load 48 | Grip 90"
+  tab.key_down("space")
+  wait(400ms)
+  expect text_of(tab, ".balance span") == "Load 54 | Grip 90"
+  tab.key_up("space")
+  expect text_of(tab, shown) == "Steps 1 par 30 | Slips 0 of 3 | Front left | Load 48 | Grip 90"
 }
 
 test "a careful climb ends with a lit print wherever a foot was planted" {
