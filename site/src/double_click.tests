@@ -1,8 +1,8 @@
 // A double click or a double tap on a button never takes a step.
 import test_tabs { BoundingBox, BrowserTab, css, role, wait }
 import ./helpers {
-  Input, climb_carefully, fall, glass, is_foot_up, store_best_climb, let_up, line, open_game,
-  push_down, start_of, steps, text_of, watch_best_climb,
+  Input, climb_carefully, fall, glass, is_foot_up, let_up, line, open_game, push_down, start_of,
+  steps, store_best_climb, text_of, watch_best_climb,
 }
 import ./rules/panes { Pane }
 import ./screens { Screen, go_to }

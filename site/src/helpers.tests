@@ -4,8 +4,8 @@ import test_tabs { BrowserTab, TestColor, css, open_blank_tab, wait }
 import time { Date }
 import ./camera { Camera }
 import ./play { Play }
-import ./rules/climb { Climb }
 import ./rules/best_climb { BestClimb }
+import ./rules/climb { Climb }
 import ./rules/moves { Move }
 import ./rules/panes { Course, Pane }
 import ./rules/point { Point }

@@ -2,7 +2,7 @@
 import test_tabs { BoundingBox, BrowserTab, css, wait }
 import ./camera
 import ./helpers {
-  climb_carefully, fall, is_practice, store_best_climb, line, open_game, start_of, step_on_the_spot,
+  climb_carefully, fall, is_practice, line, open_game, start_of, step_on_the_spot, store_best_climb,
   stride_to_fall, watch_best_climb,
 }
 import ./rules/point { point }

@@ -1,8 +1,8 @@
 // Starting a practice, taking back in one, and what it earns.
 import test_tabs { css, wait }
 import ./helpers {
-  choose, fall, glass, in_28, in_29, is_foot_up, is_practice, store_best_climb, leave_a_foot_up,
-  line, listed, open_game, practice_from, step, step_on_the_spot, steps, stride, stride_to_fall,
+  choose, fall, glass, in_28, in_29, is_foot_up, is_practice, leave_a_foot_up, line, listed,
+  open_game, practice_from, step, step_on_the_spot, steps, store_best_climb, stride, stride_to_fall,
   text_of, top_first_light, watch_best_climb,
 }
 

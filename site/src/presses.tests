@@ -1,8 +1,7 @@
 // A press that went down on the glass never presses a button.
 import test_tabs { BoundingBox, BrowserTab, css, wait }
 import ./helpers {
-  choose, glass, in_29, is_practice, store_best_climb, line, open_game, practice_from, slip_twice,
-  text_of,
+  choose, glass, in_29, line, open_game, practice_from, slip_twice, store_best_climb, text_of,
 }
 import ./screens { Screen, go_to, make_long, neighbor_of }
 

@@ -3,8 +3,8 @@ import json
 import test_tabs { BrowserTab, becomes_true, css, role, wait }
 import ./camera
 import ./helpers {
-  choose, color_on_glass, fall, glass, in_29, is_foot_up, is_practice, store_best_climb, line,
-  listed, moves_of, open_game, practice_from, start_of, step, step_both, step_on_the_spot, steps,
+  choose, color_on_glass, fall, glass, in_29, is_foot_up, is_practice, line, listed, moves_of,
+  open_game, practice_from, start_of, step, step_both, step_on_the_spot, steps, store_best_climb,
   stride, text_of, top_first_light, watch_best_climb, window_size,
 }
 import ./rules/best_climb { BestClimb }

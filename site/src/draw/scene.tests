@@ -1,7 +1,7 @@
 import test_tabs { TestColor, wait }
 import ../camera
 import ../helpers {
-  choose, color_on_glass, open_game, start_of, step, stride, full_stride, window_size,
+  choose, color_on_glass, full_stride, open_game, start_of, step, stride, window_size,
 }
 import ../rules/point { point, polar }
 import ../rules/stepping { take_step }
