@@ -112,7 +112,7 @@ These hold for every pane and every sequence of lifts, sweeps and plants. They'r
 - **When it slips.** A lift or a sweep slips exactly when its load is more than the other three feet's grip, and planting never slips. The gecko has fallen exactly when it has slipped three times.
 - **What a slip does.** Every speck on every toe comes off where its foot was holding on, and a foot then carries only what it finds where it catches hold. Unless it's a fall, the slip uses up that foot's turn, and the feet catch hold exactly where the rule says, going by the glass as the scrubbed toes have left it. That's at the bottom, or else at least 5 cm lower with enough grip for the next lift.
 - **Dust.** The specks on the glass and on the toes always add up to the number that the pane began with. A planted foot takes the specks under it, up to 10, and leaves those elsewhere alone. A peeling foot leaves its specks in a fixed pattern around where its pad was.
-- **Fair warning.** The reach that's given for the red is the very last that holds, and the gauge's load is the one that decides a slip. A planted foot gets the grip that was forecast for it, and the next lift gets the support that was forecast. A place is judged to need the cross exactly when planting there would leave a next lift that's sure to slip. Unless it's telling of a slip or a pause, the advice is urgent exactly when some reach would slip.
+- **Fair warning.** The limit that's worked out for the arc is the very last reach that holds, and the load for the gauge is the one that decides a slip. A planted foot gets the grip that was forecast for it, and the next lift gets the support that was forecast. A place is judged to need the cross exactly when planting there would leave a next lift that's sure to slip. Unless it's telling of a slip or a pause, the advice is urgent exactly when some reach would slip.
 - **Records.** Only a climb to the top earns stars, and it earns just those above. Once it's added, its pane's record has exactly the most stars and the fewest steps of the climbs added so far, and no other pane's or day's record has changed.
 - **The best climb.** Saved moves count as a best climb exactly when the last of them is the one that gets to the top, and they have the stars and steps that they earn. Of two climbs, the better is picked exactly as the rule says.
 - **Moves.** However a climb was played, its moves give it again exactly, down to each speck. Playing on adds one move for each plant or slip, and never changes an earlier one.
