@@ -136,7 +136,7 @@ No test hears the sound, or checks more of the saved picture than its name, its 
 
 ## Working on it
 
-The first command below checks the proofs, and the second runs the tests, which need Chromium and take about ten minutes. The third writes the site to site/dist.
+The first command below checks the proofs, and the second runs the tests, which need Chromium and take ten to fifteen minutes. The third writes the site to site/dist.
 
     stet prove
     stet test --scripts
